@@ -1,0 +1,28 @@
+// A game between a builder and a gremlin.
+import json { Json }
+
+pub type Side = builder | gremlin
+pub Side is Json
+
+pub data Player { id: Text, name: Text }
+
+// An open seat holds the code that invites someone to take it.
+pub type Seat = open(Text) | taken(Player) | left
+
+pub fn Seat.is_held_by(self, member: Str) -> Bool { self is :taken(player) and player.id == member }
+
+pub data Game { builder: Seat, gremlin: Seat }
+
+// Someone who is practicing holds both seats.
+pub fn Game.has_player(self, member: Str) -> Bool {
+  @builder.is_held_by(member) or @gremlin.is_held_by(member)
+}
+
+// Whether anyone is still seated.
+pub fn Game.has_players(self) -> Bool { @builder is :taken(_) or @gremlin is :taken(_) }
+
+// Gives up the member's seats.
+pub fn Game.leave(edit self, member: Str) {
+  if @builder.is_held_by(member) { @builder = :left }
+  if @gremlin.is_held_by(member) { @gremlin = :left }
+}

@@ -1,0 +1,40 @@
+// These tests break each rule in `State.rules` on purpose. The routes never do, so nothing else
+// would notice if a rule were weakened or removed.
+import ./game { Player, Seat }
+
+fn seat(id: Str) -> Seat { :taken(Player { id, name: id }) }
+
+fn game_between(builder: Str, gremlin: Str) -> Game {
+  Game { builder: seat(builder), gremlin: seat(gremlin) }
+}
+
+// Whether the rules let `member` make this edit to a State whose one game has the id "g".
+fn is_allowed(game: Game, member: Str, make_edit: fn(edit State)) -> Bool {
+  var before = State {}
+  before.games.put("g", game)
+  var after = copy before, tx = saved_state.fake_tx(member, Moment.epoch())
+  make_edit(edit after)
+  saved_state.run_rules(before, after, edit tx)
+  tx.broken_rule is none
+}
+
+test "only its players can change a game" {
+  game = game_between("ann", "bo")
+  expect is_allowed(game, "bo", state => state.leave_game("bo", "g"))
+  expect not is_allowed(game, "cy", state => state.leave_game("bo", "g"))
+  expect not is_allowed(game, "cy", state => state.games.remove("g"))
+}
+
+test "a member has at most 200 games" {
+  game = game_between("ann", "ann")
+  expect is_allowed(game, "ann", state => for i in 1..200 { state.games.put("{i}", game) })
+  expect not is_allowed(game, "ann", state => for i in 1..201 { state.games.put("{i}", game) })
+}
+
+test "a removed member's games are kept only for their opponents" {
+  var state = State {}, tx = saved_state.fake_tx("ann", Moment.epoch())
+  state.games.put("practice", game_between("ann", "ann"))
+  state.games.put("duel", game_between("ann", "bo"))
+  state.remove_member(edit tx, "ann")
+  expect state.games.size() == 1 and state.game_for("bo", "duel").builder == :left
+}
