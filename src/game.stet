@@ -21,6 +21,19 @@ pub fn Game.has_player(self, member: Str) -> Bool {
 // Whether anyone is still seated.
 pub fn Game.has_players(self) -> Bool { @builder is :taken(_) or @gremlin is :taken(_) }
 
+// The code for the open seat, if there is one.
+pub fn Game.invitation(self) -> Text? {
+  if @builder is :open(code) { code } else if @gremlin is :open(code) { code } else { none }
+}
+
+pub fn Game.take_open_seat(edit self, player: Player) {
+  if @builder is :open(_) {
+    @builder = :taken(player)
+  } else if @gremlin is :open(_) {
+    @gremlin = :taken(player)
+  }
+}
+
 // Gives up the member's seats.
 pub fn Game.leave(edit self, member: Str) {
   if @builder.is_held_by(member) { @builder = :left }

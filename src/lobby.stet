@@ -7,9 +7,15 @@ import server/saved_state { Tx }
 import server/verbs { Verbs }
 import ./game { Game, Player, Seat }
 import ./state { database }
-import ./views
+import ./views { GameView }
 
-pub fn add_routes(edit router: http.Router<Text>) { router.write("POST /games", create) }
+pub fn add_routes(edit router: http.Router<Text>) {
+  router.write("POST /games", create)
+  router.read("GET /games", list)
+  router.read("GET /games/:id", show)
+  router.write("DELETE /games/:id", leave)
+  router.write("POST /invitations/accept", accept)
+}
 
 type SideChoice = builder | gremlin | both
 data NewGame is Json { side: SideChoice }
@@ -25,6 +31,40 @@ fn create(caller: SignedIn<Text>, request: Request, new: NewGame) -> Response {
 
     tx.mark_response_secret()
     Created(views.of_game(state.add_game(edit tx, game), game)).respond()
+  })
+}
+
+type PageSize = Int where 1 <= it <= 200
+data Wanted is http.Query { from: Text = "", limit: PageSize = 50 }
+
+data GameList { games: List<GameView>, next: Text? }
+GameList is Json { writes_null = true }
+
+fn list(caller: SignedIn<Text>, request: Request, wanted: Wanted) -> GameList {
+  database.read(request, state => {
+    page = state.games_of(caller.id, wanted.from, wanted.limit)
+    GameList { games: page.items.map(((id, game)) => views.of_game(id, game)), next: page.next }
+  })
+}
+
+fn show(caller: SignedIn<Text>, request: Request, id: Str) -> GameView {
+  database.read(request, state => views.of_game(id, state.game_for(caller.id, id)))
+}
+
+fn leave(caller: SignedIn<Text>, request: Request, id: Str) -> Response {
+  database.write(request, caller, (state, tx) => {
+    state.leave_game(tx.user_id, id)
+    http.empty(204)
+  })
+}
+
+// The code is in the body, so that it stays out of logs.
+data Acceptance is Json { invitation: Text }
+
+fn accept(caller: SignedIn<Text>, request: Request, acceptance: Acceptance) -> Response {
+  database.write(request, caller, (state, tx) => {
+    id = state.accept_invitation(player_for(tx), acceptance.invitation)
+    http.json_of(200, views.of_game(id, state.game_for(tx.user_id, id)))
   })
 }
 

@@ -1,7 +1,10 @@
 // These tests run the real server on a simulated network, disk and clock.
+import json
+import tasks
 import server/access_test { Customer }
 import server/request_search
 import server/scenarios { Reply, TestClient, anonymous, as_user, day, kill, start, wait }
+import server/two_worlds
 
 with scenarios
 
@@ -32,14 +35,99 @@ test "a new game seats its maker, and has an invitation unless they play both si
   })
 }
 
+fn accept(guest: TestClient, game: Reply) -> Reply {
+  body = json.object().put("invitation", game.text_at("invitation")).finish()
+  guest.post("/invitations/accept", body)
+}
+
+// Returns the game's path.
+fn start_duel(builder: TestClient, gremlin: TestClient) -> Text {
+  game = builder.post("/games", `{"side":"builder"}`)
+  expect accept(gremlin, game).status() == 200
+  "/games/{game.text_at("id")}"
+}
+
+test "an invitation seats one opponent, and nobody else sees the game" {
+  with_server(() => {
+    (ann, bo, cy) = (sign_up("ann"), sign_up("bo"), sign_up("cy"))
+    game = ann.post("/games", `{"side":"gremlin"}`)
+    path = "/games/{game.text_at("id")}"
+    expect bo.get(path).status() == 404
+    expect accept(ann, game).text_at("error") == "own_game"
+    expect accept(bo, game).text_at("builder") == "bo"
+    expect accept(cy, game).status() == 404
+
+    expect ann.get(path).text_at("builder") == "bo" and bo.get(path).json_at("invitation") == "null"
+    expect cy.get(path).status() == 404 and cy.delete(path).status() == 404
+    expect bo.get("/games").int_at("games.size") == 1 and cy.get("/games").int_at("games.size") == 0
+  })
+}
+
+test "when two people accept an invitation at once, only one gets the seat" {
+  with_server(() => {
+    game = sign_up("ann").post("/games", `{"side":"builder"}`)
+    guests = [sign_up("bo"), sign_up("cy")]
+    statuses = simulate(only: [], () => tasks.map_index(2, i => accept(guests[i], game).status()))
+    expect statuses.sorted() == [200, 404]
+  })
+}
+
+test "games are listed newest first, in pages" {
+  with_server(() => {
+    ann = sign_up("ann")
+    ids = List.filled_by(20, _ => ann.post("/games", `{"side":"both"}`).text_at("id"))
+    first = ann.get("/games?limit=19")
+    for i in 0..19 { expect first.text_at("games.{i}.id") == ids[19 - i] }
+
+    second = ann.get("/games?from={first.text_at("next").percent_encode()}")
+    expect second.text_at("games.0.id") == ids[0] and second.json_at("next") == "null"
+  })
+}
+
+test "a game that one player leaves stays for the other, and takes its invitation with it" {
+  with_server(() => {
+    (ann, bo) = (sign_up("ann"), sign_up("bo"))
+    path = start_duel(ann, bo)
+    expect ann.delete(path).status() == 204
+    expect ann.get(path).status() == 404 and bo.get(path).json_at("builder") == "null"
+
+    unplayed = ann.post("/games", `{"side":"builder"}`)
+    expect ann.delete("/games/{unplayed.text_at("id")}").status() == 204
+    expect accept(bo, unplayed).status() == 404
+  })
+}
+
+// Whoever has the invitation is meant to find the game by it.
+test "nobody else can tell that Ann has a game" {
+  two_worlds.run(
+    with_server,
+    worlds => {
+      (ann, bo) = (sign_up("ann"), sign_up("bo"))
+      _ = worlds.secretly(
+        owner: ann,
+        outsiders: [bo, anonymous()],
+        () => ann.post("/games", `{"side":"builder"}`),
+      )
+    },
+    except: ["POST /invitations/accept"],
+  )
+}
+
+// A customer is the two players of a game.
 fn set_up_customer(name: Str) -> Customer {
-  (owner, spare) = (sign_up(name), log_in(name))
-  Customer { people: [owner], leavers: [(spare, spare.new_request("POST", "/logout", ""))] }
+  (builder, gremlin, spare) = (sign_up(name), sign_up("{name}2"), log_in(name))
+  _ = start_duel(builder, gremlin)
+  Customer {
+    people: [builder, gremlin],
+    leavers: [(spare, spare.new_request("POST", "/logout", ""))],
+  }
 }
 
 test "each route keeps players of different games apart" {
   set_time_limit(5m)
-  access_test.run(with_server, set_up_customer)
+  access_test.run(with_server, set_up_customer, [
+    :shared_input("POST /invitations/accept", "invitation"),
+  ])
 }
 
 test "no sequence of requests breaks a rule" (seed: request_search.Seed) {

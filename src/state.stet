@@ -2,11 +2,11 @@
 import error
 import server/saved_state { Tx }
 import server/store
-import ./game { Game }
+import ./game { Game, Player, Seat }
 
 const max_games_per_member = 200
 
-data GameIndexes { player: store.Index<Text> }
+data GameIndexes { player: store.Index<Text>, invitation: store.Index<Text> }
 
 GameIndexes is store.Indexes<Text, Game> {
   fn add_keys(edit self, _id: Text, game: Game) {
@@ -14,6 +14,8 @@ GameIndexes is store.Indexes<Text, Game> {
     if game.gremlin is :taken(gremlin) and not game.builder.is_held_by(gremlin.id) {
       @player.add(gremlin.id)
     }
+
+    if game.invitation() is some(code) { @invitation.add_unique(code) }
   }
 }
 
@@ -39,6 +41,27 @@ pub fn State.game_for(self, member: Str, id: Str) -> Game {
   game
 }
 
+// One page of the member's games with their ids, newest first.
+pub fn State.games_of(self, member: Str, cursor: Str, limit: Int) -> store.Page<(Text, Game)> {
+  @games
+    .all_with_key(it => it.player, member)
+    .reversed()
+    .page(cursor, limit, (id, game) => (id, game))
+}
+
+// Seats the player in the game that has this invitation, and returns the game's id.
+pub fn State.accept_invitation(edit self, player: Player, code: Str) -> Text {
+  (id, found) = error.found(@games.find(it => it.invitation, code))
+  if found.has_player(player.id) {
+    fail error.conflict("This invitation is for your opponent.", code: "own_game")
+  }
+
+  var game = found
+  game.take_open_seat(player)
+  @games.put(id, game)
+  id
+}
+
 // The game stays for the other player, if there is one.
 pub fn State.leave_game(edit self, member: Str, id: Str) {
   var game = @game_for(member, id)
@@ -58,8 +81,8 @@ pub State is saved_state.Stored {
   fn rules(before: State, after: State, edit tx: Tx) {
     State { games } = after  // A new table won't compile until it's listed here.
 
-    by_player = games.all_old_rows(before.games, game => game.has_player(tx.user_id))
-    tx.guard_rule("only its players can change a game", by_player)
+    is_allowed = games.all_changes(before.games, (_, was, now) => may_change(tx.user_id, was, now))
+    tx.guard_rule("players make only their own moves", is_allowed)
 
     count = games.count_by(it => it.player, tx.user_id)
     tx.guard_rule(
@@ -68,4 +91,28 @@ pub State is saved_state.Stored {
       message: "You have too many games. Leave one first.",
     )
   }
+}
+
+// A game is none before it's made, and after it's deleted.
+fn may_change(member: Str, before: Game?, after: Game?) -> Bool {
+  match (before, after) {
+    (none, none) => true
+    (none, some(game)) => is_alone_in(member, game)
+    (some(game), none) => is_alone_in(member, game)
+    (some(was), some(now)) => may_change_seat(member, was.builder, now.builder)
+      and may_change_seat(member, was.gremlin, now.gremlin)
+  }
+}
+
+fn is_alone_in(member: Str, game: Game) -> Bool {
+  game.has_player(member)
+    and (game.builder is not :taken(_) or game.builder.is_held_by(member))
+    and (game.gremlin is not :taken(_) or game.gremlin.is_held_by(member))
+}
+
+// A member may take an open seat, or leave their own.
+fn may_change_seat(member: Str, before: Seat, after: Seat) -> Bool {
+  before == after
+    or (before is :open(_) and after.is_held_by(member))
+    or (before.is_held_by(member) and after is :left)
 }

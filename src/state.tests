@@ -25,6 +25,22 @@ test "only its players can change a game" {
   expect not is_allowed(game, "cy", state => state.games.remove("g"))
 }
 
+test "a seat can be taken only while it's open, and only for oneself" {
+  waiting = Game { ..game_between("ann", "bo"), gremlin: :open("code") }
+  expect is_allowed(waiting, "bo", state => state.games.put("g", game_between("ann", "bo")))
+  expect not is_allowed(waiting, "ann", state => state.games.put("g", game_between("ann", "bo")))
+
+  full = game_between("ann", "bo")
+  expect not is_allowed(full, "cy", state => state.games.put("g", game_between("ann", "cy")))
+  expect not is_allowed(full, "ann", state => state.games.put("other", full))
+}
+
+test "a player can't unseat their opponent, or delete the game under them" {
+  game = game_between("ann", "bo")
+  expect not is_allowed(game, "ann", state => state.leave_game("bo", "g"))
+  expect not is_allowed(game, "ann", state => state.games.remove("g"))
+}
+
 test "a member has at most 200 games" {
   game = game_between("ann", "ann")
   expect is_allowed(game, "ann", state => for i in 1..200 { state.games.put("{i}", game) })

@@ -11,14 +11,10 @@ pub fn of_game(id: Str, game: Game) -> GameView {
     id,
     builder: player_name(game.builder),
     gremlin: player_name(game.gremlin),
-    invitation: invitation(game.builder) else invitation(game.gremlin),
+    invitation: game.invitation(),
   }
 }
 
 fn player_name(seat: Seat) -> Text? {
   if seat is :taken(player) { player.name } else { none }
-}
-
-fn invitation(seat: Seat) -> Text? {
-  if seat is :open(code) { code } else { none }
 }

@@ -24,7 +24,12 @@ fn main() {
   login = Login { name: "ann", password: "a long password" }
   token = api.post_json<Joined>("/join", json.encode(login)).token
   api.auth = web.bearer_from_secret(copy token, url)
-  _ = api.post_json<Game>("/games", `{"side":"both"}`)
+  game = api.post_json<Game>("/games", `{"side":"both"}`)
+
+  // The game is really on the disk.
+  _ = exec.stop(server, :kill, 0s)
+  server = start()
+  if api.get_json<Game>("/games/{game.id}") != game { panic("the game is lost") }
 
   // On Windows, :term is a kill.
   stopped = exec.stop(server, :term, 10s)
