@@ -1,5 +1,7 @@
 // A game between a builder and a gremlin.
 import json { Json }
+import ./architect
+import ./hall { Hall, HallNumber }
 
 pub type Side = builder | gremlin
 pub Side is Json
@@ -11,7 +13,9 @@ pub type Seat = open(Text) | taken(Player) | left
 
 pub fn Seat.is_held_by(self, member: Str) -> Bool { self is :taken(player) and player.id == member }
 
-pub data Game { builder: Seat, gremlin: Seat }
+pub data Game { builder: Seat, gremlin: Seat, hall_number: HallNumber }
+
+pub fn Game.hall(self) -> Hall { architect.invent(@hall_number) }
 
 // Someone who is practicing holds both seats.
 pub fn Game.has_player(self, member: Str) -> Bool {

@@ -1,10 +1,13 @@
 // The routes for starting, finding, joining and leaving games.
+import clock { random_id }
 import codec
 import error
 import json { Json }
 import server/http { Created, Request, Response, SignedIn }
 import server/saved_state { Tx }
 import server/verbs { Verbs }
+import ./hall { HallNumber, hall_count }
+import ./hall_view { HallView }
 import ./game { Game, Player, Seat }
 import ./state { database }
 import ./views { GameView }
@@ -13,12 +16,13 @@ pub fn add_routes(edit router: http.Router<Text>) {
   router.write("POST /games", create)
   router.read("GET /games", list)
   router.read("GET /games/:id", show)
+  router.read("GET /games/:id/hall", show_hall)
   router.write("DELETE /games/:id", leave)
   router.write("POST /invitations/accept", accept)
 }
 
 type SideChoice = builder | gremlin | both
-data NewGame is Json { side: SideChoice }
+data NewGame is Json { side: SideChoice, hall: HallNumber? }
 
 fn create(caller: SignedIn<Text>, request: Request, new: NewGame) -> Response {
   database.write(request, caller, (state, tx) => {
@@ -27,6 +31,7 @@ fn create(caller: SignedIn<Text>, request: Request, new: NewGame) -> Response {
     game = Game {
       builder: if new.side is :gremlin { open } else { mine },
       gremlin: if new.side is :builder { open } else { mine },
+      hall_number: new.hall else (1 + random_id(hall_count)),
     }
 
     tx.mark_response_secret()
@@ -49,6 +54,10 @@ fn list(caller: SignedIn<Text>, request: Request, wanted: Wanted) -> GameList {
 
 fn show(caller: SignedIn<Text>, request: Request, id: Str) -> GameView {
   database.read(request, state => views.of_game(id, state.game_for(caller.id, id)))
+}
+
+fn show_hall(caller: SignedIn<Text>, request: Request, id: Str) -> HallView {
+  database.read(request, state => hall_view.of(state.game_for(caller.id, id).hall()))
 }
 
 fn leave(caller: SignedIn<Text>, request: Request, id: Str) -> Response {

@@ -35,6 +35,20 @@ test "a new game seats its maker, and has an invitation unless they play both si
   })
 }
 
+test "a game is played in the hall that was asked for, or else in any" {
+  with_server(() => {
+    ann = sign_up("ann")
+    id = ann.post("/games", `{"side":"both","hall":7}`).text_at("id")
+    hall = ann.get("/games/{id}/hall")
+    expect hall.int_at("number") == 7 and hall.int_at("racks.size") == 18
+    expect hall.text_at("racks.0.name") == "north-a1" and hall.text_at("racks.0.room") == "north-a"
+
+    expect 1 <= ann.post("/games", `{"side":"both"}`).int_at("hall") <= 9999
+    expect ann.post("/games", `{"side":"both","hall":0}`).status() == 400
+    expect ann.post("/games", `{"side":"both","hall":10000}`).status() == 400
+  })
+}
+
 fn accept(guest: TestClient, game: Reply) -> Reply {
   body = json.object().put("invitation", game.text_at("invitation")).finish()
   guest.post("/invitations/accept", body)

@@ -99,7 +99,8 @@ fn may_change(member: Str, before: Game?, after: Game?) -> Bool {
     (none, none) => true
     (none, some(game)) => is_alone_in(member, game)
     (some(game), none) => is_alone_in(member, game)
-    (some(was), some(now)) => may_change_seat(member, was.builder, now.builder)
+    (some(was), some(now)) => was.hall_number == now.hall_number
+      and may_change_seat(member, was.builder, now.builder)
       and may_change_seat(member, was.gremlin, now.gremlin)
   }
 }

@@ -5,7 +5,7 @@ import ./game { Player, Seat }
 fn seat(id: Str) -> Seat { :taken(Player { id, name: id }) }
 
 fn game_between(builder: Str, gremlin: Str) -> Game {
-  Game { builder: seat(builder), gremlin: seat(gremlin) }
+  Game { builder: seat(builder), gremlin: seat(gremlin), hall_number: 1 }
 }
 
 // Whether the rules let `member` make this edit to a State whose one game has the id "g".
@@ -39,6 +39,12 @@ test "a player can't unseat their opponent, or delete the game under them" {
   game = game_between("ann", "bo")
   expect not is_allowed(game, "ann", state => state.leave_game("bo", "g"))
   expect not is_allowed(game, "ann", state => state.games.remove("g"))
+}
+
+test "a game's hall never changes" {
+  game = game_between("ann", "bo")
+  moved = Game { ..game, hall_number: 2 }
+  expect not is_allowed(game, "ann", state => state.games.put("g", moved))
 }
 
 test "a member has at most 200 games" {

@@ -2,13 +2,14 @@
 import json { Json }
 import ./game { Game, Seat }
 
-pub data GameView { id: Text, builder: Text?, gremlin: Text?, invitation: Text? }
+pub data GameView { id: Text, hall: Int, builder: Text?, gremlin: Text?, invitation: Text? }
 
 pub GameView is Json { writes_null = true }
 
 pub fn of_game(id: Str, game: Game) -> GameView {
   GameView {
     id,
+    hall: game.hall_number,
     builder: player_name(game.builder),
     gremlin: player_name(game.gremlin),
     invitation: game.invitation(),
