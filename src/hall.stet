@@ -42,3 +42,7 @@ pub data Hall {
   links: List<Link>,
   services: List<Service>,
 }
+
+pub fn Hall.find_rack(self, name: Str) -> RackId? {
+  RackId(try @racks.find_where(rack => rack.name == name))
+}

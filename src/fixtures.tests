@@ -1,0 +1,49 @@
+// A hall that's small enough to work through by hand.
+import ./hall { Hall, Link, Part, PartId, Rack, Room, RoomId, Service }
+import ./placement { Needs, Placement }
+
+// Rack  Room   Breaker  Switch   Slots
+// a     left   b1       s1       6
+// b     left   b1       s1       6
+// c     left   b2       s2       6
+// d     right  b3       s3       6
+// e     right  b4       s3       4
+//
+// The switches are in a line, s1 - s2 - s3. Both rooms share the chiller c1, and the left one also
+// has the weak c2. `aux` powers c1, s1 and s3, `hub` powers s2, and b4 powers c2.
+pub fn small_hall() -> Hall {
+  (feed, b1, b2, b3, b4, aux, hub) =
+    (PartId(0), PartId(1), PartId(2), PartId(3), PartId(4), PartId(5), PartId(6))
+  (c1, c2, s1, s2, s3) = (PartId(7), PartId(8), PartId(9), PartId(10), PartId(11))
+  (left, right) = (RoomId(0), RoomId(1))
+  var parts: List<Part> = [Part { name: "feed", kind: :feed }]
+  for name in ["b1", "b2", "b3", "b4", "aux", "hub"] {
+    parts.push(Part { name, kind: :breaker, powered_by: feed, rating: 3000 })
+  }
+
+  parts.push(Part { name: "c1", kind: :chiller, powered_by: aux, rating: 3000 })
+  parts.push(Part { name: "c2", kind: :chiller, powered_by: b4, rating: 1000 })
+  for (name, supply) in [("s1", aux), ("s2", hub), ("s3", aux)] {
+    parts.push(Part { name, kind: :switch, powered_by: supply })
+  }
+
+  Hall {
+    number: 1,
+    parts,
+    rooms: [Room { name: "left", chillers: [c1, c2] }, Room { name: "right", chillers: [c1] }],
+    racks: [
+      Rack { name: "a", room: left, breaker: b1, switch: s1, slots: 6 },
+      Rack { name: "b", room: left, breaker: b1, switch: s1, slots: 6 },
+      Rack { name: "c", room: left, breaker: b2, switch: s2, slots: 6 },
+      Rack { name: "d", room: right, breaker: b3, switch: s3, slots: 6 },
+      Rack { name: "e", room: right, breaker: b4, switch: s3, slots: 4 },
+    ],
+    links: [Link { a: s1, b: s2 }, Link { a: s2, b: s3 }],
+    services: [Service { name: "shop", size: 4 }],
+  }
+}
+
+// `racks` is their names, with spaces between.
+pub fn place(service: Str, needs: Needs, racks: Str) -> Placement {
+  Placement { service, needs, racks: racks.words().map(name => Text(name)) }
+}

@@ -1,0 +1,107 @@
+// The builder's move: where each service's copies go, and how many it needs.
+import json { Json }
+import ./hall { Hall, PartId, RackId, RoomId, Service, Slots }
+import ./load { Draw }
+import ./refusal { Refusal }
+
+// The slots that all of the builder's copies may fill.
+pub const slot_allowance = 54
+
+pub type Needs = Int where 1 <= it <= 100
+
+// One service's part of the move, as the builder wrote it.
+pub data Placement { service: Text, needs: Needs, racks: List<Text> }
+pub Placement is Json
+
+// The same, with its names looked up.
+pub data Deployment { service: Service, needs: Needs, racks: List<RackId> }
+
+// Any `needs` copies have to hold the whole service between them, and each has a slot of overhead.
+pub fn Deployment.copy_slots(self) -> Int { @service.size.ceil_div(@needs) + 1 }
+
+// Returns a deployment for each of the hall's services, in the hall's order, or fails with a
+// Refusal.
+pub fn deploy(hall: Hall, placements: [Placement]) -> List<Deployment> {
+  for placement in placements {
+    if not hall.services.any(service => service.name == placement.service) {
+      fail Refusal { reason: :unknown_name, message: "There is no service {placement.service}." }
+    }
+  }
+
+  deployments = hall.services.map(service => deploy_one(hall, service, placements))
+  check_space(hall, deployments)
+  check_calm_night(hall, deployments)
+  deployments
+}
+
+fn deploy_one(hall: Hall, service: Service, placements: [Placement]) -> Deployment {
+  placement = match placements.filter(it => it.service == service.name) {
+    [only] => only
+    [] => fail Refusal { reason: :service_left_out, message: "{service.name} has to be placed." }
+    else => fail Refusal { reason: :listed_twice, message: "{service.name} is placed twice." }
+  }
+
+  var racks = List<RackId>()
+  for name in placement.racks {
+    rack = hall.find_rack(name)
+      else fail Refusal { reason: :unknown_name, message: "There is no rack {name}." }
+    if racks.has(rack) {
+      fail Refusal {
+        reason: :listed_twice,
+        message: "{name} can hold only one copy of {service.name}.",
+      }
+    }
+
+    racks.push(rack)
+  }
+
+  if racks.size < placement.needs {
+    message =
+      "{service.name} needs {placement.needs.with_noun("copy", "copies")}, and has {racks.size}."
+    fail Refusal { reason: :too_few_copies, message }
+  }
+
+  Deployment { service, needs: placement.needs, racks }
+}
+
+fn check_space(hall: Hall, deployments: [Deployment]) {
+  for id: RackId, rack in hall.racks {
+    used = deployments.sum(it => if it.racks.has(id) { it.copy_slots() } else { 0 })
+    if used > rack.slots {
+      message = "{rack.name} has {rack.slots} slots, and its copies would fill {used}."
+      fail Refusal { reason: :rack_full, message }
+    }
+  }
+
+  total = deployments.sum(it => it.racks.size * it.copy_slots())
+  if total > slot_allowance {
+    message = "The copies would fill {total} slots, and you may fill {slot_allowance}."
+    fail Refusal { reason: :over_slot_allowance, message }
+  }
+}
+
+// A hall that failed by itself would have an outage that no gremlin explains.
+fn check_calm_night(hall: Hall, deployments: [Deployment]) {
+  draws = deployments.flat_map(calm_draws)
+  for id: PartId, part in hall.parts {
+    watts = load.on_breaker(hall, draws, id)
+    if watts > part.rating {
+      message = "{part.name} would carry {watts} W, and its limit is {part.rating} W."
+      fail Refusal { reason: :breaker_overloaded, message }
+    }
+  }
+
+  for id: RoomId, room in hall.rooms {
+    (heat, cooling) = (load.in_room(hall, draws, id), load.cooling(hall, room.chillers))
+    if heat > cooling {
+      message = "{room.name} would make {heat} W of heat, and its chillers take {cooling} W."
+      fail Refusal { reason: :room_too_hot, message }
+    }
+  }
+}
+
+fn calm_draws(deployment: Deployment) -> List<Draw> {
+  watts = load.idle_watts(deployment.copy_slots())
+    + load.work_watts(deployment.service, deployment.racks.size)
+  deployment.racks.map(rack => Draw { rack, watts })
+}
