@@ -1,6 +1,7 @@
 // A hall that's small enough to work through by hand.
 import ./hall { Hall, Link, Part, PartId, Rack, Room, RoomId, Service }
 import ./placement { Needs, Placement }
+import ./sabotage { Failure }
 
 // Rack  Room   Breaker  Switch   Slots
 // a     left   b1       s1       6
@@ -47,3 +48,6 @@ pub fn small_hall() -> Hall {
 pub fn place(service: Str, needs: Needs, racks: Str) -> Placement {
   Placement { service, needs, racks: racks.words().map(name => Text(name)) }
 }
+
+// Failures at the night's first minute.
+pub fn breaking(parts: Str) -> List<Failure> { parts.words().map(part => Failure { part }) }

@@ -46,3 +46,7 @@ pub data Hall {
 pub fn Hall.find_rack(self, name: Str) -> RackId? {
   RackId(try @racks.find_where(rack => rack.name == name))
 }
+
+pub fn Hall.find_part(self, name: Str) -> PartId? {
+  PartId(try @parts.find_where(part => part.name == name))
+}

@@ -9,6 +9,8 @@ pub type Reason =
   | over_slot_allowance
   | breaker_overloaded
   | room_too_hot
+  | unbreakable
+  | over_budget
 
 // The message is for the player, and may quote what they sent.
 pub data Refusal { reason: Reason, message: Text }

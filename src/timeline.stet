@@ -1,0 +1,46 @@
+// What happened during a night, and what caused what.
+import json { Json }
+
+pub const night_minutes = 480
+pub type Minute = Int where 0 <= it < night_minutes
+
+// An event's position in its timeline.
+pub type EventId = Size
+
+pub type EventKind =
+  | broken  // by the gremlin
+  | lost_power
+  | lost_cooling
+
+pub EventKind is Json
+
+pub data Event { minute: Minute, kind: EventKind, subject: Text, text: Text, causes: List<EventId> }
+
+// Only the gremlin's failures have no cause, and a cause comes before its effect. So following
+// causes from any event has to end at one of those failures.
+pub spec fn is_explained(events: [Event]) -> Bool {
+  every id, event in events {
+    (event.kind is :broken) == event.causes.is_empty()
+      and every cause in event.causes { cause < id }
+  }
+}
+
+pub type Timeline { pub readonly events: List<Event> = [], pub now: Minute = 0 }
+  claim is_explained(@events)
+
+pub fn Timeline.new() -> Timeline { Timeline {} }
+
+// Adds an event at the current minute.
+pub fn Timeline.record(
+  edit self,
+  kind: EventKind,
+  subject: Str,
+  text: Str,
+  causes: [EventId],
+) -> EventId {
+  require (kind is :broken) == causes.is_empty()
+  require causes.all(cause => cause < @events.size)
+
+  @events.push(Event { minute: @now, kind, subject, text, causes })
+  @events.size - 1
+}
