@@ -1,5 +1,5 @@
 // The state of the hall's equipment during a night. Nothing is repaired before morning.
-import ./hall { Hall, PartId, RackId, RoomId }
+import ./hall { Hall, PartId, Rack, RackId, RoomId }
 import ./timeline { EventId, Timeline }
 
 pub data Condition {
@@ -17,6 +17,11 @@ pub fn Plant.new(hall: Hall) -> Plant {
 }
 
 pub fn Plant.works(self, part: PartId) -> Bool { @parts[part].stopped_by is none }
+
+// Whether a rack has power and cooling.
+pub fn Plant.runs(self, rack: Rack) -> Bool {
+  @works(rack.breaker) and @rooms[rack.room].stopped_by is none
+}
 
 // The events that stopped any of these parts.
 pub fn Plant.stoppages(self, parts: [PartId]) -> List<EventId> {

@@ -1,0 +1,53 @@
+// Which racks can reach each other.
+import ./hall { Hall, PartId, RackId }
+import ./plant { Plant }
+import ./timeline { EventId }
+
+// A set of working switches that are linked together, known by the first of them.
+pub type Island = PartId
+
+// Each rack's island, or none if the rack lacks power, cooling or a working switch.
+pub type Reach = SideTable<RackId, Island?>
+
+pub fn survey(hall: Hall, plant: Plant) -> Reach {
+  islands = find_islands(hall, plant)
+  Reach.filled_by(hall.racks, rack => {
+    if plant.runs(rack) and plant.works(rack.switch) { islands[rack.switch] } else { none }
+  })
+}
+
+// Each link pulls its two ends to the lower of their islands, until they all agree.
+fn find_islands(hall: Hall, plant: Plant) -> SideTable<PartId, Island> {
+  var islands = SideTable<PartId, Island> { items: List.filled_by(hall.parts.size, i => PartId(i)) }
+  loop {
+    link = hall.links.first_where(it => {
+      plant.works(it.a) and plant.works(it.b) and islands[it.a] != islands[it.b]
+    }) else return islands
+
+    lower = min(islands[link.a], islands[link.b])
+    islands[link.a] = lower
+    islands[link.b] = lower
+  }
+}
+
+// The events that stopped the switch, or else the switches around its island.
+pub fn barriers(hall: Hall, plant: Plant, switch: PartId) -> List<EventId> {
+  if not plant.works(switch) { return plant.stoppages([switch]) }
+  islands = find_islands(hall, plant)
+  var neighbors = List<PartId>()
+  for link in hall.links {
+    if islands[link.a] == islands[switch] { neighbors.push_unique(link.b) }
+    if islands[link.b] == islands[switch] { neighbors.push_unique(link.a) }
+  }
+
+  plant.stoppages(neighbors)
+}
+
+// The island that has the most of these racks. In a tie, it's the one with the hall's earliest
+// rack.
+pub fn main_island(reach: Reach, racks: [RackId]) -> Island? {
+  reachable = racks.filter(rack => reach[rack] is not none)
+  best =
+    try reachable.min_by(rack => (-racks.count(other => reach[other] == reach[rack]), Int(rack)))
+  reach[best]
+}

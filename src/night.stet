@@ -1,0 +1,31 @@
+// Plays out a night, a minute at a time.
+import ./fleet { Fleet, Outage }
+import ./hall { Hall }
+import ./network
+import ./placement { Deployment }
+import ./plant { Plant }
+import ./sabotage { Strike }
+import ./timeline { Event, Timeline, night_minutes }
+
+pub data Outcome { events: List<Event>, outages: List<Outage> }
+
+// The minutes that each service was down, added together.
+pub fn Outcome.downtime(self) -> Int { @outages.sum(outage => outage.until - outage.from) }
+
+pub fn play(hall: Hall, deployments: [Deployment], strikes: [Strike]) -> Outcome {
+  var timeline = Timeline(), plant = Plant(hall), fleets = deployments.map(plan => Fleet(plan))
+  for minute in 0..night_minutes {
+    timeline.now = minute
+    for strike in strikes {
+      if strike.minute == minute { plant.break_part(hall, strike.part, edit timeline) }
+    }
+
+    plant.spread(hall, edit timeline)
+    reach = network.survey(hall, plant)
+    for edit fleet in fleets { fleet.regroup(hall, plant, reach, edit timeline) }
+    for edit fleet in fleets { fleet.log_minute(hall, edit timeline) }
+  }
+
+  outages = fleets.flat_map(fleet => fleet.outages).sorted_by(outage => outage.from)
+  Outcome { events: timeline.events, outages }
+}

@@ -1,0 +1,63 @@
+import ./fixtures { breaking, place, small_hall }
+import ./placement { Needs, Placement }
+import ./sabotage { Failure }
+
+fn night_in(hall: Hall, placements: [Placement], failures: [Failure]) -> Outcome {
+  play(hall, placement.deploy(hall, placements), sabotage.buy(hall, failures, 99))
+}
+
+fn shop_night(needs: Needs, racks: Str, failures: [Failure]) -> Outcome {
+  night_in(small_hall(), [place("shop", needs, racks)], failures)
+}
+
+fn Outcome.story(self) -> List<Text> { @events.map(it => "{it.minute} {it.text} {it.causes}") }
+
+test "nothing happens if the gremlin breaks nothing" {
+  expect shop_night(2, "a c d", []) == Outcome { events: [], outages: [] }
+}
+
+test "a service outlives the loss of a spare copy" {
+  expect shop_night(2, "a c d", breaking("b3")).downtime() == 0
+}
+
+test "copies that share a breaker go down together, from the minute that it breaks" {
+  outcome = shop_night(2, "a b", [Failure { part: "b1", minute: 100 }])
+  expect outcome.downtime() == 380
+  expect outcome.story() == [
+    "100 The gremlin broke b1. []",
+    "100 shop lost its copy in a. [0]",
+    "100 shop lost its copy in b. [0]",
+    "100 shop went down, with 0 of the 2 that it needs. [1, 2]",
+  ]
+}
+
+test "a failure in the night's last minute costs one minute" {
+  expect shop_night(2, "a b", [Failure { part: "b1", minute: 479 }]).downtime() == 1
+}
+
+test "copies that run but can't reach each other don't count together" {
+  // No island has room for four copies, though all four keep their power and cooling.
+  outcome = shop_night(4, "a b d e", breaking("hub"))
+  expect outcome.downtime() == 480
+  expect outcome.story() == [
+    "0 The gremlin broke hub. []",
+    "0 s2 lost its power from hub. [0]",
+    "0 shop's copy in d was cut off. [1]",
+    "0 shop's copy in e was cut off. [1]",
+    "0 shop went down, with 2 of the 4 that it needs. [2, 3]",
+  ]
+}
+
+test "a service carries on in its largest island" {
+  expect shop_night(2, "a d e", breaking("hub")).downtime() == 0
+}
+
+test "a copy whose switch is dead doesn't count, even if it's the only one needed" {
+  expect shop_night(1, "c", breaking("hub")).downtime() == 480
+}
+
+test "a copy that was cut off takes over when the main island dies" {
+  expect shop_night(1, "a d", [Failure { part: "hub" }, Failure { part: "b1", minute: 5 }])
+      .downtime()
+    == 0
+}
