@@ -1,5 +1,6 @@
 // One service's copies during a night.
 import ./hall { Hall, RackId }
+import ./load { Draw }
 import ./network { Reach }
 import ./placement { Deployment }
 import ./plant { Plant }
@@ -16,7 +17,15 @@ pub data Loss { rack: Text, event: EventId }
 // The service was down from the minute `from`, and up again at `until`, unless that's the morning.
 pub data Outage { service: Text, from: Int, until: Int, losses: List<Loss> }
 
-pub data Fleet { plan: Deployment, replicas: List<Replica>, outages: List<Outage> = [] }
+// These racks are doing the work of missing copies as well as their own.
+pub data Shift { racks: List<RackId>, event: EventId }
+
+pub data Fleet {
+  plan: Deployment,
+  replicas: List<Replica>,
+  shift: Shift? = none,
+  outages: List<Outage> = [],
+}
 
 pub fn Fleet.new(plan: Deployment) -> Fleet {
   Fleet { plan, replicas: plan.racks.map(rack => Replica { rack }) }
@@ -54,6 +63,34 @@ pub fn Fleet.regroup(edit self, hall: Hall, plant: Plant, reach: Reach, edit tim
       replica.status = :cut_off(timeline.record(:copy_cut_off, service, text, causes))
     }
   }
+}
+
+// Notes which copies are covering for missing ones. A service that's down has no work to shift.
+pub fn Fleet.shift_load(edit self, hall: Hall, edit timeline: Timeline) {
+  racks = @replicas.filter(it => it.status is :connected).map(it => it.rack)
+  if not @is_up() or racks.size == @replicas.size {
+    @shift = none
+  } else if @shift?.racks != racks {
+    names = racks.map(rack => hall.racks[rack].name).join(", ")
+    watts = load.work_watts(@plan.service, racks.size)
+    text = "{@name()}'s work shifted onto {names}, at {watts} W a copy."
+    event = timeline.record(:load_shifted, @name(), text, @losses(hall).map(it => it.event))
+    @shift = Shift { racks, event }
+  }
+}
+
+pub fn Fleet.draws(self) -> List<Draw> {
+  @replicas.filter(it => it.status is not :lost(_)).map(replica => @draw_of(replica))
+}
+
+fn Fleet.draw_of(self, replica: Replica) -> Draw {
+  var draw = Draw { rack: replica.rack, watts: load.idle_watts(@plan.copy_slots()) }
+  if replica.status is :connected and @is_up() {
+    draw.watts += load.work_watts(@plan.service, @connected_count())
+    if @shift is some(shift) { draw.causes.push(shift.event) }
+  }
+
+  draw
 }
 
 // Counts the current minute as downtime, unless the service is up.

@@ -1,11 +1,12 @@
 // How much power copies draw. All of it turns into heat.
 import ./hall { Hall, PartId, RackId, RoomId, Service, Slots, Watts }
+import ./timeline { EventId }
 
 const idle_watts_per_slot = 100
 const work_watts_per_size = 600
 
-// What one copy draws.
-pub data Draw { rack: RackId, watts: Int }
+// What one copy draws. `causes` says why that's more than it drew there on a calm night, if it is.
+pub data Draw { rack: RackId, watts: Int, causes: List<EventId> = [] }
 
 pub fn idle_watts(copy_slots: Int) -> Int { copy_slots * idle_watts_per_slot }
 
@@ -16,13 +17,15 @@ pub fn work_watts(service: Service, serving: Int) -> Int {
   (service.size * work_watts_per_size).ceil_div(serving)
 }
 
-pub fn on_breaker(hall: Hall, draws: [Draw], breaker: PartId) -> Int {
-  draws.sum(draw => if hall.racks[draw.rack].breaker == breaker { draw.watts } else { 0 })
+pub fn on_breaker(hall: Hall, draws: [Draw], breaker: PartId) -> List<Draw> {
+  draws.filter(draw => hall.racks[draw.rack].breaker == breaker)
 }
 
-pub fn in_room(hall: Hall, draws: [Draw], room: RoomId) -> Int {
-  draws.sum(draw => if hall.racks[draw.rack].room == room { draw.watts } else { 0 })
+pub fn in_room(hall: Hall, draws: [Draw], room: RoomId) -> List<Draw> {
+  draws.filter(draw => hall.racks[draw.rack].room == room)
 }
+
+pub fn total(draws: [Draw]) -> Int { draws.sum(draw => draw.watts) }
 
 pub fn cooling(hall: Hall, chillers: [PartId]) -> Int {
   chillers.sum(chiller => hall.parts[chiller].rating)

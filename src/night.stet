@@ -23,7 +23,12 @@ pub fn play(hall: Hall, deployments: [Deployment], strikes: [Strike]) -> Outcome
     plant.spread(hall, edit timeline)
     reach = network.survey(hall, plant)
     for edit fleet in fleets { fleet.regroup(hall, plant, reach, edit timeline) }
-    for edit fleet in fleets { fleet.log_minute(hall, edit timeline) }
+    for edit fleet in fleets {
+      fleet.log_minute(hall, edit timeline)
+      fleet.shift_load(hall, edit timeline)
+    }
+
+    plant.bear(hall, fleets.flat_map(fleet => fleet.draws()))
   }
 
   outages = fleets.flat_map(fleet => fleet.outages).sorted_by(outage => outage.from)

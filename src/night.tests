@@ -1,4 +1,5 @@
 import ./fixtures { breaking, place, small_hall }
+import ./hall { PartId, RackId }
 import ./placement { Needs, Placement }
 import ./sabotage { Failure }
 
@@ -60,4 +61,45 @@ test "a copy that was cut off takes over when the main island dies" {
   expect shop_night(1, "a d", [Failure { part: "hub" }, Failure { part: "b1", minute: 5 }])
       .downtime()
     == 0
+}
+
+// Only a, b and d have room for a copy.
+fn cramped_hall() -> Hall {
+  var hall = small_hall()
+  for rack in [RackId(2), RackId(4)] { hall.racks[rack].slots = 1 }
+  hall
+}
+
+test "shifted load trips a breaker" {
+  // Three copies draw 1,100 W each, and two draw 1,500 W each. That's 500 W too much for b1.
+  var hall = cramped_hall()
+  hall.parts[PartId(1)].rating = 2500
+  outcome = night_in(hall, [place("shop", 2, "a b d")], breaking("b3"))
+  expect outcome.downtime() == 470
+  expect outcome.story() == [
+    "0 The gremlin broke b3. []",
+    "0 shop lost its copy in d. [0]",
+    "0 shop's work shifted onto a, b, at 1200 W a copy. [1]",
+    "10 b1 tripped, after carrying more than its 2500 W. [2]",
+    "10 shop lost its copy in a. [3]",
+    "10 shop lost its copy in b. [3]",
+    "10 shop went down, with 0 of the 2 that it needs. [4, 5, 1]",
+  ]
+}
+
+test "a breaker that's exactly at its limit holds" {
+  expect night_in(cramped_hall(), [place("shop", 2, "a b d")], breaking("b3")).downtime() == 0
+}
+
+test "a room with too little cooling overheats" {
+  // Two copies make 3,000 W, and c2 takes 1,000 W.
+  outcome = shop_night(2, "a c", breaking("c1"))
+  expect outcome.downtime() == 470
+  expect outcome.story().has("10 Room left overheated and shut down. [0]")
+}
+
+test "a room cools down again once its load has gone" {
+  // The room would overheat at minute 10, but the service stops working just before that.
+  outcome = shop_night(2, "a c", [Failure { part: "c1" }, Failure { part: "b1", minute: 9 }])
+  expect not outcome.events.any(event => event.kind is :overheated)
 }

@@ -84,7 +84,7 @@ fn check_space(hall: Hall, deployments: [Deployment]) {
 fn check_calm_night(hall: Hall, deployments: [Deployment]) {
   draws = deployments.flat_map(calm_draws)
   for id: PartId, part in hall.parts {
-    watts = load.on_breaker(hall, draws, id)
+    watts = load.total(load.on_breaker(hall, draws, id))
     if watts > part.rating {
       message = "{part.name} would carry {watts} W, and its limit is {part.rating} W."
       fail Refusal { reason: :breaker_overloaded, message }
@@ -92,7 +92,8 @@ fn check_calm_night(hall: Hall, deployments: [Deployment]) {
   }
 
   for id: RoomId, room in hall.rooms {
-    (heat, cooling) = (load.in_room(hall, draws, id), load.cooling(hall, room.chillers))
+    heat = load.total(load.in_room(hall, draws, id))
+    cooling = load.cooling(hall, room.chillers)
     if heat > cooling {
       message = "{room.name} would make {heat} W of heat, and its chillers take {cooling} W."
       fail Refusal { reason: :room_too_hot, message }

@@ -1,10 +1,33 @@
 // The state of the hall's equipment during a night. Nothing is repaired before morning.
 import ./hall { Hall, PartId, Rack, RackId, RoomId }
+import ./load { Draw }
 import ./timeline { EventId, Timeline }
 
+// The strain, in watt-minutes, at which a breaker trips and a room overheats.
+const breaker_tolerance = 5_000
+const room_tolerance = 20_000
+
+// Of a part or a room.
 pub data Condition {
   // The event that put it out of action, or none while it works.
   stopped_by: EventId? = none,
+  // This grows each minute by the watts that it can't handle, and shrinks by those it has to spare.
+  strain: Size = 0,
+  // The events behind that strain.
+  strained_by: List<EventId> = [],
+}
+
+// `shortfalls` is why the capacity is less than on a calm night, if it is.
+fn Condition.bear(edit self, draws: [Draw], capacity: Int, shortfalls: [EventId] = []) {
+  if @stopped_by is not none { return }
+  excess = load.total(draws) - capacity
+  @strain = max(@strain + excess, 0)
+  if @strain == 0 { @strained_by.clear() }
+  if excess > 0 {
+    for cause in shortfalls + draws.flat_map(draw => draw.causes) {
+      @strained_by.push_unique(cause)
+    }
+  }
 }
 
 pub data Plant { parts: SideTable<PartId, Condition>, rooms: SideTable<RoomId, Condition> }
@@ -43,7 +66,21 @@ pub fn Plant.break_part(edit self, hall: Hall, part: PartId, edit timeline: Time
   }
 }
 
-// Stops everything that depends on something that has stopped.
+// Runs the breakers and the rooms for one minute under this load.
+pub fn Plant.bear(edit self, hall: Hall, draws: [Draw]) {
+  for id: PartId, part in hall.parts {
+    if part.kind is :breaker {
+      @parts[id].bear(load.on_breaker(hall, draws, id), part.rating)
+    }
+  }
+
+  for id: RoomId, room in hall.rooms {
+    cooling = load.cooling(hall, room.chillers.filter(chiller => @works(chiller)))
+    @rooms[id].bear(load.in_room(hall, draws, id), cooling, @stoppages(room.chillers))
+  }
+}
+
+// Stops everything that has been strained too far, or depends on something that has stopped.
 pub fn Plant.spread(edit self, hall: Hall, edit timeline: Timeline) {
   // One pass is enough, since a part is listed after the one that powers it.
   for id: PartId, part in hall.parts {
@@ -51,6 +88,9 @@ pub fn Plant.spread(edit self, hall: Hall, edit timeline: Timeline) {
     if part.powered_by is some(supply) and @parts[supply].stopped_by is some(cause) {
       text = "{part.name} lost its power from {hall.parts[supply].name}."
       @parts[id].stopped_by = timeline.record(:lost_power, part.name, text, [cause])
+    } else if @parts[id].strain >= breaker_tolerance {
+      text = "{part.name} tripped, after carrying more than its {part.rating} W."
+      @parts[id].stopped_by = timeline.record(:tripped, part.name, text, @parts[id].strained_by)
     }
   }
 
@@ -60,6 +100,9 @@ pub fn Plant.spread(edit self, hall: Hall, edit timeline: Timeline) {
       text = "Room {room.name} shut down, with no chiller running."
       @rooms[id].stopped_by =
         timeline.record(:lost_cooling, room.name, text, @stoppages(room.chillers))
+    } else if @rooms[id].strain >= room_tolerance {
+      text = "Room {room.name} overheated and shut down."
+      @rooms[id].stopped_by = timeline.record(:overheated, room.name, text, @rooms[id].strained_by)
     }
   }
 }

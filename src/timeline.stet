@@ -11,6 +11,9 @@ pub type EventKind =
   | broken  // by the gremlin
   | lost_power
   | lost_cooling
+  | tripped
+  | overheated
+  | load_shifted
   | copy_lost
   | copy_cut_off
   | service_down
