@@ -9,7 +9,20 @@ import ./timeline { EventId, Timeline }
 // A connected copy is on the service's main island. One that's cut off still runs, somewhere else.
 pub type Status = connected | cut_off(EventId) | lost(EventId)
 
-pub data Replica { rack: RackId, status: Status = :connected }
+// The event that took a copy away from its service, or none while it's connected.
+pub fn Status.cause(self) -> EventId? {
+  match self {
+    :connected => none
+    :cut_off(event) | :lost(event) => event
+  }
+}
+
+pub data Replica { rack: RackId, status: Status = :connected, rebuilt_by: EventId? = none }
+
+// Reading the copy in `source` to make one in `target`, which takes the place of the one in
+// `replaces`.
+pub data Job { source: RackId, target: RackId, replaces: RackId }
+pub data Rebuild { job: Job, ends: Int, started_by: EventId }
 
 // A copy that a service had to do without, and the event that took it.
 pub data Loss { rack: Text, event: EventId }
@@ -24,6 +37,9 @@ pub data Fleet {
   plan: Deployment,
   replicas: List<Replica>,
   shift: Shift? = none,
+  rebuild: Rebuild? = none,
+  // A half-built copy that was lost in the current minute.
+  setback: Loss? = none,
   outages: List<Outage> = [],
 }
 
@@ -37,11 +53,21 @@ pub fn Fleet.connected_count(self) -> Int { @replicas.count(it => it.status is :
 
 pub fn Fleet.is_up(self) -> Bool { @connected_count() >= @plan.needs }
 
+pub fn Fleet.replica_in(self, rack: RackId) -> edit Replica {
+  @replicas.first_where(it => it.rack == rack) else panic("a Job names racks that have a copy")
+}
+
+// The slots that the service fills in a rack, or has set aside there for a rebuild.
+pub fn Fleet.slots_in(self, rack: RackId) -> Int {
+  is_there = @replicas.any(it => it.rack == rack) or @rebuild?.job.target == rack
+  if is_there { @plan.copy_slots() } else { 0 }
+}
+
 // The copies that aren't connected.
 pub fn Fleet.losses(self, hall: Hall) -> List<Loss> {
-  @replicas.filter_map(replica => match replica.status {
-    :connected => none
-    :cut_off(event) | :lost(event) => Loss { rack: hall.racks[replica.rack].name, event }
+  @replicas.filter_map(replica => Loss {
+    rack: hall.racks[replica.rack].name,
+    event: try replica.status.cause(),
   })
 }
 
@@ -85,6 +111,7 @@ pub fn Fleet.draws(self) -> List<Draw> {
 
 fn Fleet.draw_of(self, replica: Replica) -> Draw {
   var draw = Draw { rack: replica.rack, watts: load.idle_watts(@plan.copy_slots()) }
+  if replica.rebuilt_by is some(event) { draw.causes.push(event) }
   if replica.status is :connected and @is_up() {
     draw.watts += load.work_watts(@plan.service, @connected_count())
     if @shift is some(shift) { draw.causes.push(shift.event) }
@@ -95,10 +122,20 @@ fn Fleet.draw_of(self, replica: Replica) -> Draw {
 
 // Counts the current minute as downtime, unless the service is up.
 pub fn Fleet.log_minute(edit self, hall: Hall, edit timeline: Timeline) {
-  if @is_up() { return }
   now = timeline.now
+  was_down = @outages.last()?.until == now
+  setback = @setback.take()
+  if @is_up() {
+    if was_down {
+      rebuilds = @replicas.filter_map(it => it.rebuilt_by)
+      _ = timeline.record(:service_up, @name(), "{@name()} came back up.", rebuilds)
+    }
+
+    return
+  }
+
   losses = @losses(hall)
-  if @outages.last()?.until != now {
+  if not was_down {
     text = "{@name()} went down, with {@connected_count()} of the {@plan.needs} that it needs."
     _ = timeline.record(:service_down, @name(), text, losses.map(it => it.event))
     @outages.push(Outage { service: @name(), from: now, until: now, losses: [] })
@@ -107,4 +144,5 @@ pub fn Fleet.log_minute(edit self, hall: Hall, edit timeline: Timeline) {
   edit outage = @outages[@outages.size - 1]
   outage.until = now + 1
   for loss in losses { outage.losses.push_unique(loss) }
+  if setback is some(loss) { outage.losses.push(loss) }
 }

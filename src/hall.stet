@@ -50,3 +50,5 @@ pub fn Hall.find_rack(self, name: Str) -> RackId? {
 pub fn Hall.find_part(self, name: Str) -> PartId? {
   PartId(try @parts.find_where(part => part.name == name))
 }
+
+pub fn Hall.rack_ids(self) -> List<RackId> { List.filled_by(@racks.size, i => RackId(i)) }

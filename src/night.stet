@@ -4,6 +4,7 @@ import ./hall { Hall }
 import ./network
 import ./placement { Deployment }
 import ./plant { Plant }
+import ./rebuilding
 import ./sabotage { Strike }
 import ./timeline { Event, Timeline, night_minutes }
 
@@ -22,10 +23,16 @@ pub fn play(hall: Hall, deployments: [Deployment], strikes: [Strike]) -> Outcome
 
     plant.spread(hall, edit timeline)
     reach = network.survey(hall, plant)
-    for edit fleet in fleets { fleet.regroup(hall, plant, reach, edit timeline) }
     for edit fleet in fleets {
+      fleet.regroup(hall, plant, reach, edit timeline)
+      rebuilding.advance(edit fleet, hall, plant, reach, edit timeline)
       fleet.log_minute(hall, edit timeline)
       fleet.shift_load(hall, edit timeline)
+    }
+
+    for i in 0..fleets.size {
+      job = rebuilding.propose(hall, fleets, fleets[i], reach) else continue
+      rebuilding.start(edit fleets[i], hall, job, edit timeline)
     }
 
     plant.bear(hall, fleets.flat_map(fleet => fleet.draws()))

@@ -1,5 +1,5 @@
 import ./fixtures { breaking, place, small_hall }
-import ./hall { PartId, RackId }
+import ./hall { PartId, RackId, Service }
 import ./placement { Needs, Placement }
 import ./sabotage { Failure }
 
@@ -102,4 +102,51 @@ test "a room cools down again once its load has gone" {
   // The room would overheat at minute 10, but the service stops working just before that.
   outcome = shop_night(2, "a c", [Failure { part: "c1" }, Failure { part: "b1", minute: 9 }])
   expect not outcome.events.any(event => event.kind is :overheated)
+}
+
+test "a lost copy is rebuilt from a survivor, which brings the service back" {
+  outcome = shop_night(2, "c d", breaking("b3"))
+  expect outcome.downtime() == 30
+  expect outcome.story() == [
+    "0 The gremlin broke b3. []",
+    "0 shop lost its copy in d. [0]",
+    "0 shop went down, with 1 of the 2 that it needs. [1]",
+    "0 shop began a 30-minute rebuild from c to a. [1]",
+    "30 shop has a new copy in a, in place of the one in d. [3]",
+    "30 shop came back up. [4]",
+  ]
+}
+
+test "nothing is rebuilt without a surviving copy, or without free space" {
+  expect shop_night(2, "a b", breaking("b1")).downtime() == 480
+  expect night_in(cramped_hall(), [place("shop", 2, "a d")], breaking("b1")).downtime() == 480
+}
+
+test "a rebuild that loses its source in its last minute makes no copy" {
+  outcome = shop_night(2, "c d", [Failure { part: "b3" }, Failure { part: "b2", minute: 30 }])
+  expect outcome.downtime() == 480
+  expect outcome.story().has("30 shop's rebuild in a lost its source. [5]")
+}
+
+test "a rebuild that loses its target starts again elsewhere" {
+  outcome = shop_night(2, "c d", [Failure { part: "b3" }, Failure { part: "b1", minute: 20 }])
+  expect outcome.downtime() == 50
+  expect outcome.outages[0].losses.map(it => it.rack) == ["d", "a"]
+}
+
+test "two services don't rebuild into the same free slots" {
+  var hall = cramped_hall()
+  hall.services = [Service { name: "shop", size: 2 }, Service { name: "mail", size: 2 }]
+  hall.racks[RackId(1)].slots = 3
+  outcome = night_in(hall, [place("shop", 2, "a d"), place("mail", 2, "a d")], breaking("b3"))
+  expect outcome.outages.map(it => (it.service, it.until)) == [("shop", 20), ("mail", 480)]
+}
+
+test "a rebuilt copy's load can trip a breaker, and is blamed for it" {
+  var hall = cramped_hall()
+  hall.parts[PartId(1)].rating = 2500
+  outcome = night_in(hall, [place("shop", 2, "a d")], breaking("b3"))
+  expect outcome.outages.map(it => (it.from, it.until)) == [(0, 30), (40, 480)]
+  expect outcome.story()[4] == "30 shop has a new copy in b, in place of the one in d. [3]"
+  expect outcome.story()[6] == "40 b1 tripped, after carrying more than its 2500 W. [4]"
 }

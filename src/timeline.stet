@@ -16,7 +16,11 @@ pub type EventKind =
   | load_shifted
   | copy_lost
   | copy_cut_off
+  | rebuild_started
+  | rebuild_abandoned
+  | rebuilt
   | service_down
+  | service_up
 
 pub EventKind is Json
 
