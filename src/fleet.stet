@@ -79,10 +79,9 @@ pub fn Fleet.regroup(edit self, hall: Hall, plant: Plant, reach: Reach, edit tim
     rack = hall.racks[replica.rack]
     if main is not none and reach[replica.rack] == main {
       replica.status = :connected
-    } else if not plant.runs(rack) and replica.status is not :lost(_) {
+    } else if plant.rack_stoppage(rack) is some(cause) and replica.status is not :lost(_) {
       text = "{service} lost its copy in {rack.name}."
-      causes = plant.rack_stoppages(hall, replica.rack)
-      replica.status = :lost(timeline.record(:copy_lost, service, text, causes))
+      replica.status = :lost(timeline.record(:copy_lost, service, text, [cause]))
     } else if replica.status is :connected {
       text = "{service}'s copy in {rack.name} was cut off."
       causes = network.barriers(hall, plant, rack.switch)

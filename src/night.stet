@@ -1,19 +1,15 @@
 // Plays out a night, a minute at a time.
-import ./fleet { Fleet, Outage }
+import ./fleet { Fleet }
 import ./hall { Hall }
 import ./network
 import ./placement { Deployment }
 import ./plant { Plant }
 import ./rebuilding
+import ./report { Report }
 import ./sabotage { Strike }
-import ./timeline { Event, Timeline, night_minutes }
+import ./timeline { Timeline, night_minutes }
 
-pub data Outcome { events: List<Event>, outages: List<Outage> }
-
-// The minutes that each service was down, added together.
-pub fn Outcome.downtime(self) -> Int { @outages.sum(outage => outage.until - outage.from) }
-
-pub fn play(hall: Hall, deployments: [Deployment], strikes: [Strike]) -> Outcome {
+pub fn play(hall: Hall, deployments: [Deployment], strikes: [Strike]) -> Report {
   var timeline = Timeline(), plant = Plant(hall), fleets = deployments.map(plan => Fleet(plan))
   for minute in 0..night_minutes {
     timeline.now = minute
@@ -39,5 +35,5 @@ pub fn play(hall: Hall, deployments: [Deployment], strikes: [Strike]) -> Outcome
   }
 
   outages = fleets.flat_map(fleet => fleet.outages).sorted_by(outage => outage.from)
-  Outcome { events: timeline.events, outages }
+  report.write(timeline, outages)
 }

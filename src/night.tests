@@ -1,20 +1,23 @@
 import ./fixtures { breaking, place, small_hall }
+import ./fleet { Outage }
 import ./hall { PartId, RackId, Service }
 import ./placement { Needs, Placement }
 import ./sabotage { Failure }
 
-fn night_in(hall: Hall, placements: [Placement], failures: [Failure]) -> Outcome {
+fn night_in(hall: Hall, placements: [Placement], failures: [Failure]) -> Report {
   play(hall, placement.deploy(hall, placements), sabotage.buy(hall, failures, 99))
 }
 
-fn shop_night(needs: Needs, racks: Str, failures: [Failure]) -> Outcome {
+fn shop_night(needs: Needs, racks: Str, failures: [Failure]) -> Report {
   night_in(small_hall(), [place("shop", needs, racks)], failures)
 }
 
-fn Outcome.story(self) -> List<Text> { @events.map(it => "{it.minute} {it.text} {it.causes}") }
+fn Report.story(self) -> List<Text> { @events.map(it => "{it.minute} {it.text} {it.causes}") }
+
+fn Report.outages(self) -> List<Outage> { @explanations.map(it => it.outage) }
 
 test "nothing happens if the gremlin breaks nothing" {
-  expect shop_night(2, "a c d", []) == Outcome { events: [], outages: [] }
+  expect shop_night(2, "a c d", []) == Report { events: [], explanations: [] }
 }
 
 test "a service outlives the loss of a spare copy" {
@@ -22,9 +25,9 @@ test "a service outlives the loss of a spare copy" {
 }
 
 test "copies that share a breaker go down together, from the minute that it breaks" {
-  outcome = shop_night(2, "a b", [Failure { part: "b1", minute: 100 }])
-  expect outcome.downtime() == 380
-  expect outcome.story() == [
+  morning = shop_night(2, "a b", [Failure { part: "b1", minute: 100 }])
+  expect morning.downtime() == 380
+  expect morning.story() == [
     "100 The gremlin broke b1. []",
     "100 shop lost its copy in a. [0]",
     "100 shop lost its copy in b. [0]",
@@ -38,9 +41,9 @@ test "a failure in the night's last minute costs one minute" {
 
 test "copies that run but can't reach each other don't count together" {
   // No island has room for four copies, though all four keep their power and cooling.
-  outcome = shop_night(4, "a b d e", breaking("hub"))
-  expect outcome.downtime() == 480
-  expect outcome.story() == [
+  morning = shop_night(4, "a b d e", breaking("hub"))
+  expect morning.downtime() == 480
+  expect morning.story() == [
     "0 The gremlin broke hub. []",
     "0 s2 lost its power from hub. [0]",
     "0 shop's copy in d was cut off. [1]",
@@ -74,9 +77,9 @@ test "shifted load trips a breaker" {
   // Three copies draw 1,100 W each, and two draw 1,500 W each. That's 500 W too much for b1.
   var hall = cramped_hall()
   hall.parts[PartId(1)].rating = 2500
-  outcome = night_in(hall, [place("shop", 2, "a b d")], breaking("b3"))
-  expect outcome.downtime() == 470
-  expect outcome.story() == [
+  morning = night_in(hall, [place("shop", 2, "a b d")], breaking("b3"))
+  expect morning.downtime() == 470
+  expect morning.story() == [
     "0 The gremlin broke b3. []",
     "0 shop lost its copy in d. [0]",
     "0 shop's work shifted onto a, b, at 1200 W a copy. [1]",
@@ -93,21 +96,21 @@ test "a breaker that's exactly at its limit holds" {
 
 test "a room with too little cooling overheats" {
   // Two copies make 3,000 W, and c2 takes 1,000 W.
-  outcome = shop_night(2, "a c", breaking("c1"))
-  expect outcome.downtime() == 470
-  expect outcome.story().has("10 Room left overheated and shut down. [0]")
+  morning = shop_night(2, "a c", breaking("c1"))
+  expect morning.downtime() == 470
+  expect morning.story().has("10 Room left overheated and shut down. [0]")
 }
 
 test "a room cools down again once its load has gone" {
   // The room would overheat at minute 10, but the service stops working just before that.
-  outcome = shop_night(2, "a c", [Failure { part: "c1" }, Failure { part: "b1", minute: 9 }])
-  expect not outcome.events.any(event => event.kind is :overheated)
+  morning = shop_night(2, "a c", [Failure { part: "c1" }, Failure { part: "b1", minute: 9 }])
+  expect not morning.events.any(event => event.kind is :overheated)
 }
 
 test "a lost copy is rebuilt from a survivor, which brings the service back" {
-  outcome = shop_night(2, "c d", breaking("b3"))
-  expect outcome.downtime() == 30
-  expect outcome.story() == [
+  morning = shop_night(2, "c d", breaking("b3"))
+  expect morning.downtime() == 30
+  expect morning.story() == [
     "0 The gremlin broke b3. []",
     "0 shop lost its copy in d. [0]",
     "0 shop went down, with 1 of the 2 that it needs. [1]",
@@ -123,30 +126,30 @@ test "nothing is rebuilt without a surviving copy, or without free space" {
 }
 
 test "a rebuild that loses its source in its last minute makes no copy" {
-  outcome = shop_night(2, "c d", [Failure { part: "b3" }, Failure { part: "b2", minute: 30 }])
-  expect outcome.downtime() == 480
-  expect outcome.story().has("30 shop's rebuild in a lost its source. [5]")
+  morning = shop_night(2, "c d", [Failure { part: "b3" }, Failure { part: "b2", minute: 30 }])
+  expect morning.downtime() == 480
+  expect morning.story().has("30 shop's rebuild in a lost its source. [5]")
 }
 
 test "a rebuild that loses its target starts again elsewhere" {
-  outcome = shop_night(2, "c d", [Failure { part: "b3" }, Failure { part: "b1", minute: 20 }])
-  expect outcome.downtime() == 50
-  expect outcome.outages[0].losses.map(it => it.rack) == ["d", "a"]
+  morning = shop_night(2, "c d", [Failure { part: "b3" }, Failure { part: "b1", minute: 20 }])
+  expect morning.downtime() == 50
+  expect morning.outages()[0].losses.map(it => it.rack) == ["d", "a"]
 }
 
 test "two services don't rebuild into the same free slots" {
   var hall = cramped_hall()
   hall.services = [Service { name: "shop", size: 2 }, Service { name: "mail", size: 2 }]
   hall.racks[RackId(1)].slots = 3
-  outcome = night_in(hall, [place("shop", 2, "a d"), place("mail", 2, "a d")], breaking("b3"))
-  expect outcome.outages.map(it => (it.service, it.until)) == [("shop", 20), ("mail", 480)]
+  morning = night_in(hall, [place("shop", 2, "a d"), place("mail", 2, "a d")], breaking("b3"))
+  expect morning.outages().map(it => (it.service, it.until)) == [("shop", 20), ("mail", 480)]
 }
 
 test "a rebuilt copy's load can trip a breaker, and is blamed for it" {
   var hall = cramped_hall()
   hall.parts[PartId(1)].rating = 2500
-  outcome = night_in(hall, [place("shop", 2, "a d")], breaking("b3"))
-  expect outcome.outages.map(it => (it.from, it.until)) == [(0, 30), (40, 480)]
-  expect outcome.story()[4] == "30 shop has a new copy in b, in place of the one in d. [3]"
-  expect outcome.story()[6] == "40 b1 tripped, after carrying more than its 2500 W. [4]"
+  morning = night_in(hall, [place("shop", 2, "a d")], breaking("b3"))
+  expect morning.outages().map(it => (it.from, it.until)) == [(0, 30), (40, 480)]
+  expect morning.story()[4] == "30 shop has a new copy in b, in place of the one in d. [3]"
+  expect morning.story()[6] == "40 b1 tripped, after carrying more than its 2500 W. [4]"
 }

@@ -1,5 +1,5 @@
 // The state of the hall's equipment during a night. Nothing is repaired before morning.
-import ./hall { Hall, PartId, Rack, RackId, RoomId }
+import ./hall { Hall, PartId, Rack, RoomId }
 import ./load { Draw }
 import ./timeline { EventId, Timeline }
 
@@ -51,10 +51,9 @@ pub fn Plant.stoppages(self, parts: [PartId]) -> List<EventId> {
   parts.filter_map(part => @parts[part].stopped_by)
 }
 
-// Why a rack can't run. It's empty while the rack has power and cooling.
-pub fn Plant.rack_stoppages(self, hall: Hall, id: RackId) -> List<EventId> {
-  rack = hall.racks[id]
-  [@parts[rack.breaker].stopped_by, @rooms[rack.room].stopped_by].filter_map(event => event)
+// Why a rack can't run, or none while it can. Cooling is beside the point for a rack without power.
+pub fn Plant.rack_stoppage(self, rack: Rack) -> EventId? {
+  @parts[rack.breaker].stopped_by else @rooms[rack.room].stopped_by
 }
 
 pub fn Plant.break_part(edit self, hall: Hall, part: PartId, edit timeline: Timeline) {

@@ -15,8 +15,8 @@ fn stopped_racks(names: Str) -> Text {
   hall = small_hall()
   (plant, _) = after_breaking(hall, names)
   var stopped = List<Text>()
-  for id: RackId, rack in hall.racks {
-    if not plant.rack_stoppages(hall, id).is_empty() { stopped.push(rack.name) }
+  for rack in hall.racks {
+    if plant.rack_stoppage(rack) is not none { stopped.push(rack.name) }
   }
 
   stopped.join(" ")

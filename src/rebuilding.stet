@@ -61,10 +61,9 @@ pub fn advance(edit fleet: Fleet, hall: Hall, plant: Plant, reach: Reach, edit t
     fleet.rebuild = none
   } else if reach[job.target] != reach[job.source] {
     text = "{fleet.name()} lost its half-built copy in {target.name}."
-    causes = if plant.runs(target) {
-      network.barriers(hall, plant, target.switch)
-    } else {
-      plant.rack_stoppages(hall, job.target)
+    causes: List<EventId> = match plant.rack_stoppage(target) {
+      some(cause) => [cause]
+      none => network.barriers(hall, plant, target.switch)
     }
 
     event = timeline.record(:rebuild_abandoned, fleet.name(), text, causes)

@@ -24,6 +24,10 @@ pub type EventKind =
 
 pub EventKind is Json
 
+pub fn EventKind.stops_equipment(self) -> Bool {
+  self is :broken | :lost_power | :lost_cooling | :tripped | :overheated
+}
+
 pub data Event { minute: Minute, kind: EventKind, subject: Text, text: Text, causes: List<EventId> }
 
 // Only the gremlin's failures have no cause, and a cause comes before its effect. So following
@@ -53,4 +57,17 @@ pub fn Timeline.record(
 
   @events.push(Event { minute: @now, kind, subject, text, causes })
   @events.size - 1
+}
+
+// Returns these events and all that led to them, earliest first.
+pub fn Timeline.chain(self, ends: [EventId]) -> List<EventId> {
+  var wanted = Set.of(ends), chain = List<EventId>()
+  for id, event in reverse @events {
+    if wanted.has(id) {
+      chain.insert(0, id)
+      wanted.extend(event.causes)
+    }
+  }
+
+  chain
 }
