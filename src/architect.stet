@@ -13,9 +13,9 @@ pub fn invent(number: HallNumber) -> Hall {
   var rng = random.new(number), parts = List<Part>()
   feeds = buildings.map(building => add(edit parts, Part { name: "{building}-feed", kind: :feed }))
   breakers =
-    add_row(edit parts, edit rng, :breaker, breakers_per_building, feeds, [3000, 3500, 4000])
+    add_row(edit parts, edit rng, :breaker, breakers_per_building, feeds, [2500, 3000, 3500])
   chillers =
-    add_row(edit parts, edit rng, :chiller, rooms_per_building, breakers, [2000, 2500, 3000])
+    add_row(edit parts, edit rng, :chiller, rooms_per_building, breakers, [3000, 3500, 4000])
   switches = add_row(edit parts, edit rng, :switch, rooms_per_building, breakers, [0])
   rooms = invent_rooms(edit rng, chillers)
   Hall {
@@ -25,9 +25,9 @@ pub fn invent(number: HallNumber) -> Hall {
     rooms,
     links: invent_links(edit rng, switches),
     services: [
-      Service { name: "checkout", size: 4 },
-      Service { name: "search", size: 6 },
-      Service { name: "photos", size: 8 },
+      Service { name: "checkout", size: 4, work: 1200 },
+      Service { name: "search", size: 6, work: 1800 },
+      Service { name: "photos", size: 8, work: 2400 },
     ],
   }
 }
@@ -89,7 +89,7 @@ fn invent_racks(
     room: RoomId(i / racks_per_room),
     breaker: power[i],
     switch: network[i],
-    slots: rng.between(4, 7),
+    slots: rng.between(5, 8),
   })
 }
 

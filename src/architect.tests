@@ -1,3 +1,6 @@
+import codec
+import sha256
+
 fn expect_sound(hall: Hall) {
   for id: PartId, part in hall.parts {
     if part.powered_by is some(supply) {
@@ -41,4 +44,11 @@ test "every hall is soundly wired, and has a rack or a room that depends on anot
 
 test "a hall depends on its number alone" {
   expect invent(7) == invent(7) and invent(7).racks != invent(8).racks
+}
+
+// If this fails, games that are already saved would find themselves in different halls.
+test "the halls are the same as in earlier releases" {
+  halls = List.filled_by(100, i => "{invent(1 + i * 100)}").join("\n")
+  expect codec.hex(sha256.sha256(halls))
+    == "46504d1b8f94bdc3295bb0d717c4d4195f19950c9017f795a4ba8a09b39b3b2d"
 }

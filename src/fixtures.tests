@@ -40,7 +40,7 @@ pub fn small_hall() -> Hall {
       Rack { name: "e", room: right, breaker: b4, switch: s3, slots: 4 },
     ],
     links: [Link { a: s1, b: s2 }, Link { a: s2, b: s3 }],
-    services: [Service { name: "shop", size: 4 }],
+    services: [Service { name: "shop", size: 4, work: 2400 }],
   }
 }
 

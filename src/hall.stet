@@ -28,8 +28,9 @@ pub data Rack { name: Text, room: RoomId, breaker: PartId, switch: PartId, slots
 // A cable between two switches.
 pub data Link { a: PartId, b: PartId }
 
-// `size` is the slots that the service would fill if it ran as one piece.
-pub data Service { name: Text, size: Slots }
+// `size` is the slots that the service would fill if it ran as one piece, and `work` is the
+// power that serving its users takes.
+pub data Service { name: Text, size: Slots, work: Watts }
 
 pub const hall_count = 9999
 pub type HallNumber = Int where 1 <= it <= hall_count

@@ -3,7 +3,6 @@ import ./hall { Hall, PartId, RackId, RoomId, Service, Slots, Watts }
 import ./timeline { EventId }
 
 const idle_watts_per_slot = 100
-const work_watts_per_size = 600
 
 // What one copy draws. `causes` says why that's more than it drew there on a calm night, if it is.
 pub data Draw { rack: RackId, watts: Int, causes: List<EventId> = [] }
@@ -14,7 +13,7 @@ pub fn idle_watts(copy_slots: Int) -> Int { copy_slots * idle_watts_per_slot }
 pub fn work_watts(service: Service, serving: Int) -> Int {
   require serving >= 1
 
-  (service.size * work_watts_per_size).ceil_div(serving)
+  service.work.ceil_div(serving)
 }
 
 pub fn on_breaker(hall: Hall, draws: [Draw], breaker: PartId) -> List<Draw> {

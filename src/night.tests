@@ -139,7 +139,10 @@ test "a rebuild that loses its target starts again elsewhere" {
 
 test "two services don't rebuild into the same free slots" {
   var hall = cramped_hall()
-  hall.services = [Service { name: "shop", size: 2 }, Service { name: "mail", size: 2 }]
+  hall.services = [
+    Service { name: "shop", size: 2, work: 1200 },
+    Service { name: "mail", size: 2, work: 1200 },
+  ]
   hall.racks[RackId(1)].slots = 3
   morning = night_in(hall, [place("shop", 2, "a d"), place("mail", 2, "a d")], breaking("b3"))
   expect morning.outages().map(it => (it.service, it.until)) == [("shop", 20), ("mail", 480)]

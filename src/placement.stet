@@ -5,7 +5,7 @@ import ./load { Draw }
 import ./refusal { Refusal }
 
 // The slots that all of the builder's copies may fill.
-pub const slot_allowance = 54
+pub const slot_allowance = 60
 
 pub type Needs = Int where 1 <= it <= 100
 

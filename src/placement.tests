@@ -22,7 +22,7 @@ test "every service is placed once, in different racks that exist" {
 
 test "services share a rack's slots" {
   var hall = small_hall()
-  hall.services.push(Service { name: "mail", size: 2 })
+  hall.services.push(Service { name: "mail", size: 2, work: 1200 })
   expect deploy(hall, [place("shop", 2, "a d"), place("mail", 1, "a d")]).size == 2
   expect deploy(hall, [place("shop", 2, "a e"), place("mail", 1, "a e")]) fails Refusal {
     reason: :rack_full,
@@ -45,7 +45,7 @@ test "a placement that would fail on a calm night is refused" {
   expect deploy(hall, [place("shop", 1, "d e")]) fails Refusal { reason: :room_too_hot, .. }
 }
 
-// Each copy fills 3 slots and has a rack to itself, so this uses the whole allowance.
+// Each copy fills 3 slots and has a rack to itself, which comes to 54.
 fn spread_out() -> List<Placement> {
   [
     place("checkout", 2, "north-a1 north-b1 east-a1 east-b1 west-a1 west-b1"),
@@ -63,6 +63,8 @@ test "every hall has a legal placement" {
 test "the copies have to fit the builder's allowance" {
   var hall = architect.invent(1), placements = spread_out()
   for edit rack in hall.racks { rack.slots = 6 }
-  placements[0].racks.push("north-a2")
+  placements[0].racks.extend(["north-a2", "east-a2"])
+  expect deploy(hall, placements).size == 3
+  placements[0].racks.push("west-a2")
   expect deploy(hall, placements) fails Refusal { reason: :over_slot_allowance, .. }
 }

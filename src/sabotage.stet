@@ -13,7 +13,7 @@ pub data Strike { part: PartId, minute: Minute }
 
 // None is a part that the gremlin can't break.
 pub table price(kind: PartKind) -> Int? {
-  :feed    => 5
+  :feed    => 4
   :breaker => 2
   :chiller => 1
   :switch  => none

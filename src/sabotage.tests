@@ -3,7 +3,7 @@ import ./fixtures { breaking, small_hall }
 test "the gremlin may spend up to the budget, and no more" {
   hall = small_hall()
   expect buy(hall, [], 0).is_empty()
-  for (parts, cost) in [("feed", 5), ("b1", 2), ("c1", 1), ("b1 b2 c2", 5)] {
+  for (parts, cost) in [("feed", 4), ("b1", 2), ("c1", 1), ("b1 b2 c2", 5)] {
     expect buy(hall, breaking(parts), cost).size == parts.words().count()
     expect buy(hall, breaking(parts), cost - 1) fails Refusal { reason: :over_budget, .. }
   }
