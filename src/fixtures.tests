@@ -51,3 +51,12 @@ pub fn place(service: Str, needs: Needs, racks: Str) -> Placement {
 
 // Failures at the night's first minute.
 pub fn breaking(parts: Str) -> List<Failure> { parts.words().map(part => Failure { part }) }
+
+// A placement for an invented hall. Each copy has a rack to itself, and they fill 54 slots.
+pub fn spread_out() -> List<Placement> {
+  [
+    place("checkout", 2, "north-a1 north-b1 east-a1 east-b1 west-a1 west-b1"),
+    place("search", 3, "north-a2 north-b2 east-a2 east-b2 west-a2 west-b2"),
+    place("photos", 4, "north-a3 north-b3 east-a3 east-b3 west-a3 west-b3"),
+  ]
+}

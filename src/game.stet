@@ -1,7 +1,20 @@
 // A game between a builder and a gremlin.
+import error
 import json { Json }
 import ./architect
 import ./hall { Hall, HallNumber }
+import ./night
+import ./placement { Placement }
+import ./report { Report }
+import ./sabotage { Failure }
+
+// What the gremlin may spend on each night.
+pub const budgets: List<Int> = [2, 3, 4]
+
+// The builder wins if the downtime of all the nights comes to no more than this many minutes.
+pub const downtime_allowance = 1200
+
+pub type NightNumber = Int where 1 <= it <= budgets.size
 
 pub type Side = builder | gremlin
 pub Side is Json
@@ -13,7 +26,16 @@ pub type Seat = open(Text) | taken(Player) | left
 
 pub fn Seat.is_held_by(self, member: Str) -> Bool { self is :taken(player) and player.id == member }
 
-pub data Game { builder: Seat, gremlin: Seat, hall_number: HallNumber }
+pub data PlayedNight { placements: List<Placement>, failures: List<Failure>, report: Report }
+
+pub data Game {
+  builder: Seat,
+  gremlin: Seat,
+  hall_number: HallNumber,
+  nights: List<PlayedNight> = [],
+  // The builder's move for the coming night, once they've made it.
+  placed: List<Placement>? = none,
+}
 
 pub fn Game.hall(self) -> Hall { architect.invent(@hall_number) }
 
@@ -42,4 +64,57 @@ pub fn Game.take_open_seat(edit self, player: Player) {
 pub fn Game.leave(edit self, member: Str) {
   if @builder.is_held_by(member) { @builder = :left }
   if @gremlin.is_held_by(member) { @gremlin = :left }
+}
+
+pub fn Game.downtime(self) -> Int { @nights.sum(played => played.report.downtime()) }
+
+// Whoever leaves before the last night has been played loses.
+pub fn Game.winner(self) -> Side? {
+  if @nights.size >= budgets.size {
+    if @downtime() <= downtime_allowance { :builder } else { :gremlin }
+  } else if @builder is :left {
+    :gremlin
+  } else if @gremlin is :left {
+    :builder
+  } else {
+    none
+  }
+}
+
+// Who has to move, or none once the game is over.
+pub fn Game.turn(self) -> Side? {
+  if @winner() is not none { none } else if @placed is none { :builder } else { :gremlin }
+}
+
+// A move names its night, so that one that's sent twice can't be played again on the next.
+fn Game.check_turn(self, member: Str, side: Side, number: NightNumber) {
+  seat = if side is :builder { @builder } else { @gremlin }
+  if not seat.is_held_by(member) {
+    fail error.forbidden("Only the {side} can do that.", code: "wrong_side")
+  }
+
+  turn = @turn() else fail error.conflict("The game is over.", code: "game_over")
+  if turn != side or number != @nights.size + 1 {
+    fail error.conflict("It's the {turn}'s turn, on night {@nights.size + 1}.", code: "out_of_turn")
+  }
+}
+
+pub fn Game.place(edit self, member: Str, number: NightNumber, placements: [Placement]) {
+  @check_turn(member, :builder, number)
+  _ = placement.deploy(@hall(), placements)
+  @placed = copy placements
+}
+
+// Makes the gremlin's move, and plays the night.
+pub fn Game.sabotage(edit self, member: Str, number: NightNumber, failures: [Failure]) {
+  @check_turn(member, :gremlin, number)
+  hall = @hall()
+  strikes = sabotage.buy(hall, failures, budgets[number - 1])
+  placements = @placed else panic("the gremlin moves after the builder")
+  deployments = placement.deploy(hall, placements) catch _ {
+    panic("it was legal when it was made")
+  }
+
+  @nights.push(PlayedNight { placements, failures, report: night.play(hall, deployments, strikes) })
+  @placed = none
 }

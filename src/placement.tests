@@ -1,5 +1,5 @@
 import ./architect
-import ./fixtures { place, small_hall }
+import ./fixtures { place, small_hall, spread_out }
 
 test "a copy is smaller when more of them are needed" {
   for (needs, slots) in [(1, 5), (2, 3), (3, 3), (4, 2)] {
@@ -43,15 +43,6 @@ test "a placement that would fail on a calm night is refused" {
   hall.racks[RackId(4)].slots = 6
   expect deploy(hall, [place("shop", 2, "d e")]).size == 1  // Exactly at the limit.
   expect deploy(hall, [place("shop", 1, "d e")]) fails Refusal { reason: :room_too_hot, .. }
-}
-
-// Each copy fills 3 slots and has a rack to itself, which comes to 54.
-fn spread_out() -> List<Placement> {
-  [
-    place("checkout", 2, "north-a1 north-b1 east-a1 east-b1 west-a1 west-b1"),
-    place("search", 3, "north-a2 north-b2 east-a2 east-b2 west-a2 west-b2"),
-    place("photos", 4, "north-a3 north-b3 east-a3 east-b3 west-a3 west-b3"),
-  ]
 }
 
 test "every hall has a legal placement" {

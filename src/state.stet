@@ -41,6 +41,19 @@ pub fn State.game_for(self, member: Str, id: Str) -> Game {
   game
 }
 
+// Changes one of the member's games, and returns it as it now is.
+pub fn State.change_game<E>(
+  edit self,
+  member: Str,
+  id: Str,
+  change: fn(edit Game) fails E,
+) -> Game {
+  var game = @game_for(member, id)
+  change(edit game)
+  @games.put(id, game)
+  game
+}
+
 // One page of the member's games with their ids, newest first.
 pub fn State.games_of(self, member: Str, cursor: Str, limit: Int) -> store.Page<(Text, Game)> {
   @games
@@ -97,11 +110,13 @@ pub State is saved_state.Stored {
 fn may_change(member: Str, before: Game?, after: Game?) -> Bool {
   match (before, after) {
     (none, none) => true
-    (none, some(game)) => is_alone_in(member, game)
+    (none, some(game)) =>
+      is_alone_in(member, game) and game.nights.is_empty() and game.placed is none
     (some(game), none) => is_alone_in(member, game)
     (some(was), some(now)) => was.hall_number == now.hall_number
       and may_change_seat(member, was.builder, now.builder)
       and may_change_seat(member, was.gremlin, now.gremlin)
+      and may_change_moves(member, was, now)
   }
 }
 
@@ -116,4 +131,20 @@ fn may_change_seat(member: Str, before: Seat, after: Seat) -> Bool {
   before == after
     or (before is :open(_) and after.is_held_by(member))
     or (before.is_held_by(member) and after is :left)
+}
+
+// Moves are only ever added, one at a time, by the player whose move it is.
+fn may_change_moves(member: Str, before: Game, after: Game) -> Bool {
+  played = before.nights.size
+  if after.nights.size == played {
+    after.nights == before.nights
+      and (after.placed == before.placed
+        or (before.placed is none and before.builder.is_held_by(member)))
+  } else {
+    after.nights.size == played + 1
+      and after.nights[..played] == before.nights
+      and before.placed == after.nights[played].placements
+      and after.placed is none
+      and before.gremlin.is_held_by(member)
+  }
 }

@@ -1,5 +1,6 @@
 // These tests break each rule in `State.rules` on purpose. The routes never do, so nothing else
 // would notice if a rule were weakened or removed.
+import ./fixtures { breaking, spread_out }
 import ./game { Player, Seat }
 
 fn seat(id: Str) -> Seat { :taken(Player { id, name: id }) }
@@ -45,6 +46,44 @@ test "a game's hall never changes" {
   game = game_between("ann", "bo")
   moved = Game { ..game, hall_number: 2 }
   expect not is_allowed(game, "ann", state => state.games.put("g", moved))
+}
+
+fn after_placing(take game: Game) -> Game {
+  game.place("ann", game.nights.size + 1, spread_out())
+  game
+}
+
+fn after_sabotage(take game: Game) -> Game {
+  game.sabotage("bo", game.nights.size + 1, breaking("north-breaker-1"))
+  game
+}
+
+fn may_replace(member: Str, before: Game, after: Game) -> Bool {
+  is_allowed(before, member, state => state.games.put("g", after))
+}
+
+test "only the builder places, and only the gremlin plays the night" {
+  fresh = game_between("ann", "bo")
+  placed = after_placing(fresh)
+  played = after_sabotage(placed)
+  expect may_replace("ann", fresh, placed) and not may_replace("bo", fresh, placed)
+  expect may_replace("bo", placed, played) and not may_replace("ann", placed, played)
+  expect not may_replace("bo", fresh, played)
+  expect not may_replace("bo", placed, after_placing(played))
+}
+
+test "a move is never taken back or rewritten" {
+  fresh = game_between("ann", "bo")
+  placed = after_placing(fresh)
+  played = after_sabotage(placed)
+  var rewritten = copy played
+  rewritten.nights[0].failures.clear()
+  for member in ["ann", "bo"] {
+    expect not may_replace(member, placed, fresh) and not may_replace(member, played, placed)
+    expect not may_replace(member, placed, Game { ..placed, placed: some([]) })
+    expect not may_replace(member, played, rewritten)
+    expect not may_replace(member, after_placing(played), after_sabotage(after_placing(rewritten)))
+  }
 }
 
 test "a member has at most 200 games" {
