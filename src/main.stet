@@ -12,11 +12,13 @@ import server/members
 import server/saved_state
 import ./accounts
 import ./lobby
+import ./moves
 import ./state { database }
 
 fn add_routes(edit router: http.Router<Text>) {
   accounts.add_routes(edit router)
   lobby.add_routes(edit router)
+  moves.add_routes(edit router)
   router.health("/healthz", () => true)
 }
 

@@ -5,6 +5,7 @@ import server/access_test { Customer }
 import server/request_search
 import server/scenarios { Reply, TestClient, anonymous, as_user, day, kill, start, wait }
 import server/two_worlds
+import ./fixtures { breaking, spread_out }
 
 with scenarios
 
@@ -56,7 +57,7 @@ fn accept(guest: TestClient, game: Reply) -> Reply {
 
 // Returns the game's path.
 fn start_duel(builder: TestClient, gremlin: TestClient) -> Text {
-  game = builder.post("/games", `{"side":"builder"}`)
+  game = builder.post("/games", `{"side":"builder","hall":1}`)
   expect accept(gremlin, game).status() == 200
   "/games/{game.text_at("id")}"
 }
@@ -111,6 +112,109 @@ test "a game that one player leaves stays for the other, and takes its invitatio
   })
 }
 
+fn place(builder: TestClient, game: Str, night: Int) -> Reply {
+  body = json.object().put("services", spread_out()).finish()
+  builder.post("{game}/nights/{night}/placement", body)
+}
+
+fn break_parts(gremlin: TestClient, game: Str, night: Int, parts: Str) -> Reply {
+  body = json.object().put("failures", breaking(parts)).finish()
+  gremlin.post("{game}/nights/{night}/failures", body)
+}
+
+test "two players play a whole game" {
+  with_server(() => {
+    (ann, bo) = (sign_up("ann"), sign_up("bo"))
+    game = start_duel(ann, bo)
+    expect bo.get("{game}/nights/1").status() == 404
+    for night in 1..=2 {
+      expect place(ann, game, night).status() == 201
+      plan = bo.get("{game}/nights/{night}")
+      expect plan.text_at("services.0.racks.0") == "north-a1" and plan.json_at("report") == "null"
+      expect bo.get(game).text_at("turn") == "gremlin"
+      expect break_parts(bo, game, night, "").int_at("report.downtime") == 0
+    }
+
+    expect place(ann, game, 3).status() == 201
+    morning = break_parts(bo, game, 3, "north-feed")
+
+    // Search is back after one 30-minute rebuild. Photos runs out of space one copy short.
+    expect morning.int_at("report.downtime") == 30 + 480
+    expect morning.text_at("report.outages.0.chain.0.text") == "The gremlin broke north-feed."
+    expect morning.text_at("report.outages.0.shared_dependencies.0.name") == "north-feed"
+    expect ann.get("{game}/nights/3").body == morning.body
+
+    ended = ann.get(game)
+    expect ended.text_at("winner") == "builder" and ended.json_at("turn") == "null"
+    expect ended.int_at("downtime") == morning.int_at("report.downtime")
+    expect place(ann, game, 3).text_at("error") == "game_over"
+    expect place(ann, game, 4).status() == 404
+  })
+}
+
+test "a move that's refused says why, and changes nothing" {
+  with_server(() => {
+    (ann, bo, cy) = (sign_up("ann"), sign_up("bo"), sign_up("cy"))
+    game = start_duel(ann, bo)
+    expect place(cy, game, 1).status() == 404
+    expect place(bo, game, 1).text_at("error") == "wrong_side"
+    expect break_parts(bo, game, 1, "").text_at("message") == "It's the builder's turn, on night 1."
+    expect ann.post("{game}/nights/1/placement", `{"services":[]}`).status() == 422
+    expect place(ann, game, 1).status() == 201
+
+    dear = break_parts(bo, game, 1, "north-feed")
+    expect dear.status() == 422
+    expect dear.body == `{"error":"over_budget","message":"That costs 4, and you have 2."}`
+    late = `{"failures":[{"part":"north-chiller-1","minute":480}]}`
+    expect bo.post("{game}/nights/1/failures", late).status() == 400
+    expect bo.get(game).int_at("nights_played") == 0 and cy.get("{game}/nights/1").status() == 404
+  })
+}
+
+test "when a move is sent twice at once, it's played once" {
+  with_server(() => {
+    (ann, bo) = (sign_up("ann"), sign_up("bo"))
+    game = start_duel(ann, bo)
+    expect place(ann, game, 1).status() == 201
+    replies = simulate(only: [], () => tasks.map_index(3, i => match i {
+      0 => break_parts(bo, game, 1, "north-breaker-1")
+      1 => place(ann, game, 2)
+      else => break_parts(bo, game, 1, "east-breaker-1")
+    }))
+
+    expect [replies[0].status(), replies[2].status()].sorted() == [201, 409]
+    expect ann.get("{game}/nights/1").body
+      == replies[if replies[0].status() == 201 { 0 } else { 2 }].body
+    expect ann.get(game).int_at("nights_played") == 1
+  })
+}
+
+// This runs many times, with a crash, a power loss or a disk fault at each write in turn.
+test "whatever fails, an acknowledged night is kept, and a retry doesn't play another" {
+  with_server(() => {
+    (ann, bo) = (sign_up("ann"), sign_up("bo"))
+    game = start_duel(ann, bo)
+    expect place(ann, game, 1).status() == 201
+    careful_bo = bo.with_header("idempotency-key", "night-1")
+    reply = simulate(() => break_parts(careful_bo, game, 1, "north-breaker-1"))
+    if reply.end is :status(201) { expect ann.get("{game}/nights/1").body == reply.body }
+
+    retry = break_parts(careful_bo, game, 1, "north-breaker-1")
+    expect retry.status() == 201 and ann.get("{game}/nights/1").body == retry.body
+    expect ann.get(game).int_at("nights_played") == 1
+  })
+}
+
+test "deleting an account forfeits its games" {
+  with_server(() => {
+    (ann, bo) = (sign_up("ann"), sign_up("bo"))
+    game = start_duel(ann, bo)
+    expect ann.delete("/me").status() == 204
+    wait(1h)
+    expect bo.get(game).text_at("winner") == "gremlin" and not bo.get(game).contains("ann")
+  })
+}
+
 // Whoever has the invitation is meant to find the game by it.
 test "nobody else can tell that Ann has a game" {
   two_worlds.run(
@@ -130,7 +234,9 @@ test "nobody else can tell that Ann has a game" {
 // A customer is the two players of a game.
 fn set_up_customer(name: Str) -> Customer {
   (builder, gremlin, spare) = (sign_up(name), sign_up("{name}2"), log_in(name))
-  _ = start_duel(builder, gremlin)
+  game = start_duel(builder, gremlin)
+  expect place(builder, game, 1).status() == 201
+  expect break_parts(gremlin, game, 1, "north-breaker-1").status() == 201
   Customer {
     people: [builder, gremlin],
     leavers: [(spare, spare.new_request("POST", "/logout", ""))],

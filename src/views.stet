@@ -1,8 +1,22 @@
 // What players are sent. These have their own types, so that a stored field isn't sent by accident.
 import json { Json }
-import ./game { Game, Seat }
+import ./game { Game, Seat, Side, budgets, downtime_allowance }
+import ./placement { slot_allowance }
 
-pub data GameView { id: Text, hall: Int, builder: Text?, gremlin: Text?, invitation: Text? }
+pub data GameView {
+  id: Text,
+  hall: Int,
+  builder: Text?,
+  gremlin: Text?,
+  invitation: Text?,
+  turn: Side?,
+  winner: Side?,
+  nights_played: Int,
+  budgets: List<Int>,
+  slot_allowance: Int,
+  downtime: Int,
+  downtime_allowance: Int,
+}
 
 pub GameView is Json { writes_null = true }
 
@@ -13,6 +27,13 @@ pub fn of_game(id: Str, game: Game) -> GameView {
     builder: player_name(game.builder),
     gremlin: player_name(game.gremlin),
     invitation: game.invitation(),
+    turn: game.turn(),
+    winner: game.winner(),
+    nights_played: game.nights.size,
+    budgets,
+    slot_allowance,
+    downtime: game.downtime(),
+    downtime_allowance,
   }
 }
 
