@@ -83,7 +83,7 @@ pub fn Fleet.regroup(edit self, hall: Hall, plant: Plant, reach: Reach, edit tim
       text = "{service} lost its copy in {rack.name}."
       replica.status = :lost(timeline.record(:copy_lost, service, text, [cause]))
     } else if replica.status is :connected {
-      text = "{service}'s copy in {rack.name} was cut off."
+      text = "{service} lost touch with its copy in {rack.name}."
       causes = network.barriers(hall, plant, rack.switch)
       replica.status = :cut_off(timeline.record(:copy_cut_off, service, text, causes))
     }
@@ -98,7 +98,7 @@ pub fn Fleet.shift_load(edit self, hall: Hall, edit timeline: Timeline) {
   } else if @shift?.racks != racks {
     names = racks.map(rack => hall.racks[rack].name).join(", ")
     watts = load.work_watts(@plan.service, racks.size)
-    text = "{@name()}'s work shifted onto {names}, at {watts} W a copy."
+    text = "{@name()} shifted its work onto {names}, at {watts} W a copy."
     event = timeline.record(:load_shifted, @name(), text, @losses(hall).map(it => it.event))
     @shift = Shift { racks, event }
   }

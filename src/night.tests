@@ -46,8 +46,8 @@ test "copies that run but can't reach each other don't count together" {
   expect morning.story() == [
     "0 The gremlin broke hub. []",
     "0 s2 lost its power from hub. [0]",
-    "0 shop's copy in d was cut off. [1]",
-    "0 shop's copy in e was cut off. [1]",
+    "0 shop lost touch with its copy in d. [1]",
+    "0 shop lost touch with its copy in e. [1]",
     "0 shop went down, with 2 of the 4 that it needs. [2, 3]",
   ]
 }
@@ -82,7 +82,7 @@ test "shifted load trips a breaker" {
   expect morning.story() == [
     "0 The gremlin broke b3. []",
     "0 shop lost its copy in d. [0]",
-    "0 shop's work shifted onto a, b, at 1200 W a copy. [1]",
+    "0 shop shifted its work onto a, b, at 1200 W a copy. [1]",
     "10 b1 tripped, after carrying more than its 2500 W. [2]",
     "10 shop lost its copy in a. [3]",
     "10 shop lost its copy in b. [3]",
@@ -128,7 +128,7 @@ test "nothing is rebuilt without a surviving copy, or without free space" {
 test "a rebuild that loses its source in its last minute makes no copy" {
   morning = shop_night(2, "c d", [Failure { part: "b3" }, Failure { part: "b2", minute: 30 }])
   expect morning.downtime() == 480
-  expect morning.story().has("30 shop's rebuild in a lost its source. [5]")
+  expect morning.story().has("30 shop lost the source of its rebuild in a. [5]")
 }
 
 test "a rebuild that loses its target starts again elsewhere" {

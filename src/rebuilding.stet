@@ -56,7 +56,7 @@ pub fn advance(edit fleet: Fleet, hall: Hall, plant: Plant, reach: Reach, edit t
   Rebuild { job, ends, started_by } = fleet.rebuild else return
   target = hall.racks[job.target]
   if fleet.replica_in(job.source).status.cause() is some(cause) {
-    text = "{fleet.name()}'s rebuild in {target.name} lost its source."
+    text = "{fleet.name()} lost the source of its rebuild in {target.name}."
     _ = timeline.record(:rebuild_abandoned, fleet.name(), text, [cause])
     fleet.rebuild = none
   } else if reach[job.target] != reach[job.source] {
