@@ -1,7 +1,12 @@
+import random { Rng }
+import ./architect
+import ./model
+import ./timeline { EventKind }
 import ./fixtures { breaking, place, small_hall }
 import ./fleet { Outage }
 import ./hall { PartId, RackId, Service }
 import ./placement { Needs, Placement }
+import ./report { Explanation }
 import ./sabotage { Failure }
 
 fn night_in(hall: Hall, placements: [Placement], failures: [Failure]) -> Report {
@@ -155,4 +160,79 @@ test "a rebuilt copy's load can trip a breaker, and is blamed for it" {
   expect morning.outages().map(it => (it.from, it.until)) == [(0, 30), (40, 480)]
   expect morning.story()[4] == "30 shop has a new copy in b, in place of the one in d. [3]"
   expect morning.story()[6] == "40 b1 tripped, after carrying more than its 2500 W. [4]"
+}
+
+fn any_placements(hall: Hall, edit rng: Rng) -> List<Placement> {
+  loop {
+    placements = hall.services.map(service => {
+      needs = rng.between(1, 6)
+      racks = rng.sample(hall.racks, rng.between(needs, needs + 4)).map(rack => rack.name)
+      Placement { service: service.name, needs, racks }
+    })
+
+    _ = placement.deploy(hall, placements) catch _ { continue }
+    return placements
+  }
+}
+
+// More than any budget buys, at minutes that often fall in a rebuild or on its last minute.
+fn any_failures(hall: Hall, edit rng: Rng) -> List<Failure> {
+  parts = rng.sample(hall.parts.filter(part => part.kind is not :switch), rng.between(1, 4))
+  parts.map(part => Failure {
+    part: part.name,
+    minute: if rng.chance(0.8) { 10 * rng.below(6) } else { rng.below(480) },
+  })
+}
+
+fn Report.minutes_down(self, service: Str) -> List<Int> {
+  outages = @outages().filter(it => it.service == service)
+  outages.flat_map(it => List.filled_by(it.until - it.from, i => it.from + i))
+}
+
+fn expect_explained(morning: Report, failures: [Failure]) {
+  for Explanation { outage, dependencies, chain } in morning.explanations {
+    expect not outage.losses.is_empty() and outage.losses.all(loss => chain.has(loss.event))
+    for id in chain {
+      event = morning.events[id]
+      expect event.causes.all(
+        cause => chain.has(cause) and morning.events[cause].minute <= event.minute
+      )
+      if event.causes.is_empty() {
+        expect failures.has(Failure { part: event.subject, minute: event.minute })
+      }
+    }
+
+    expect dependencies.flat_map(it => it.racks).sorted()
+      == outage.losses.map(it => it.rack).sorted()
+    for it in dependencies {
+      expect chain.any(id => morning.events[id].subject == it.name)
+    }
+  }
+}
+
+// Plays a made-up night, and checks it against the model.
+fn check_night(seed: Int) -> Report {
+  var rng = random.new(seed)
+  hall = architect.invent(rng.between(1, 9999))
+  (placements, failures) = (any_placements(hall, edit rng), any_failures(hall, edit rng))
+  expect night_in(hall, placements, []).events.is_empty()
+
+  morning = night_in(hall, placements, failures)
+  expected = model.minutes_down(hall, placements, failures)
+  expect hall.services.map(service => morning.minutes_down(service.name)) == expected
+  expect morning.downtime() == expected.sum(minutes => minutes.size)
+  expect_explained(morning, failures)
+  morning
+}
+
+test "a night agrees with the model, and explains its outages" (seed: Int) { _ = check_night(seed) }
+
+test "so do enough nights to have every kind of event" {
+  set_time_limit(120s)
+  var seen = Set<Text>()
+  for seed in 0..500 {
+    seen.extend(check_night(seed).events.map(event => event.kind.name))
+  }
+
+  expect seen.size == EventKind.all.size
 }
