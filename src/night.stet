@@ -10,6 +10,8 @@ import ./sabotage { Strike }
 import ./timeline { Timeline, night_minutes }
 
 pub fn play(hall: Hall, deployments: [Deployment], strikes: [Strike]) -> Report {
+  claim every explanation in result.explanations { report.leads_back(result.events, explanation) }
+
   var timeline = Timeline(), plant = Plant(hall), fleets = deployments.map(plan => Fleet(plan))
   for minute in 0..night_minutes {
     timeline.now = minute

@@ -19,9 +19,18 @@ pub data Deployment { service: Service, needs: Needs, racks: List<RackId> }
 // Any `needs` copies have to hold the whole service between them, and each has a slot of overhead.
 pub fn Deployment.copy_slots(self) -> Int { @service.size.ceil_div(@needs) + 1 }
 
+spec fn fits(hall: Hall, deployments: [Deployment]) -> Bool {
+  deployments.sum(it => it.racks.size * it.copy_slots()) <= slot_allowance
+    and every i, rack in hall.racks {
+      deployments.sum(it => if it.racks.has(RackId(i)) { it.copy_slots() } else { 0 }) <= rack.slots
+    }
+}
+
 // Returns a deployment for each of the hall's services, in the hall's order, or fails with a
 // Refusal.
 pub fn deploy(hall: Hall, placements: [Placement]) -> List<Deployment> {
+  claim if succeeds { fits(hall, result) }
+
   for placement in placements {
     if not hall.services.any(service => service.name == placement.service) {
       fail Refusal { reason: :unknown_name, message: "There is no service {placement.service}." }

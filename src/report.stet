@@ -1,6 +1,6 @@
 // The morning's report, which traces each outage back to the gremlin's failures.
 import ./fleet { Loss, Outage }
-import ./timeline { Event, EventId, Timeline }
+import ./timeline { Event, EventId, Timeline, chain_leads_back, is_chain }
 
 // A part or a room, and the copies that were lost because it stopped.
 pub data Dependency { name: Text, racks: List<Text> }
@@ -18,12 +18,30 @@ pub data Report { events: List<Event>, explanations: List<Explanation> }
 // The minutes that each service was down, added together.
 pub fn Report.downtime(self) -> Int { @explanations.sum(it => it.outage.until - it.outage.from) }
 
+// The chain has each of the outage's losses, every cause of each event in it, and a failure that
+// the gremlin chose.
+pub spec fn leads_back(events: [Event], explanation: Explanation) -> Bool {
+  chain = explanation.chain
+  is_chain(events, chain)
+    and (every loss in explanation.outage.losses { chain.has(loss.event) })
+    and any root in chain { events[root].kind is :broken }
+}
+
 pub fn write(timeline: Timeline, outages: [Outage]) -> Report {
+  claim result.explanations.size == outages.size
+  claim every i, it in result.explanations {
+    it.outage == outages[i] and leads_back(result.events, it)
+  }
+
   Report { events: timeline.events, explanations: outages.map(outage => explain(timeline, outage)) }
 }
 
 fn explain(timeline: Timeline, outage: Outage) -> Explanation {
+  require not outage.losses.is_empty()
+  claim result.outage == outage and leads_back(timeline.events, result)
+
   chain = timeline.chain(outage.losses.map(loss => loss.event))
+  proof chain_leads_back(timeline.events, chain, outage.losses[0].event)
   Explanation { outage, dependencies: find_dependencies(timeline, outage.losses, chain), chain }
 }
 

@@ -19,8 +19,21 @@ pub table price(kind: PartKind) -> Int? {
   :switch  => none
 }
 
+spec fn price_in(hall: Hall, strike: Strike) -> Int {
+  if hall.parts.get(Int(strike.part)) is some(part) { price(part.kind) else 0 } else { 0 }
+}
+
 // Returns a strike for each failure, or fails with a Refusal.
 pub fn buy(hall: Hall, failures: [Failure], budget: Int) -> List<Strike> {
+  claim if succeeds { result.sum(strike => price_in(hall, strike)) <= budget }
+  claim if succeeds {
+    result.size == failures.size and every i, strike in result {
+      hall.parts[strike.part].name == failures[i].part
+        and hall.parts[strike.part].kind is :feed | :breaker | :chiller
+        and strike.minute == failures[i].minute
+    }
+  }
+
   var strikes = List<Strike>(), spent = 0
   for failure in failures {
     name = failure.part

@@ -59,10 +59,38 @@ pub fn Timeline.record(
   @events.size - 1
 }
 
+// A chain has every cause of each of its events.
+pub spec fn is_chain(events: [Event], chain: [EventId]) -> Bool {
+  every id in chain {
+    id < events.size and every cause in events[id].causes { chain.has(cause) }
+  }
+}
+
+// So a chain that has any event has one of the gremlin's failures.
+pub proof fn chain_leads_back(events: [Event], chain: [EventId], id: EventId) {
+  require is_explained(events), is_chain(events, chain), chain.has(id)
+  claim any root in chain { events[root].kind is :broken }
+  decreases id
+
+  if events[id].causes.first() is some(cause) { chain_leads_back(events, chain, cause) }
+}
+
 // Returns these events and all that led to them, earliest first.
 pub fn Timeline.chain(self, ends: [EventId]) -> List<EventId> {
+  require ends.all(end => end < @events.size)
+  claim is_chain(@events, result) and every end in ends { result.has(end) }
+
   var wanted = Set.of(ends), chain = List<EventId>()
   for id, event in reverse @events {
+    invariant every other: EventId {
+      chain.has(other) == (wanted.has(other) and id <= other < @events.size)
+    }
+
+    invariant every end in ends { wanted.has(end) }
+    invariant every done in chain {
+      every cause in @events[done].causes { wanted.has(cause) }
+    }
+
     if wanted.has(id) {
       chain.insert(0, id)
       wanted.extend(event.causes)
