@@ -73,9 +73,22 @@ pub fn Fleet.losses(self, hall: Hall) -> List<Loss> {
 
 // Brings each copy's status up to date with the equipment.
 pub fn Fleet.regroup(edit self, hall: Hall, plant: Plant, reach: Reach, edit timeline: Timeline) {
+  // The copies that count are all reachable, and on one island.
+  claim every a in @replicas {
+    every b in @replicas {
+      if a.status is :connected and b.status is :connected {
+        reach[a.rack] is not none and reach[a.rack] == reach[b.rack]
+      }
+    }
+  }
+
   main = network.main_island(reach, @replicas.map(it => it.rack))
   service = @plan.service.name
-  for edit replica in @replicas {
+  for done, edit replica in @replicas {
+    invariant every i in 0..done {
+      if @replicas[i].status is :connected { main is not none and reach[@replicas[i].rack] == main }
+    }
+
     rack = hall.racks[replica.rack]
     if main is not none and reach[replica.rack] == main {
       replica.status = :connected
@@ -119,8 +132,13 @@ fn Fleet.draw_of(self, replica: Replica) -> Draw {
   draw
 }
 
+spec fn total_minutes(outages: [Outage]) -> Int { outages.sum(it => it.until - it.from) }
+
 // Counts the current minute as downtime, unless the service is up.
 pub fn Fleet.log_minute(edit self, hall: Hall, edit timeline: Timeline) {
+  spec has_enough = (old @replicas).count(it => it.status is :connected) >= old @plan.needs
+  claim total_minutes(@outages) == total_minutes(old @outages) + if has_enough { 0 } else { 1 }
+
   now = timeline.now
   was_down = @outages.last()?.until == now
   setback = @setback.take()

@@ -1,5 +1,5 @@
 // Which racks can reach each other.
-import ./hall { Hall, PartId, RackId }
+import ./hall { Hall, PartId, RackId, RoomId }
 import ./plant { Plant }
 import ./timeline { EventId }
 
@@ -9,7 +9,41 @@ pub type Island = PartId
 // Each rack's island, or none if the rack lacks power, cooling or a working switch.
 pub type Reach = SideTable<RackId, Island?>
 
+// `side` marks some of the parts. It's sealed if no link between working switches crosses its edge.
+pub spec fn is_sealed(hall: Hall, plant: Plant, side: Set<PartId>) -> Bool {
+  every link in hall.links {
+    if is_working(plant, link.a) and is_working(plant, link.b) {
+      side.has(link.a) == side.has(link.b)
+    }
+  }
+}
+
+spec fn is_working(plant: Plant, part: PartId) -> Bool {
+  plant.parts.items.get(Int(part)) is some(condition) and condition.stopped_by is none
+}
+
+spec fn is_cooled(plant: Plant, room: RoomId) -> Bool {
+  plant.rooms.items.get(Int(room)) is some(condition) and condition.stopped_by is none
+}
+
 pub fn survey(hall: Hall, plant: Plant) -> Reach {
+  claim result.items.size == hall.racks.size
+  claim every i, rack in hall.racks {
+    (result.items[i] is not none)
+      == (is_working(plant, rack.breaker)
+        and is_cooled(plant, rack.room)
+        and is_working(plant, rack.switch))
+  }
+
+  // However the network is split, a rack is on the same side as its island.
+  claim every side: Set<PartId> {
+    if is_sealed(hall, plant, side) {
+      every i, rack in hall.racks {
+        if result.items[i] is some(island) { side.has(island) == side.has(rack.switch) }
+      }
+    }
+  }
+
   islands = find_islands(hall, plant)
   Reach.filled_by(hall.racks, rack => {
     if plant.runs(rack) and plant.works(rack.switch) { islands[rack.switch] } else { none }
@@ -20,6 +54,12 @@ pub fn survey(hall: Hall, plant: Plant) -> Reach {
 fn find_islands(hall: Hall, plant: Plant) -> SideTable<PartId, Island> {
   var islands = SideTable<PartId, Island> { items: List.filled_by(hall.parts.size, i => PartId(i)) }
   loop {
+    invariant every side: Set<PartId> {
+      if is_sealed(hall, plant, side) {
+        every i, island in islands.items { side.has(island) == side.has(PartId(i)) }
+      }
+    }
+
     link = hall.links.first_where(it => {
       plant.works(it.a) and plant.works(it.b) and islands[it.a] != islands[it.b]
     }) else return islands
@@ -46,6 +86,13 @@ pub fn barriers(hall: Hall, plant: Plant, switch: PartId) -> List<EventId> {
 // The island that has the most of these racks. In a tie, it's the one with the hall's earliest
 // rack.
 pub fn main_island(reach: Reach, racks: [RackId]) -> Island? {
+  claim every rack in racks {
+    if reach[rack] is not none {
+      result is not none
+        and racks.count(it => reach[it] == reach[rack]) <= racks.count(it => reach[it] == result)
+    }
+  }
+
   reachable = racks.filter(rack => reach[rack] is not none)
   best =
     try reachable.min_by(rack => (-racks.count(other => reach[other] == reach[rack]), Int(rack)))

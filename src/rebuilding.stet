@@ -32,6 +32,17 @@ fn choose_target(
 
 // Returns the rebuild that a service can begin now, if there is one.
 pub fn propose(hall: Hall, fleets: [Fleet], fleet: Fleet, reach: Reach) -> Job? {
+  claim if result is some(job) {
+    fleet.replicas.any(it => it.rack == job.source and it.status is :connected)
+      and reach[job.target] == reach[job.source]
+  }
+
+  claim if result is some(job) {
+    fleets.sum(it => it.slots_in(job.target)) + fleet.plan.copy_slots()
+        <= hall.racks[job.target].slots
+      and not fleet.replicas.any(it => it.rack == job.target)
+  }
+
   if fleet.rebuild is not none { return none }
 
   // One that's only cut off may still be of use, so lost copies are replaced first.
@@ -53,6 +64,15 @@ pub fn start(edit fleet: Fleet, hall: Hall, job: Job, edit timeline: Timeline) {
 
 // Abandons the service's rebuild if either end of it is gone, or finishes it if its time has come.
 pub fn advance(edit fleet: Fleet, hall: Hall, plant: Plant, reach: Reach, edit timeline: Timeline) {
+  // A copy appears only at the end of a rebuild whose source is still there, and can still reach
+  // it.
+  claim if fleet.replicas != old fleet.replicas {
+    (old fleet.rebuild) is some(done)
+      and done.ends == timeline.now
+      and (old fleet.replicas).any(it => it.rack == done.job.source and it.status is :connected)
+      and reach[done.job.target] == reach[done.job.source]
+  }
+
   Rebuild { job, ends, started_by } = fleet.rebuild else return
   target = hall.racks[job.target]
   if fleet.replica_in(job.source).status.cause() is some(cause) {

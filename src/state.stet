@@ -95,7 +95,8 @@ pub State is saved_state.Stored {
     State { games } = after  // A new table won't compile until it's listed here.
 
     is_allowed = games.all_changes(before.games, (_, was, now) => may_change(tx.user_id, was, now))
-    tx.guard_rule("players make only their own moves", is_allowed)
+    kept_own_moves = tx.keeps_rule("players make only their own moves", is_allowed)
+    proved require kept_own_moves
 
     count = games.count_by(it => it.player, tx.user_id)
     tx.guard_rule(
