@@ -47,8 +47,9 @@ GameList is Json { writes_null = true }
 
 fn list(caller: SignedIn<Text>, request: Request, wanted: Wanted) -> GameList {
   database.read(request, state => {
-    page = state.games_of(caller.id, wanted.from, wanted.limit)
-    GameList { games: page.items.map(((id, game)) => views.of_game(id, game)), next: page.next }
+    page =
+      state.games_of(caller.id, wanted.from, wanted.limit, (id, game) => views.of_game(id, game))
+    GameList { games: page.items, next: page.next }
   })
 }
 

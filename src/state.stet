@@ -54,12 +54,17 @@ pub fn State.change_game<E>(
   game
 }
 
-// One page of the member's games with their ids, newest first.
-pub fn State.games_of(self, member: Str, cursor: Str, limit: Int) -> store.Page<(Text, Game)> {
-  @games
-    .all_with_key(it => it.player, member)
-    .reversed()
-    .page(cursor, limit, (id, game) => (id, game))
+// One page of the member's games, newest first. `summarize` is given each with its id, since a page
+// of whole games would be cut short by its size.
+pub fn State.games_of<T: Owned>(
+  self,
+  member: Str,
+  cursor: Str,
+  limit: Int,
+  summarize: fn(Text, Game) -> T,
+) -> store.Page<T> {
+  games = @games.all_with_key(it => it.player, member).reversed()
+  games.page(cursor, limit, (id, game) => some(summarize(id, game)))
 }
 
 // Seats the player in the game that has this invitation, and returns the game's id.

@@ -1,4 +1,4 @@
-// Tries the built server, on real sockets and files.
+// Tries the built server at its largest sizes, on real sockets and files.
 import exec
 import json { Json }
 import settings
@@ -7,7 +7,22 @@ import web
 
 data Login is Json { name: Text, password: Text }
 data Joined is Json { token: Text }
-data Game is Json { id: Text }
+data Game is Json { id: Text, nights_played: Int, downtime: Int }
+data Games is Json { games: List<Game> }
+data Rack is Json { name: Text }
+data Hall is Json { racks: List<Rack> }
+data Placement is Json { service: Text, needs: Int, racks: List<Text> }
+data BuilderMove is Json { services: List<Placement> }
+data Report is Json { downtime: Int }
+data Night is Json { report: Report? }
+
+const max_games = 200
+
+const attacks: List<Text> = [
+  `{"failures":[{"part":"east-breaker-1"}]}`,
+  `{"failures":[{"part":"north-breaker-1"},{"part":"east-chiller-1","minute":20}]}`,
+  `{"failures":[{"part":"north-feed"}]}`,
+]
 
 // Starts the server, and waits until it says that it's ready.
 fn start() -> exec.Child {
@@ -18,18 +33,61 @@ fn start() -> exec.Child {
   server
 }
 
+// Plays a whole game with 30 copies, the most that the allowance holds, and returns its downtime.
+fn play(api: web.Client, hall: Int) -> Int {
+  id = api.post_json<Game>(
+    "/games",
+    json.object().put("side", "both").put("hall", hall).finish(),
+  ).id
+  racks = api.get_json<Hall>("/games/{id}/hall").racks.map(rack => rack.name)
+  move = BuilderMove {
+    services: List.filled_by(3, i => Placement {
+      service: ["checkout", "search", "photos"][i],
+      needs: 8,
+      racks: List.filled_by(10, n => racks[(i * 10 + n) % racks.size]),
+    }),
+  }
+
+  var downtime = 0
+  for i, attack in attacks {
+    _ = api.post_json<Night>("/games/{id}/nights/{i + 1}/placement", json.encode(move))
+    night = api.post_json<Night>("/games/{id}/nights/{i + 1}/failures", attack)
+    downtime += night.report?.downtime else panic("the night wasn't played")
+  }
+
+  downtime
+}
+
+fn expect_refusal(api: web.Client, path: Url, body: Str, status: Int) {
+  request = web.Request { method: "POST", body: :bytes("application/json", copy body.bytes) }
+  if not (api.send(path, request) is :response(response) and response.status == status) {
+    panic("a request wasn't refused with {status}")
+  }
+}
+
 fn main() {
   url = settings.url("URL") else panic("URL isn't set")
   var api = web.Client { site: web.site(url) }, server = start()
   login = Login { name: "ann", password: "a long password" }
   token = api.post_json<Joined>("/join", json.encode(login)).token
   api.auth = web.bearer_from_secret(copy token, url)
-  game = api.post_json<Game>("/games", `{"side":"both"}`)
+  downtimes = List.filled_by(max_games, i => play(api, hall: i + 1))
+  expect_refusal(api, "/games", `{"side":"both"}`, 409)
 
-  // The game is really on the disk.
+  // The games are really on the disk.
   _ = exec.stop(server, :kill, 0s)
   server = start()
-  if api.get_json<Game>("/games/{game.id}") != game { panic("the game is lost") }
+  games = api.get_json<Games>("/games?limit={max_games}").games.reversed()
+  if games.map(game => game.downtime) != downtimes { panic("a night is lost") }
+
+  // The largest body that's read, and one that's too large.
+  _ = api.request("/games/{games[0].id}", web.Request { method: "DELETE" })
+  id = api.post_json<Game>("/games", `{"side":"both"}`).id
+  for (count, status) in [(5_900, 422), (6_000, 413)] {
+    racks = List.filled(count, Text("north-a1"))
+    move = BuilderMove { services: [Placement { service: "checkout", needs: 1, racks }] }
+    expect_refusal(api, "/games/{id}/nights/1/placement", json.encode(move), status)
+  }
 
   // On Windows, :term is a kill.
   stopped = exec.stop(server, :term, 10s)
