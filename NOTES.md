@@ -19,3 +19,18 @@
 4. Nobody overspends: the gremlin keeps to the budget, and the builder to the space.
 5. Nobody makes my move for me, and nobody outside my game sees it.
 6. Once a move is accepted, it's never lost, changed or played twice.
+
+## Other rules
+- A hall's number gives the same hall in every release, since a saved game has only the number.
+- Ties go to the rack that the hall lists first: between equal groups of copies, for a rebuild's
+  source, and between equally empty racks. Services get free space in the hall's order.
+- Lost copies are replaced before those that are cut off. One that's cut off keeps its slots and its
+  idle draw until it's replaced, and serves again if its group becomes the largest.
+- A copy whose switch is dead doesn't count, even if the service needs only one.
+- Only copies draw power and make heat. Chillers, switches and half-built copies don't.
+- Breaking a part that has already stopped costs its price, and does nothing.
+- An outage's shared dependency is the stopped part or room behind the most of its lost copies, and
+  the nearest to them in a tie. Any copies left over are listed under further dependencies.
+- The builder may place before the gremlin has joined. A move can't be changed, and has no deadline.
+- An invitation works once, and not for its maker. A game is deleted when its last player leaves.
+- A member may have 200 games, finished or not. Deleting an account leaves them all.
