@@ -1,8 +1,11 @@
+import ./architect
 import ./fixtures { breaking, place, small_hall }
+import ./game { budgets }
 import ./hall { Hall, PartId }
 import ./night
 import ./placement { Needs }
-import ./sabotage
+import ./sabotage { Failure }
+import ./timeline { Minute }
 
 // Explains the night's first outage.
 fn first_outage(hall: Hall, needs: Needs, racks: Str, parts: Str) -> Explanation {
@@ -10,8 +13,12 @@ fn first_outage(hall: Hall, needs: Needs, racks: Str, parts: Str) -> Explanation
   night.play(hall, deployments, sabotage.buy(hall, breaking(parts), 99)).explanations[0]
 }
 
+fn Explanation.blame(self) -> List<Text> {
+  @dependencies.map(it => "{it.name}: {it.racks.sorted().join(" ")}")
+}
+
 fn blame(hall: Hall, needs: Needs, racks: Str, parts: Str) -> List<Text> {
-  first_outage(hall, needs, racks, parts).dependencies.map(it => "{it.name}: {it.racks.join(" ")}")
+  first_outage(hall, needs, racks, parts).blame()
 }
 
 test "the shared dependency is the nearest one that the lost copies have in common" {
@@ -35,4 +42,63 @@ test "a failure is behind the copies that its shifted load took down" {
 test "a chain leaves out failures that had nothing to do with the outage" {
   // Event 0 breaks c2, which the copies never miss. Event 1 breaks b1, and 2 and 3 lose them.
   expect first_outage(small_hall(), 2, "a b", "c2 b1").chain == [1, 2, 3]
+}
+
+// A game's third night in hall 1. Each service has how many copies it needs, and their racks.
+fn third_night(services: [(Needs, Str)], failures: [(Str, Minute)]) -> Report {
+  hall = architect.invent(1)
+  placements = List.filled_by(3, i => place(hall.services[i].name, services[i].0, services[i].1))
+  bought = failures.map(((part, minute)) => Failure { part, minute })
+  night.play(hall, placement.deploy(hall, placements), sabotage.buy(hall, bought, budgets[2]))
+}
+
+fn Report.outage(self, service: Str, from: Int, until: Int) -> Explanation {
+  @explanations.first_where(it => {
+    it.outage.service == service and it.outage.from == from and it.outage.until == until
+  }) else panic("there was no such outage")
+}
+
+test "a chain tells how a lost copy got to its rack, whichever service's outage it explains" {
+  morning = third_night(
+    [
+      (2, "west-b1 north-a3 north-a1 north-b3"),
+      (3, "west-b1 west-a2 west-a3 east-b1"),
+      (2, "north-b1 east-a3 east-b3 west-a1"),
+    ],
+    [("east-breaker-1", 0), ("north-breaker-1", 120)],
+  )
+
+  checkout = morning.outage("checkout", 120, 150)
+  expect checkout.chain == [0, 2, 3, 7, 9, 11, 13, 14, 15, 16]
+  expect checkout.blame() == ["north-breaker-1: north-a1 north-a2 north-a3"]
+
+  search = morning.outage("search", 218, 248)
+  expect search.chain
+    == [0, 2, 3, 5, 7, 8, 9, 10, 11, 12, 13, 14, 16, 18, 21, 24, 26, 28, 29, 30, 31, 35, 36]
+  expect search.blame() == ["west-b: west-b1 west-b2"]
+}
+
+test "a chain that loses a half-built copy has the start of its rebuild" {
+  morning = third_night(
+    [(3, "west-b3 north-a2 north-a1 west-b2"), (2, "east-b2 east-b3"), (2, "west-a2 west-b2")],
+    [("north-breaker-3", 0), ("north-breaker-2", 40)],
+  )
+
+  search = morning.outage("search", 0, 80)
+  expect search.chain == [0, 1, 3, 4, 7]
+  expect search.blame() == ["north-breaker-2: north-a3", "north-breaker-3: east-b3"]
+}
+
+test "a rebuilt copy that survives brings nothing into a chain" {
+  morning = third_night(
+    [
+      (3, "east-b2 east-a1 west-a3"),
+      (2, "north-b1 west-b2"),
+      (3, "west-b2 north-a2 east-b3 east-a3"),
+    ],
+    [("west-breaker-1", 0), ("east-breaker-3", 60)],
+  )
+
+  expect morning.outage("checkout", 0, 30).chain == [0, 2, 3]
+  expect morning.outage("checkout", 60, 90).chain == [8, 9]
 }
