@@ -1,12 +1,12 @@
 import random { Rng }
 import ./architect
 import ./model
-import ./timeline { EventKind }
+import ./timeline { Event, EventId, EventKind }
 import ./fixtures { breaking, place, small_hall }
 import ./fleet { Outage }
 import ./hall { PartId, RackId, Service }
 import ./placement { Needs, Placement }
-import ./report { Explanation }
+import ./report { Dependency, Explanation }
 import ./sabotage { Failure }
 
 fn night_in(hall: Hall, placements: [Placement], failures: [Failure]) -> Report {
@@ -210,6 +210,71 @@ fn expect_explained(morning: Report, failures: [Failure]) {
   }
 }
 
+// The rack that's named after these words in the event's text.
+fn Event.rack_after(self, words: Str) -> Text {
+  rest = @text.cut_text(words).1 else panic("the text has those words")
+  rest.cut('.').0.cut(',').0
+}
+
+// Follows the copies through the timeline's texts, as a player would. For each event that loses a
+// copy, whole or half-built, it returns the event that put that copy there, unless the builder did.
+fn Report.origins(self, placements: [Placement]) -> Map<EventId, EventId> {
+  var arrivals = Map<(Text, Text), EventId>(), origins = Map<EventId, EventId>()
+  for id, event in @events {
+    if event.kind is :rebuild_started {
+      arrivals[(event.subject, event.rack_after(" to "))] = id
+    } else if event.kind is :rebuilt {
+      arrivals[(event.subject, event.rack_after(" copy in "))] = id
+    } else if event.text.contains(" copy in ") {
+      rack = event.rack_after(" copy in ")
+      match arrivals.get((event.subject, rack)) {
+        some(origin) => origins[id] = origin
+        none => expect placements.any(it => it.service == event.subject and it.racks.has(rack))
+      }
+    }
+  }
+
+  origins
+}
+
+// A chain accounts for each copy that it says was lost, and has only what led to the outage's.
+fn expect_origins_told(morning: Report, origins: Map<EventId, EventId>) {
+  for id, origin in origins { expect morning.events[id].causes.has(origin) }
+  for Explanation { outage, chain, .. } in morning.explanations {
+    for id in chain {
+      if origins.get(id) is some(origin) { expect chain.has(origin) }
+      expect outage.losses.any(loss => loss.event == id)
+        or chain.any(effect => morning.events[effect].causes.has(id))
+    }
+  }
+}
+
+// The names of all that's behind an event, apart from what only put a lost copy in its rack.
+fn Report.behind(self, id: EventId, origins: Map<EventId, EventId>) -> Set<Text> {
+  var found: List<EventId> = [id], next = 0
+  while next < found.size {
+    for cause in @events[found[next]].causes {
+      if origins.get(found[next]) != cause { found.push_unique(cause) }
+    }
+
+    next += 1
+  }
+
+  Set.of(found.map(it => @events[it].subject))
+}
+
+// Each dependency lists the copies that depended on it where they were, unless an earlier one does.
+fn expect_fair_blame(morning: Report, origins: Map<EventId, EventId>) {
+  for Explanation { outage, dependencies, .. } in morning.explanations {
+    var left = copy outage.losses
+    for Dependency { name, racks } in dependencies {
+      blamed = left.filter(loss => morning.behind(loss.event, origins).has(name))
+      expect racks.sorted() == blamed.map(loss => loss.rack).sorted()
+      left.retain(loss => not blamed.has(loss))
+    }
+  }
+}
+
 // Plays a made-up night, and checks it against the model.
 fn check_night(seed: Int) -> Report {
   var rng = random.new(seed)
@@ -222,6 +287,9 @@ fn check_night(seed: Int) -> Report {
   expect hall.services.map(service => morning.minutes_down(service.name)) == expected
   expect morning.downtime() == expected.sum(minutes => minutes.size)
   expect_explained(morning, failures)
+  origins = morning.origins(placements)
+  expect_fair_blame(morning, origins)
+  expect_origins_told(morning, origins)
   morning
 }
 
