@@ -70,6 +70,15 @@ their racks, and mustn't overload a breaker or a room while nothing is broken.
    watt in a room over its working chillers' `cooling_watts`. Each watt to spare takes one away. A
    breaker trips at 5,000 and a room overheats at 20,000, as the next minute begins.
 
+**In the morning,** each outage has a *chain*: the events in which it lost its copies, and all that
+led to them. Wherever a chain loses a copy that was rebuilt or half-built that night, it also has
+that rebuild, back to the gremlin's failure. A copy that survives brings in nothing. A failure that
+only narrowed where a rebuild could go needn't be in a chain, so a chain's failures alone may not
+bring about the same outage.
+
+An outage's *shared dependencies* are the stopped parts and rooms behind its lost copies. A failure
+that only explains why a copy was in its rack isn't one of them.
+
 ## The API
 
 All but the first two rows need `Authorization: Bearer TOKEN`. A write may have an `Idempotency-Key`.
@@ -116,8 +125,8 @@ Only tested:
 - That a night runs those steps in the right order, how failures spread, load and heat, which racks
   are found to be connected, and which rebuild is chosen. Made-up nights are compared, minute by
   minute, with a plain model of the rules above.
-- That a chain's causes are the true ones, which dependency is named, and that nothing happens if
-  nothing is broken.
+- That a chain's causes are the true ones, and include the rebuild of each lost copy that the
+  builder didn't place. Which dependency is named, and that nothing happens if nothing is broken.
 - The prices, a copy's size and the count of slots in use, which the proofs above take as given.
 - That legal moves are accepted, each night's budget, whose turn it is and who wins.
 - That lists and replies show nothing to outsiders, and that a move survives crashes, disk faults

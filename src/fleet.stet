@@ -19,6 +19,11 @@ pub fn Status.cause(self) -> EventId? {
 
 pub data Replica { rack: RackId, status: Status = :connected, rebuilt_by: EventId? = none }
 
+// The event that put a copy in its rack, or nothing if the builder did.
+fn Replica.origin(self) -> List<EventId> {
+  if @rebuilt_by is some(event) { [event] } else { [] }
+}
+
 // Reading the copy in `source` to make one in `target`, which takes the place of the one in
 // `replaces`.
 pub data Job { source: RackId, target: RackId, replaces: RackId }
@@ -94,10 +99,11 @@ pub fn Fleet.regroup(edit self, hall: Hall, plant: Plant, reach: Reach, edit tim
       replica.status = :connected
     } else if plant.rack_stoppage(rack) is some(cause) and replica.status is not :lost(_) {
       text = "{service} lost its copy in {rack.name}."
-      replica.status = :lost(timeline.record(:copy_lost, service, text, [cause]))
+      causes = [cause] + replica.origin()
+      replica.status = :lost(timeline.record(:copy_lost, service, text, causes))
     } else if replica.status is :connected {
       text = "{service} lost touch with its copy in {rack.name}."
-      causes = network.barriers(hall, plant, rack.switch)
+      causes = network.barriers(hall, plant, rack.switch) + replica.origin()
       replica.status = :cut_off(timeline.record(:copy_cut_off, service, text, causes))
     }
   }

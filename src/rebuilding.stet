@@ -86,7 +86,7 @@ pub fn advance(edit fleet: Fleet, hall: Hall, plant: Plant, reach: Reach, edit t
       none => network.barriers(hall, plant, target.switch)
     }
 
-    event = timeline.record(:rebuild_abandoned, fleet.name(), text, causes)
+    event = timeline.record(:rebuild_abandoned, fleet.name(), text, causes + [started_by])
     fleet.setback = Loss { rack: target.name, event }
     fleet.rebuild = none
   } else if timeline.now == ends {

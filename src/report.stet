@@ -1,6 +1,6 @@
 // The morning's report, which traces each outage back to the gremlin's failures.
 import ./fleet { Loss, Outage }
-import ./timeline { Event, EventId, Timeline, chain_leads_back, is_chain }
+import ./timeline { Event, EventId, EventKind, Timeline, chain_leads_back, is_chain }
 
 // A part or a room, and the copies that were lost because it stopped.
 pub data Dependency { name: Text, racks: List<Text> }
@@ -42,22 +42,42 @@ fn explain(timeline: Timeline, outage: Outage) -> Explanation {
 
   chain = timeline.chain(outage.losses.map(loss => loss.event))
   proof chain_leads_back(timeline.events, chain, outage.losses[0].event)
-  Explanation { outage, dependencies: find_dependencies(timeline, outage.losses, chain), chain }
+  Explanation { outage, dependencies: find_dependencies(timeline, outage.losses), chain }
 }
 
 // Keeps taking the stoppage that's behind the most losses left. In a tie it takes the latest, which
 // is the nearest to the copies: the breaker that they share, and not the feed above it.
-fn find_dependencies(timeline: Timeline, losses: [Loss], chain: [EventId]) -> List<Dependency> {
-  stoppages = chain.filter(id => timeline.events[id].kind.stops_equipment())
+fn find_dependencies(timeline: Timeline, losses: [Loss]) -> List<Dependency> {
   var dependencies = List<Dependency>()
-  var left = losses.map(loss => (loss.rack, timeline.chain([loss.event])))
+  var left = losses.map(loss => (loss.rack, stoppages_behind(timeline, loss)))
   while not left.is_empty() {
+    stoppages = left.flat_map(((_, causes)) => causes)
     widest = stoppages.max_by(id => (left.count(((_, causes)) => causes.has(id)), id))
-      else panic("every chain has one of the gremlin's failures")
+      else panic("a copy is only lost because something stopped")
     racks = left.filter(((_, causes)) => causes.has(widest)).map(((rack, _)) => rack)
     dependencies.push(Dependency { name: timeline.events[widest].subject, racks })
     left.retain(((_, causes)) => not causes.has(widest))
   }
 
   dependencies
+}
+
+// The stoppages that a lost copy depended on. That's fewer than its chain has, since what only
+// explains why a copy was in its rack isn't something that it depended on there.
+fn stoppages_behind(timeline: Timeline, loss: Loss) -> List<EventId> {
+  var found = Set.of([loss.event])
+  for id, event in reverse timeline.events {
+    if found.has(id) {
+      found.extend(event.causes.filter(it => not is_origin(timeline.events[it].kind, event.kind)))
+    }
+  }
+
+  found.keys().filter(id => timeline.events[id].kind.stops_equipment())
+}
+
+// Whether a cause only says how the copy that was lost came to be there.
+table is_origin(cause: EventKind, effect: EventKind) -> Bool {
+  :rebuilt         | :copy_lost or :copy_cut_off => true
+  :rebuild_started | :rebuild_abandoned          => true
+  _                | _                           => false
 }
