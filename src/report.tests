@@ -102,3 +102,41 @@ test "a rebuilt copy that survives brings nothing into a chain" {
   expect morning.outage("checkout", 0, 30).chain == [0, 2, 3]
   expect morning.outage("checkout", 60, 90).chain == [8, 9]
 }
+
+test "a copy that's cut off and then lost is blamed on what cut it off" {
+  morning = third_night(
+    [
+      (3, "east-b1 west-a3 west-a1 north-a1"),
+      (2, "west-a2 north-b1 west-b2"),
+      (2, "north-b2 north-a2"),
+    ],
+    [("east-breaker-1", 0), ("north-breaker-3", 10)],
+  )
+
+  photos = morning.outage("photos", 0, 50)
+  expect photos.blame() == ["north-switch-2: north-b2"]
+  expect photos.chain == [0, 2, 5, 9, 10]
+}
+
+test "a dependency lists a rack once" {
+  morning = third_night(
+    [
+      (3, "north-a2 east-a2 north-b3 east-a3"),
+      (2, "west-b3 west-b2 east-b1 north-b1"),
+      (3, "west-a3 west-a2 north-a3"),
+    ],
+    [("west-breaker-1", 0), ("north-chiller-1", 20), ("west-chiller-1", 40)],
+  )
+
+  expect morning.outage("photos", 0, 80).blame() == ["west-breaker-1: west-a2 west-a3"]
+}
+
+test "a rack's later losses don't count in choosing the widest dependency" {
+  morning = third_night(
+    [(2, "west-a2 east-b1"), (2, "east-a3 east-a2 east-a1"), (2, "west-a3 north-a1 north-b3")],
+    [("north-breaker-2", 0), ("east-chiller-1", 10), ("west-chiller-1", 20)],
+  )
+
+  expect morning.outage("search", 0, 480).blame()
+    == ["east-switch-1: east-a1 east-a3", "east-a: east-a2"]
+}
