@@ -11,6 +11,9 @@ import ./timeline { Timeline, night_minutes }
 
 pub fn play(hall: Hall, deployments: [Deployment], strikes: [Strike]) -> Report {
   claim every explanation in result.explanations { report.leads_back(result.events, explanation) }
+  claim every it in result.explanations {
+    report.lists_racks_once(it.dependencies, it.outage.losses)
+  }
 
   var timeline = Timeline(), plant = Plant(hall), fleets = deployments.map(plan => Fleet(plan))
   for minute in 0..night_minutes {

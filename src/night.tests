@@ -203,7 +203,7 @@ fn expect_explained(morning: Report, failures: [Failure]) {
     }
 
     expect dependencies.flat_map(it => it.racks).sorted()
-      == outage.losses.map(it => it.rack).sorted()
+      == Set.of(outage.losses.map(it => it.rack)).keys().sorted()
     for it in dependencies {
       expect chain.any(id => morning.events[id].subject == it.name)
     }
@@ -264,9 +264,13 @@ fn Report.behind(self, id: EventId, origins: Map<EventId, EventId>) -> Set<Text>
 }
 
 // Each dependency lists the copies that depended on it where they were, unless an earlier one does.
+// Only a rack's earliest loss counts.
 fn expect_fair_blame(morning: Report, origins: Map<EventId, EventId>) {
   for Explanation { outage, dependencies, .. } in morning.explanations {
-    var left = copy outage.losses
+    var left = outage.losses.filter(loss => {
+      outage.losses.all(other => other.rack != loss.rack or other.event >= loss.event)
+    })
+
     for Dependency { name, racks } in dependencies {
       blamed = left.filter(loss => morning.behind(loss.event, origins).has(name))
       expect racks.sorted() == blamed.map(loss => loss.rack).sorted()

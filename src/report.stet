@@ -27,11 +27,21 @@ pub spec fn leads_back(events: [Event], explanation: Explanation) -> Bool {
     and any root in chain { events[root].kind is :broken }
 }
 
+// The dependencies list each rack in which the outage lost a copy exactly once, and no other rack.
+pub spec fn lists_racks_once(dependencies: [Dependency], losses: [Loss]) -> Bool {
+  every rack: Text {
+    dependencies.sum(it => it.racks.count(listed => listed == rack))
+      == if losses.any(loss => loss.rack == rack) { 1 } else { 0 }
+  }
+}
+
 pub fn write(timeline: Timeline, outages: [Outage]) -> Report {
   claim result.explanations.size == outages.size
   claim every i, it in result.explanations {
     it.outage == outages[i] and leads_back(result.events, it)
   }
+
+  claim every it in result.explanations { lists_racks_once(it.dependencies, it.outage.losses) }
 
   Report { events: timeline.events, explanations: outages.map(outage => explain(timeline, outage)) }
 }
@@ -39,6 +49,7 @@ pub fn write(timeline: Timeline, outages: [Outage]) -> Report {
 fn explain(timeline: Timeline, outage: Outage) -> Explanation {
   require not outage.losses.is_empty()
   claim result.outage == outage and leads_back(timeline.events, result)
+  claim lists_racks_once(result.dependencies, outage.losses)
 
   chain = timeline.chain(outage.losses.map(loss => loss.event))
   proof chain_leads_back(timeline.events, chain, outage.losses[0].event)
