@@ -21,6 +21,7 @@
 6. Once a move is accepted, it's never lost, changed or played twice.
 7. If a chain tells me that a copy was lost, and I didn't place that copy, the chain also tells me of
    the rebuild that put it there, back to the gremlin's failure.
+8. Each rack in which an outage lost a copy is listed exactly once among its shared dependencies.
 
 ## Other rules
 - A hall's number gives the same hall in every release, since a saved game has only the number.
@@ -33,6 +34,8 @@
 - Breaking a part that has already stopped costs its price, and does nothing.
 - An outage's shared dependency is the stopped part or room behind the most of its lost copies, and
   the nearest to them in a tie. Any copies left over are listed under further dependencies.
+- A rebuild that loses its source is reported as just that, and not as a lost half-built copy, even
+  if its target stops in the same minute.
 - A night keeps the report that it was given when it was played, whatever a later release would say.
 - The builder may place before the gremlin has joined. A move can't be changed, and has no deadline.
 - An invitation works once, and not for its maker. A game is deleted when its last player leaves.

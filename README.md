@@ -77,7 +77,10 @@ only narrowed where a rebuild could go needn't be in a chain, so a chain's failu
 bring about the same outage.
 
 An outage's *shared dependencies* are the stopped parts and rooms behind its lost copies. A failure
-that only explains why a copy was in its rack isn't one of them.
+that only explains why a copy was in its rack isn't one of them. A copy that's cut off counts as
+lost, and so does a half-built one that's lost during the outage. Each rack is counted once, by its
+earliest loss in that outage, both in choosing the dependencies and in their `lost_copies`. Its later
+losses stay in the chain.
 
 ## The API
 
@@ -114,6 +117,8 @@ Proved, for every input:
 - Each outage's chain has its lost copies, every cause of every event in it, and at least one
   event in which the gremlin broke a part. Only those events have no cause. This rests on a check,
   made as each event is recorded, that it was given causes and that they came earlier.
+- An outage's shared dependencies list each rack in which it recorded a loss exactly once, and no
+  other rack.
 - Failures that are accepted cost no more than the budget that they're checked against, and are all
   power or cooling parts. A placement that's accepted fits its racks and the allowance.
 - No route lets anyone make another's move, take an occupied seat, or change a move once it's made.
@@ -126,7 +131,9 @@ Only tested:
   are found to be connected, and which rebuild is chosen. Made-up nights are compared, minute by
   minute, with a plain model of the rules above.
 - That a chain's causes are the true ones, and include the rebuild of each lost copy that the
-  builder didn't place. Which dependency is named, and that nothing happens if nothing is broken.
+  builder didn't place. That nothing happens if nothing is broken.
+- Which losses an outage records, that a rack's earliest is the one that counts, and which
+  dependency is named.
 - The prices, a copy's size and the count of slots in use, which the proofs above take as given.
 - That legal moves are accepted, each night's budget, whose turn it is and who wins.
 - That lists and replies show nothing to outsiders, and that a move survives crashes, disk faults

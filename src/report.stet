@@ -7,7 +7,7 @@ pub data Dependency { name: Text, racks: List<Text> }
 
 pub data Explanation {
   outage: Outage,
-  // Between them, these account for each of the outage's losses once. The widest comes first.
+  // Between them, these list each rack that had a loss once. The widest comes first.
   dependencies: List<Dependency>,
   // The losses and everything that led to them, in order.
   chain: List<EventId>,
@@ -27,11 +27,14 @@ pub spec fn leads_back(events: [Event], explanation: Explanation) -> Bool {
     and any root in chain { events[root].kind is :broken }
 }
 
+spec fn times_listed(dependencies: [Dependency], rack: Text) -> Int {
+  dependencies.sum(it => it.racks.count(listed => listed == rack))
+}
+
 // The dependencies list each rack in which the outage lost a copy exactly once, and no other rack.
 pub spec fn lists_racks_once(dependencies: [Dependency], losses: [Loss]) -> Bool {
   every rack: Text {
-    dependencies.sum(it => it.racks.count(listed => listed == rack))
-      == if losses.any(loss => loss.rack == rack) { 1 } else { 0 }
+    times_listed(dependencies, rack) == if losses.any(loss => loss.rack == rack) { 1 } else { 0 }
   }
 }
 
@@ -53,24 +56,59 @@ fn explain(timeline: Timeline, outage: Outage) -> Explanation {
 
   chain = timeline.chain(outage.losses.map(loss => loss.event))
   proof chain_leads_back(timeline.events, chain, outage.losses[0].event)
-  Explanation { outage, dependencies: find_dependencies(timeline, outage.losses), chain }
+  dependencies = find_dependencies(timeline, earliest_in_each_rack(outage.losses))
+  Explanation { outage, dependencies, chain }
+}
+
+// A rack can have several losses, as when its copy is cut off and then loses its power. An outage
+// has them in the order that they happened.
+fn earliest_in_each_rack(losses: [Loss]) -> List<Loss> {
+  claim every rack: Text {
+    result.count(it => it.rack == rack) == if losses.any(it => it.rack == rack) { 1 } else { 0 }
+  }
+
+  var earliest = List<Loss>()
+  for loss in losses {
+    if not earliest.any(it => it.rack == loss.rack) { earliest.push(loss) }
+  }
+
+  earliest
 }
 
 // Keeps taking the stoppage that's behind the most losses left. In a tie it takes the latest, which
 // is the nearest to the copies: the breaker that they share, and not the feed above it.
 fn find_dependencies(timeline: Timeline, losses: [Loss]) -> List<Dependency> {
+  claim every rack: Text {
+    times_listed(result, rack) == losses.count(it => it.rack == rack)
+  }
+
   var dependencies = List<Dependency>()
   var left = losses.map(loss => (loss.rack, stoppages_behind(timeline, loss)))
   while not left.is_empty() {
+    invariant every rack: Text {
+      times_listed(dependencies, rack) + left.count(it => it.0 == rack)
+        == losses.count(it => it.rack == rack)
+    }
+
     stoppages = left.flat_map(((_, causes)) => causes)
     widest = stoppages.max_by(id => (left.count(((_, causes)) => causes.has(id)), id))
       else panic("a copy is only lost because something stopped")
     racks = left.filter(((_, causes)) => causes.has(widest)).map(((rack, _)) => rack)
+    proof splits_racks(left, widest)
     dependencies.push(Dependency { name: timeline.events[widest].subject, racks })
     left.retain(((_, causes)) => not causes.has(widest))
   }
 
   dependencies
+}
+
+// A stoppage is either behind a rack or not, so taking it drops no rack and repeats none.
+proof fn splits_racks(left: [(Text, List<EventId>)], stoppage: EventId) {
+  claim every rack: Text {
+    left.filter(it => it.1.has(stoppage)).map(it => it.0).count(it => it == rack)
+        + left.filter(it => not it.1.has(stoppage)).count(it => it.0 == rack)
+      == left.count(it => it.0 == rack)
+  }
 }
 
 // The stoppages that a lost copy depended on. That's fewer than its chain has, since what only
