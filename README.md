@@ -52,12 +52,15 @@ makes each one large, and slow to rebuild. The copies may fill **60 slots** in a
 their racks, and mustn't overload a breaker or a room while nothing is broken.
 
 **The gremlin** has **2, 3 and then 4** to spend, and can't save any up. A chiller costs 1, a breaker
-2 and a building's feed 4. Each failure happens at a `minute` from 0 (the default) to 479.
+2 and a building's feed 4. A switch can't be broken directly, and only fails by losing its power.
+Each failure happens at a `minute` from 0 (the default) to 479.
 
-**Overnight,** nothing is repaired, and each minute goes like this:
+**The night** is played at once, when the gremlin moves. Nothing is repaired, and each minute goes
+like this:
 
 1. *Failures spread.* Feeds power breakers, and breakers power racks, chillers and switches. A room
-   shuts down when its last chiller stops. A copy is lost if its rack loses power or its room shuts.
+   shuts down as soon as its last chiller stops. A copy is lost if its rack loses power or its room
+   shuts.
 2. *Copies regroup.* Copies are connected if their racks' switches work, and are joined by links
    through working switches. A service runs on its largest connected group, and is **up** if that
    has as many copies as it needs. Its other copies are cut off.
