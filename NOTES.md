@@ -29,6 +29,8 @@ None.
   the nearest to them in a tie. Any copies left over are listed under further dependencies.
 - A rebuild that loses its source is reported as just that, and not as a lost half-built copy, even
   if its target stops in the same minute.
+- A copy that's lost in an outage's first minute, and replaced in that same minute, isn't one of the
+  outage's lost copies, since the service never did without it.
 - A night keeps the report that it was given when it was played, whatever a later release would say.
 - The builder may place before the gremlin has joined. A move can't be changed, and has no deadline.
 - An invitation works once, and not for its maker. A game is deleted when its last player leaves.
