@@ -6,6 +6,7 @@ import server/request_search
 import server/scenarios { Reply, TestClient, anonymous, as_user, day, kill, start, wait }
 import server/two_worlds
 import ./fixtures { breaking, spread_out }
+import ./game { Side }
 
 with scenarios
 
@@ -231,12 +232,31 @@ test "nobody else can tell that Ann has a game" {
   )
 }
 
-// A customer is the two players of a game.
+test "nobody else can tell that a move was made, or what came of it" {
+  set_time_limit(5m)
+  side = each(Side.all)
+  two_worlds.run(with_server, worlds => {
+    (ann, bo, cy) = (sign_up("ann"), sign_up("bo"), sign_up("cy"))
+    game = start_duel(ann, bo)
+    _ = start_duel(ann, cy)  // Playing Ann in another game doesn't let Cy into this one.
+    if side is :gremlin { expect place(ann, game, 1).status() == 201 }
+    _ = worlds.secretly(owner: ann, outsiders: [cy, anonymous()], () => match side {
+      :builder => place(ann, game, 1)
+      :gremlin => break_parts(bo, game, 1, "north-breaker-1")
+    })
+
+    worlds.also_get(["{game}/nights/1"])
+  })
+}
+
+// A customer is the two players of a game. A night has no names in it, so each customer breaks a
+// different part, by which the access test can tell whose night it has been shown.
 fn set_up_customer(name: Str) -> Customer {
   (builder, gremlin, spare) = (sign_up(name), sign_up("{name}2"), log_in(name))
   game = start_duel(builder, gremlin)
   expect place(builder, game, 1).status() == 201
-  expect break_parts(gremlin, game, 1, "north-breaker-1").status() == 201
+  part = if name == access_test.names[0] { "north-breaker-1" } else { "west-breaker-2" }
+  expect break_parts(gremlin, game, 1, part).status() == 201
   Customer {
     people: [builder, gremlin],
     leavers: [(spare, spare.new_request("POST", "/logout", ""))],
