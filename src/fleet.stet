@@ -1,7 +1,7 @@
 // One service's copies during a night.
 import ./hall { Hall, RackId }
 import ./load { Draw }
-import ./network { Reach }
+import ./network { Reach, island_of }
 import ./placement { Deployment }
 import ./plant { Plant }
 import ./timeline { EventId, Timeline }
@@ -76,23 +76,70 @@ pub fn Fleet.losses(self, hall: Hall) -> List<Loss> {
   })
 }
 
+// The copies that count are all of those on one island, and no island has more.
+pub spec fn is_grouped(replicas: [Replica], reach: Reach) -> Bool {
+  (every a in replicas {
+    if a.status is :connected {
+      island_of(reach, a.rack) is not none and every b in replicas {
+        (b.status is :connected) == (island_of(reach, b.rack) == island_of(reach, a.rack))
+      }
+    }
+  })
+    and every a in replicas {
+      if island_of(reach, a.rack) is some(island) {
+        copies_on(replicas, reach, island) <= replicas.count(it => it.status is :connected)
+      }
+    }
+}
+
+pub spec fn copies_on(replicas: [Replica], reach: Reach, island: network.Island) -> Int {
+  replicas.count(it => island_of(reach, it.rack) == island)
+}
+
+// The spec's rule for being up. It looks only at where the copies are, and not at their status.
+pub spec fn has_enough(replicas: [Replica], reach: Reach, needs: Int) -> Bool {
+  any replica in replicas {
+    island_of(reach, replica.rack) is some(island) and copies_on(replicas, reach, island) >= needs
+  }
+}
+
+// Once its copies are grouped, a service is up just when the spec says that it is.
+pub proof fn up_when_enough(replicas: [Replica], reach: Reach, needs: Int) {
+  require is_grouped(replicas, reach), needs >= 1
+  claim (replicas.count(it => it.status is :connected) >= needs)
+    == has_enough(replicas, reach, needs)
+
+  if replicas.first_where(it => it.status is :connected) is some(first)
+      and island_of(reach, first.rack) is some(main) {
+    prove copies_on(replicas, reach, main) == replicas.count(it => it.status is :connected)
+  }
+}
+
 // Brings each copy's status up to date with the equipment.
 pub fn Fleet.regroup(edit self, hall: Hall, plant: Plant, reach: Reach, edit timeline: Timeline) {
-  // The copies that count are all reachable, and on one island.
-  claim every a in @replicas {
-    every b in @replicas {
-      if a.status is :connected and b.status is :connected {
-        reach[a.rack] is not none and reach[a.rack] == reach[b.rack]
-      }
+  claim is_grouped(@replicas, reach)
+
+  // No copy appears, moves or is forgotten.
+  claim @replicas.size == (old @replicas).size
+    and every i, replica in @replicas { replica.rack == (old @replicas)[i].rack }
+  claim self == Fleet { ..old self, replicas: @replicas }
+
+  main = network.main_island(reach, @replicas.map(it => it.rack))
+  prove every a in @replicas {
+    if island_of(reach, a.rack) is some(island) {
+      main is some(largest)
+        and copies_on(@replicas, reach, island) <= copies_on(@replicas, reach, largest)
     }
   }
 
-  main = network.main_island(reach, @replicas.map(it => it.rack))
   service = @plan.service.name
   for done, edit replica in @replicas {
     invariant every i in 0..done {
-      if @replicas[i].status is :connected { main is not none and reach[@replicas[i].rack] == main }
+      (@replicas[i].status is :connected)
+        == (main is not none and island_of(reach, @replicas[i].rack) == main)
     }
+
+    invariant every i, it in @replicas { it.rack == (old @replicas)[i].rack }
 
     rack = hall.racks[replica.rack]
     if main is not none and reach[replica.rack] == main {
@@ -106,6 +153,14 @@ pub fn Fleet.regroup(edit self, hall: Hall, plant: Plant, reach: Reach, edit tim
       causes = network.barriers(hall, plant, rack.switch) + replica.origin()
       replica.status = :cut_off(timeline.record(:copy_cut_off, service, text, causes))
     }
+  }
+
+  prove every island: network.Island {
+    copies_on(@replicas, reach, island) == copies_on(old @replicas, reach, island)
+  }
+
+  prove if main is some(island) {
+    copies_on(@replicas, reach, island) == @replicas.count(it => it.status is :connected)
   }
 }
 

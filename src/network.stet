@@ -26,28 +26,67 @@ spec fn is_cooled(plant: Plant, room: RoomId) -> Bool {
   plant.rooms.items.get(Int(room)) is some(condition) and condition.stopped_by is none
 }
 
-pub fn survey(hall: Hall, plant: Plant) -> Reach {
-  claim result.items.size == hall.racks.size
-  claim every i, rack in hall.racks {
-    (result.items[i] is not none)
+// Just the racks that have power, cooling and a working switch have an island.
+spec fn has_the_live_racks(hall: Hall, plant: Plant, reach: Reach) -> Bool {
+  reach.items.size == hall.racks.size and every i, rack in hall.racks {
+    (reach.items[i] is not none)
       == (is_working(plant, rack.breaker)
         and is_cooled(plant, rack.room)
         and is_working(plant, rack.switch))
   }
+}
 
-  // However the network is split, a rack is on the same side as its island.
-  claim every side: Set<PartId> {
+// However the network is split, a rack is on the same side as its island. So racks that share an
+// island have a path between them.
+spec fn joins_only_the_linked(hall: Hall, plant: Plant, reach: Reach) -> Bool {
+  reach.items.size == hall.racks.size and every side: Set<PartId> {
     if is_sealed(hall, plant, side) {
       every i, rack in hall.racks {
-        if result.items[i] is some(island) { side.has(island) == side.has(rack.switch) }
+        if reach.items[i] is some(island) { side.has(island) == side.has(rack.switch) }
       }
     }
   }
+}
+
+// A rack's island is its switch's, and working switches that are linked have the same one. So racks
+// that have a path between them share an island.
+spec fn joins_all_the_linked(hall: Hall, plant: Plant, reach: Reach, islands: [Island]) -> Bool {
+  reach.items.size == hall.racks.size
+    and (every i, rack in hall.racks {
+      if reach.items[i] is some(island) { islands.get(Int(rack.switch)) == island }
+    })
+    and every link in hall.links {
+      if is_working(plant, link.a) and is_working(plant, link.b) {
+        islands.get(Int(link.a)) == islands.get(Int(link.b))
+      }
+    }
+}
+
+// Two racks share an island just when both have power and cooling, and a path of working switches
+// joins them.
+pub spec fn is_surveyed(hall: Hall, plant: Plant, reach: Reach) -> Bool {
+  opaque
+  has_the_live_racks(hall, plant, reach)
+    and joins_only_the_linked(hall, plant, reach)
+    and any islands: List<Island> { joins_all_the_linked(hall, plant, reach, islands) }
+}
+
+pub spec fn island_of(reach: Reach, rack: RackId) -> Island? {
+  if Int(rack) < reach.items.size { reach.items[Int(rack)] } else { none }
+}
+
+pub fn survey(hall: Hall, plant: Plant) -> Reach {
+  claim is_surveyed(hall, plant, result)
 
   islands = find_islands(hall, plant)
-  Reach.filled_by(hall.racks, rack => {
+  reach = Reach.filled_by(hall.racks, rack => {
     if plant.runs(rack) and plant.works(rack.switch) { islands[rack.switch] } else { none }
   })
+
+  prove has_the_live_racks(hall, plant, reach)
+  prove joins_only_the_linked(hall, plant, reach)
+  prove joins_all_the_linked(hall, plant, reach, islands.items)
+  reach
 }
 
 // Each link pulls its two ends to the lower of their islands, until they all agree.
@@ -87,9 +126,10 @@ pub fn barriers(hall: Hall, plant: Plant, switch: PartId) -> List<EventId> {
 // rack.
 pub fn main_island(reach: Reach, racks: [RackId]) -> Island? {
   claim every rack in racks {
-    if reach[rack] is not none {
-      result is not none
-        and racks.count(it => reach[it] == reach[rack]) <= racks.count(it => reach[it] == result)
+    if island_of(reach, rack) is some(island) {
+      result is some(largest)
+        and racks.count(it => island_of(reach, it) == island)
+          <= racks.count(it => island_of(reach, it) == largest)
     }
   }
 
