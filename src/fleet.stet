@@ -49,6 +49,9 @@ pub data Fleet {
 }
 
 pub fn Fleet.new(plan: Deployment) -> Fleet {
+  claim result.plan == plan and result.outages.is_empty()
+  claim every rack: RackId { result.copies_in(rack) == plan.racks.count(it => it == rack) }
+
   Fleet { plan, replicas: plan.racks.map(rack => Replica { rack }) }
 }
 
@@ -62,8 +65,15 @@ pub fn Fleet.replica_in(self, rack: RackId) -> edit Replica {
   @replicas.first_where(it => it.rack == rack) else panic("a Job names racks that have a copy")
 }
 
+// This counts a half-built copy too.
+pub spec fn Fleet.copies_in(self, rack: RackId) -> Int {
+  @replicas.count(it => it.rack == rack) + if @rebuild?.job.target == rack { 1 } else { 0 }
+}
+
 // The slots that the service fills in a rack, or has set aside there for a rebuild.
 pub fn Fleet.slots_in(self, rack: RackId) -> Int {
+  claim result == if @copies_in(rack) > 0 { @plan.copy_slots() } else { 0 }
+
   is_there = @replicas.any(it => it.rack == rack) or @rebuild?.job.target == rack
   if is_there { @plan.copy_slots() } else { 0 }
 }

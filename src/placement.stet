@@ -19,10 +19,18 @@ pub data Deployment { service: Service, needs: Needs, racks: List<RackId> }
 // Any `needs` copies have to hold the whole service between them, and each has a slot of overhead.
 pub fn Deployment.copy_slots(self) -> Int { @service.size.ceil_div(@needs) + 1 }
 
-spec fn fits(hall: Hall, deployments: [Deployment]) -> Bool {
+spec fn has_no_repeats(racks: [RackId]) -> Bool {
+  every rack: RackId { racks.count(it => it == rack) <= 1 }
+}
+
+// The copies fit the allowance and their racks, and no rack has two of one service.
+pub spec fn fits(hall: Hall, deployments: [Deployment]) -> Bool {
   deployments.sum(it => it.racks.size * it.copy_slots()) <= slot_allowance
-    and every i, rack in hall.racks {
-      deployments.sum(it => if it.racks.has(RackId(i)) { it.copy_slots() } else { 0 }) <= rack.slots
+    and (every it in deployments { has_no_repeats(it.racks) })
+    and every id: RackId {
+      if hall.racks.get(Int(id)) is some(rack) {
+        deployments.sum(it => if it.racks.has(id) { it.copy_slots() } else { 0 }) <= rack.slots
+      }
     }
 }
 
@@ -44,6 +52,8 @@ pub fn deploy(hall: Hall, placements: [Placement]) -> List<Deployment> {
 }
 
 fn deploy_one(hall: Hall, service: Service, placements: [Placement]) -> Deployment {
+  claim if succeeds { has_no_repeats(result.racks) }
+
   placement = match placements.filter(it => it.service == service.name) {
     [only] => only
     [] => fail Refusal { reason: :service_left_out, message: "{service.name} has to be placed." }

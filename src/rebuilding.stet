@@ -7,6 +7,16 @@ import ./timeline { EventId, Timeline }
 
 const minutes_per_slot = 10
 
+// No rack has two copies of one service, or more than it has slots for.
+pub spec fn fit_their_racks(hall: Hall, fleets: [Fleet]) -> Bool {
+  every id: RackId {
+    if hall.racks.get(Int(id)) is some(rack) {
+      (every fleet in fleets { fleet.copies_in(id) <= 1 })
+        and fleets.sum(fleet => fleet.slots_in(id)) <= rack.slots
+    }
+  }
+}
+
 // A copy that's cut off keeps its slots until it's replaced.
 pub fn free_slots(hall: Hall, fleets: [Fleet], rack: RackId) -> Int {
   hall.racks[rack].slots - fleets.sum(fleet => fleet.slots_in(rack))
@@ -31,7 +41,7 @@ fn choose_target(
 }
 
 // Returns the rebuild that a service can begin now, if there is one.
-pub fn propose(hall: Hall, fleets: [Fleet], fleet: Fleet, reach: Reach) -> Job? {
+fn propose(hall: Hall, fleets: [Fleet], fleet: Fleet, reach: Reach) -> Job? {
   claim if result is some(job) {
     fleet.replicas.any(it => it.rack == job.source and it.status is :connected)
       and reach[job.target] == reach[job.source]
@@ -41,6 +51,7 @@ pub fn propose(hall: Hall, fleets: [Fleet], fleet: Fleet, reach: Reach) -> Job? 
     fleets.sum(it => it.slots_in(job.target)) + fleet.plan.copy_slots()
         <= hall.racks[job.target].slots
       and not fleet.replicas.any(it => it.rack == job.target)
+      and fleet.rebuild is none
   }
 
   if fleet.rebuild is not none { return none }
@@ -53,7 +64,39 @@ pub fn propose(hall: Hall, fleets: [Fleet], fleet: Fleet, reach: Reach) -> Job? 
   Job { source: source.rack, target, replaces: replaces.rack }
 }
 
-pub fn start(edit fleet: Fleet, hall: Hall, job: Job, edit timeline: Timeline) {
+// Begins a rebuild for each service that can, in order, so each sees the slots that the last took.
+pub fn start_all(edit fleets: List<Fleet>, hall: Hall, reach: Reach, edit timeline: Timeline) {
+  proved require fit_their_racks(hall, fleets)
+  claim fit_their_racks(hall, fleets)
+  claim fleets.size == (old fleets).size
+    and every i, fleet in fleets { fleet == Fleet { ..(old fleets)[i], rebuild: fleet.rebuild } }
+
+  for i in 0..fleets.size {
+    invariant fit_their_racks(hall, fleets)
+    invariant fleets.size == (old fleets).size
+    invariant every k, fleet in fleets {
+      fleet == Fleet { ..(old fleets)[k], rebuild: fleet.rebuild }
+    }
+
+    job = propose(hall, fleets, fleets[i], reach) else continue
+    spec before = fleets
+    start(edit fleets[i], hall, job, edit timeline)
+    prove every rack: RackId {
+      fleets[i].copies_in(rack)
+        == before[i].copies_in(rack) + if rack == job.target { 1 } else { 0 }
+    }
+
+    prove every rack: RackId {
+      fleets.sum(it => it.slots_in(rack))
+        == before.sum(it => it.slots_in(rack))
+          + if rack == job.target { before[i].plan.copy_slots() } else { 0 }
+    }
+  }
+}
+
+fn start(edit fleet: Fleet, hall: Hall, job: Job, edit timeline: Timeline) {
+  claim fleet.rebuild?.job == job and fleet == Fleet { ..old fleet, rebuild: fleet.rebuild }
+
   minutes = fleet.plan.copy_slots() * minutes_per_slot
   text =
     "{fleet.name()} began a {minutes}-minute rebuild from {job.source.name} to {job.target.name}."
@@ -72,6 +115,19 @@ pub fn advance(edit fleet: Fleet, hall: Hall, plant: Plant, reach: Reach, edit t
       and (old fleet.replicas).any(it => it.rack == done.job.source and it.status is :connected)
       and reach[done.job.target] == reach[done.job.source]
   }
+
+  // It lands in the rack that was planned, in place of the copy that was to be replaced.
+  claim fleet.replicas.size == (old fleet.replicas).size and every i, replica in fleet.replicas {
+    replica == (old fleet.replicas)[i]
+      or ((old fleet.rebuild) is some(done)
+        and replica.rack == done.job.target
+        and (old fleet.replicas)[i].rack == done.job.replaces)
+  }
+
+  // So it takes no slots but those that were set aside, and a rebuild's plan never changes.
+  claim every rack: RackId { fleet.copies_in(rack) <= (old fleet).copies_in(rack) }
+  claim fleet.rebuild is none or fleet.rebuild == old fleet.rebuild
+  claim fleet.plan == old fleet.plan and fleet.outages == old fleet.outages
 
   Rebuild { job, ends, started_by } = fleet.rebuild else return
   target = hall.racks[job.target]
