@@ -203,12 +203,38 @@ fn Fleet.draw_of(self, replica: Replica) -> Draw {
   draw
 }
 
-spec fn total_minutes(outages: [Outage]) -> Int { outages.sum(it => it.until - it.from) }
+pub spec fn total_minutes(outages: [Outage]) -> Int { outages.sum(it => it.until - it.from) }
+
+// How many of these outages charge the service for this minute.
+pub spec fn times_charged(outages: [Outage], service: Text, minute: Int) -> Int {
+  outages.count(it => it.service == service and it.from <= minute < it.until)
+}
+
+// Its outages are all in its own name, and none ends before it begins.
+pub spec fn Fleet.has_sound_log(self) -> Bool {
+  every outage in @outages {
+    outage.service == @plan.service.name and outage.from <= outage.until
+  }
+}
 
 // Counts the current minute as downtime, unless the service is up.
 pub fn Fleet.log_minute(edit self, hall: Hall, edit timeline: Timeline) {
-  spec has_enough = (old @replicas).count(it => it.status is :connected) >= old @plan.needs
-  claim total_minutes(@outages) == total_minutes(old @outages) + if has_enough { 0 } else { 1 }
+  proved require @has_sound_log()
+  spec is_up = (old @replicas).count(it => it.status is :connected) >= old @plan.needs
+  claim total_minutes(@outages) == total_minutes(old @outages) + if is_up { 0 } else { 1 }
+  claim every service: Text {
+    every minute: Int {
+      times_charged(@outages, service, minute)
+        == times_charged(old @outages, service, minute)
+          + if not is_up and service == @plan.service.name and minute == timeline.now {
+            1
+          } else {
+            0
+          }
+    }
+  }
+
+  claim @has_sound_log()
 
   now = timeline.now
   was_down = @outages.last()?.until == now

@@ -1,5 +1,5 @@
 // Plays out a night, a minute at a time.
-import ./fleet { Fleet }
+import ./fleet { Fleet, Outage, has_enough, times_charged, total_minutes, up_when_enough }
 import ./hall { Hall, RackId }
 import ./network { Reach }
 import ./placement { Deployment }
@@ -9,7 +9,48 @@ import ./report { Report }
 import ./sabotage { Strike }
 import ./timeline { Minute, Timeline, night_minutes }
 
-type Night { plant: Plant, fleets: List<Fleet>, timeline: Timeline }
+// The equipment and the copies as they stood in one minute. Only proofs keep these.
+spec data Snapshot { plant: Plant, reach: Reach, fleets: List<Fleet> }
+
+type Night {
+  plant: Plant,
+  fleets: List<Fleet>,
+  timeline: Timeline,
+  past: ProofOnly<List<Snapshot>> = proof_only([]),
+}
+
+spec fn is_down(fleet: Fleet, reach: Reach) -> Bool {
+  opaque
+  not has_enough(fleet.replicas, reach, fleet.plan.needs)
+}
+
+// Each service's minutes without enough copies, added together.
+spec fn minutes_down(past: [Snapshot]) -> Int {
+  past.sum(then => then.fleets.count(it => is_down(it, then.reach)))
+}
+
+// This is 1 if the service lacked enough copies in that minute, and otherwise 0.
+spec fn times_down(past: [Snapshot], service: Text, minute: Int) -> Int {
+  then = past.get(minute) else return 0
+  then.fleets.count(it => it.plan.service.name == service and is_down(it, then.reach))
+}
+
+// There's a fleet for each deployment, and they fit their racks.
+spec fn follow_the_plan(hall: Hall, deployments: [Deployment], fleets: [Fleet]) -> Bool {
+  fleets.map(it => it.plan) == deployments and fit_their_racks(hall, fleets)
+}
+
+// The outages so far are just the minutes in which a service lacked enough copies.
+spec fn Night.is_fairly_charged(self) -> Bool {
+  (every fleet in @fleets { fleet.has_sound_log() })
+    and @fleets.sum(it => total_minutes(it.outages)) == minutes_down(@past)
+    and every service: Text {
+      every minute: Int {
+        @fleets.sum(it => times_charged(it.outages, service, minute))
+          == times_down(@past, service, minute)
+      }
+    }
+}
 
 pub fn play(hall: Hall, deployments: [Deployment], strikes: [Strike]) -> Report {
   proved require placement.fits(hall, deployments)
@@ -18,17 +59,50 @@ pub fn play(hall: Hall, deployments: [Deployment], strikes: [Strike]) -> Report 
     report.lists_racks_once(it.dependencies, it.outage.losses)
   }
 
+  // A service is charged once for each minute in which too few of its copies had power, cooling and
+  // a connection to each other, and for no other.
+  spec past = run(hall, deployments, strikes).past
+  claim result.downtime() == minutes_down(past)
+  claim every service: Text {
+    every minute: Int {
+      times_charged(result.explanations.map(it => it.outage), service, minute)
+        == times_down(past, service, minute)
+    }
+  }
+
   night = run(hall, deployments, strikes)
-  outages = night.fleets.flat_map(fleet => fleet.outages).sorted_by(outage => outage.from)
-  report.write(night.timeline, outages)
+  report.write(night.timeline, outages_of(night.fleets))
+}
+
+// Earliest first.
+fn outages_of(fleets: [Fleet]) -> List<Outage> {
+  claim total_minutes(result) == fleets.sum(it => total_minutes(it.outages))
+  claim every service: Text {
+    every minute: Int {
+      times_charged(result, service, minute)
+        == fleets.sum(it => times_charged(it.outages, service, minute))
+    }
+  }
+
+  fleets.flat_map(fleet => fleet.outages).sorted_by(outage => outage.from)
 }
 
 fn run(hall: Hall, deployments: [Deployment], strikes: [Strike]) -> Night {
   proved require placement.fits(hall, deployments)
+  claim result.past.size == night_minutes and result.is_fairly_charged()
+  claim every then in result.past {
+    network.is_surveyed(hall, then.plant, then.reach)
+      and follow_the_plan(hall, deployments, then.fleets)
+  }
 
   var night = Night(hall, deployments)
   for minute in 0..night_minutes {
-    invariant fit_their_racks(hall, night.fleets)
+    invariant follow_the_plan(hall, deployments, night.fleets)
+    invariant night.past.size == minute and night.is_fairly_charged()
+    invariant every then in night.past {
+      network.is_surveyed(hall, then.plant, then.reach)
+        and follow_the_plan(hall, deployments, then.fleets)
+    }
 
     night.play_minute(hall, strikes, minute)
   }
@@ -38,7 +112,8 @@ fn run(hall: Hall, deployments: [Deployment], strikes: [Strike]) -> Night {
 
 fn Night.new(hall: Hall, deployments: [Deployment]) -> Night {
   proved require placement.fits(hall, deployments)
-  claim fit_their_racks(hall, result.fleets)
+  claim follow_the_plan(hall, deployments, result.fleets)
+  claim result.past.is_empty() and result.is_fairly_charged()
 
   fleets = deployments.map(plan => Fleet(plan))
   prove every rack: RackId {
@@ -51,7 +126,17 @@ fn Night.new(hall: Hall, deployments: [Deployment]) -> Night {
 
 fn Night.play_minute(edit self, hall: Hall, strikes: [Strike], minute: Minute) {
   proved require fit_their_racks(hall, @fleets)
+  proved require @past.size == minute and @is_fairly_charged()
   claim fit_their_racks(hall, @fleets)
+    and @fleets.map(it => it.plan) == (old @fleets).map(it => it.plan)
+  claim @is_fairly_charged()
+
+  // The snapshot is of the real equipment and copies.
+  claim @past.size == minute + 1 and @past[..minute] == old @past
+  claim @past.last() is some(now)
+    and now.plant == @plant
+    and now.fleets == @fleets
+    and network.is_surveyed(hall, now.plant, now.reach)
 
   @timeline.now = minute
   for strike in strikes {
@@ -61,12 +146,53 @@ fn Night.play_minute(edit self, hall: Hall, strikes: [Strike], minute: Minute) {
   @plant.spread(hall, edit @timeline)
   reach = network.survey(hall, @plant)
   serve_all(edit @fleets, hall, @plant, reach, edit @timeline)
+  spec served = @fleets
   rebuilding.start_all(edit @fleets, hall, reach, edit @timeline)
+  prove every i, fleet in @fleets { is_down(fleet, reach) == is_down(served[i], reach) }
+  proof charges_add_up(old @fleets, @fleets, reach, minute)
+  spec surveyed = @plant
   @plant.bear(hall, @fleets.flat_map(fleet => fleet.draws()))
+  proof network.survey_ignores_strain(hall, surveyed, @plant, reach)
+  @past = proof_only(@past + [Snapshot { plant: @plant, reach, fleets: @fleets }])
 }
 
-// What a minute of serving does to a fleet.
-spec fn has_served(before: Fleet, after: Fleet) -> Bool {
+// The service is charged for the minute `now` if it's down, and for nothing else.
+spec fn is_charged(before: Fleet, after: Fleet, reach: Reach, now: Int) -> Bool {
+  after.has_sound_log()
+    and total_minutes(after.outages)
+      == total_minutes(before.outages) + (if is_down(after, reach) { 1 } else { 0 })
+    and every service: Text {
+      every minute: Int {
+        times_charged(after.outages, service, minute)
+          == times_charged(before.outages, service, minute)
+            + if minute == now and after.plan.service.name == service and is_down(after, reach) {
+              1
+            } else {
+              0
+            }
+      }
+    }
+}
+
+proof fn charges_add_up(before: [Fleet], after: [Fleet], reach: Reach, now: Int) {
+  require before.size == after.size
+  require every i, fleet in after { is_charged(before[i], fleet, reach, now) }
+  claim after.sum(it => total_minutes(it.outages))
+    == before.sum(it => total_minutes(it.outages)) + after.count(it => is_down(it, reach))
+  claim every service: Text {
+    every minute: Int {
+      after.sum(it => times_charged(it.outages, service, minute))
+        == before.sum(it => times_charged(it.outages, service, minute))
+          + if minute == now {
+            after.count(it => it.plan.service.name == service and is_down(it, reach))
+          } else {
+            0
+          }
+    }
+  }
+}
+
+spec fn takes_no_more_room(before: Fleet, after: Fleet) -> Bool {
   after.plan == before.plan
     and every rack: RackId { after.copies_in(rack) <= before.copies_in(rack) }
 }
@@ -79,10 +205,15 @@ fn serve_all(
   edit timeline: Timeline,
 ) {
   proved require fit_their_racks(hall, fleets)
+  proved require every fleet in fleets { fleet.has_sound_log() }
   claim fit_their_racks(hall, fleets)
+    and fleets.map(it => it.plan) == (old fleets).map(it => it.plan)
+  claim fleets.size == (old fleets).size
+    and every i, fleet in fleets { is_charged((old fleets)[i], fleet, reach, timeline.now) }
 
   for done, edit fleet in fleets {
-    invariant every i in 0..done { has_served((old fleets)[i], fleets[i]) }
+    invariant every i in 0..done { takes_no_more_room((old fleets)[i], fleets[i]) }
+    invariant every i in 0..done { is_charged((old fleets)[i], fleets[i], reach, timeline.now) }
     invariant every i in done..fleets.size { fleets[i] == (old fleets)[i] }
 
     serve(edit fleet, hall, plant, reach, edit timeline)
@@ -96,11 +227,14 @@ fn serve_all(
 }
 
 fn serve(edit fleet: Fleet, hall: Hall, plant: Plant, reach: Reach, edit timeline: Timeline) {
-  claim has_served(old fleet, fleet)
+  proved require fleet.has_sound_log()
+  claim takes_no_more_room(old fleet, fleet)
+  claim is_charged(old fleet, fleet, reach, timeline.now)
 
   fleet.regroup(hall, plant, reach, edit timeline)
   prove every rack: RackId { fleet.copies_in(rack) == (old fleet).copies_in(rack) }
   rebuilding.advance(edit fleet, hall, plant, reach, edit timeline)
+  proof up_when_enough(fleet.replicas, reach, fleet.plan.needs)
   fleet.log_minute(hall, edit timeline)
   fleet.shift_load(hall, edit timeline)
 }

@@ -65,8 +65,17 @@ pub fn Plant.break_part(edit self, hall: Hall, part: PartId, edit timeline: Time
   }
 }
 
+pub spec fn Plant.has_same_stoppages(self, other: Plant) -> Bool {
+  @parts.items.size == other.parts.items.size
+    and @rooms.items.size == other.rooms.items.size
+    and (every i, part in @parts.items { part.stopped_by == other.parts.items[i].stopped_by })
+    and every i, room in @rooms.items { room.stopped_by == other.rooms.items[i].stopped_by }
+}
+
 // Runs the breakers and the rooms for one minute under this load.
 pub fn Plant.bear(edit self, hall: Hall, draws: [Draw]) {
+  claim @has_same_stoppages(old self)
+
   for id: PartId, part in hall.parts {
     if part.kind is :breaker {
       @parts[id].bear(load.on_breaker(hall, draws, id), part.rating)

@@ -1,5 +1,5 @@
 // Replacing the copies that a service has lost. Each service rebuilds one at a time.
-import ./fleet { Fleet, Job, Loss, Rebuild, Replica }
+import ./fleet { Fleet, Job, Loss, Rebuild, Replica, is_grouped }
 import ./hall { Hall, RackId }
 import ./network { Reach }
 import ./plant { Plant }
@@ -128,6 +128,9 @@ pub fn advance(edit fleet: Fleet, hall: Hall, plant: Plant, reach: Reach, edit t
   claim every rack: RackId { fleet.copies_in(rack) <= (old fleet).copies_in(rack) }
   claim fleet.rebuild is none or fleet.rebuild == old fleet.rebuild
   claim fleet.plan == old fleet.plan and fleet.outages == old fleet.outages
+
+  // The new copy joins the largest group, so it's right that it counts at once.
+  claim if is_grouped(old fleet.replicas, reach) { is_grouped(fleet.replicas, reach) }
 
   Rebuild { job, ends, started_by } = fleet.rebuild else return
   target = hall.racks[job.target]
