@@ -128,6 +128,7 @@ pub proof fn up_when_enough(replicas: [Replica], reach: Reach, needs: Int) {
 // Brings each copy's status up to date with the equipment.
 pub fn Fleet.regroup(edit self, hall: Hall, plant: Plant, reach: Reach, edit timeline: Timeline) {
   claim is_grouped(@replicas, reach)
+  claim timeline.breakages() == (old timeline).breakages()
 
   // No copy appears, moves or is forgotten.
   claim @replicas.size == (old @replicas).size

@@ -7,7 +7,7 @@ import ./plant { Plant }
 import ./rebuilding { fit_their_racks }
 import ./report { Report }
 import ./sabotage { Strike }
-import ./timeline { Minute, Timeline, night_minutes }
+import ./timeline { Event, Minute, Timeline, is_explained, night_minutes }
 
 // The equipment and the copies as they stood in one minute. Only proofs keep these.
 spec data Snapshot { plant: Plant, reach: Reach, fleets: List<Fleet> }
@@ -52,12 +52,37 @@ spec fn Night.is_fairly_charged(self) -> Bool {
     }
 }
 
+spec fn tells_of(hall: Hall, event: Event, strike: Strike) -> Bool {
+  event.minute == strike.minute and hall.parts.get(Int(strike.part))?.name == event.subject
+}
+
+// Each of these events is a failure that the gremlin chose, at the minute that they chose.
+spec fn were_chosen(hall: Hall, events: [Event], strikes: [Strike]) -> Bool {
+  every event in events {
+    any strike in strikes { tells_of(hall, event, strike) }
+  }
+}
+
+// Each failure that the gremlin chose for a minute before `until` is among these events.
+spec fn are_told(hall: Hall, events: [Event], strikes: [Strike], until: Int) -> Bool {
+  every strike in strikes {
+    if strike.minute < until {
+      any event in events { tells_of(hall, event, strike) }
+    }
+  }
+}
+
 pub fn play(hall: Hall, deployments: [Deployment], strikes: [Strike]) -> Report {
   proved require placement.fits(hall, deployments)
   claim every explanation in result.explanations { report.leads_back(result.events, explanation) }
+  claim every it in result.explanations { report.has_nothing_else(result.events, it) }
   claim every it in result.explanations {
     report.lists_racks_once(it.dependencies, it.outage.losses)
   }
+
+  // The events that have no cause, where every chain begins, are just the gremlin's failures.
+  claim were_chosen(hall, result.events.filter(it => it.causes.is_empty()), strikes)
+  claim are_told(hall, result.events.filter(it => it.causes.is_empty()), strikes, night_minutes)
 
   // A service is charged once for each minute in which too few of its copies had power, cooling and
   // a connection to each other, and for no other.
@@ -71,6 +96,7 @@ pub fn play(hall: Hall, deployments: [Deployment], strikes: [Strike]) -> Report 
   }
 
   night = run(hall, deployments, strikes)
+  prove night.timeline.events.filter(it => it.causes.is_empty()) == night.timeline.breakages()
   report.write(night.timeline, outages_of(night.fleets))
 }
 
@@ -90,6 +116,8 @@ fn outages_of(fleets: [Fleet]) -> List<Outage> {
 fn run(hall: Hall, deployments: [Deployment], strikes: [Strike]) -> Night {
   proved require placement.fits(hall, deployments)
   claim result.past.size == night_minutes and result.is_fairly_charged()
+  claim were_chosen(hall, result.timeline.breakages(), strikes)
+  claim are_told(hall, result.timeline.breakages(), strikes, night_minutes)
   claim every then in result.past {
     network.is_surveyed(hall, then.plant, then.reach)
       and follow_the_plan(hall, deployments, then.fleets)
@@ -99,6 +127,8 @@ fn run(hall: Hall, deployments: [Deployment], strikes: [Strike]) -> Night {
   for minute in 0..night_minutes {
     invariant follow_the_plan(hall, deployments, night.fleets)
     invariant night.past.size == minute and night.is_fairly_charged()
+    invariant were_chosen(hall, night.timeline.breakages(), strikes)
+    invariant are_told(hall, night.timeline.breakages(), strikes, minute)
     invariant every then in night.past {
       network.is_surveyed(hall, then.plant, then.reach)
         and follow_the_plan(hall, deployments, then.fleets)
@@ -127,6 +157,10 @@ fn Night.new(hall: Hall, deployments: [Deployment]) -> Night {
 fn Night.play_minute(edit self, hall: Hall, strikes: [Strike], minute: Minute) {
   proved require fit_their_racks(hall, @fleets)
   proved require @past.size == minute and @is_fairly_charged()
+  proved require were_chosen(hall, @timeline.breakages(), strikes)
+  proved require are_told(hall, @timeline.breakages(), strikes, minute)
+  claim were_chosen(hall, @timeline.breakages(), strikes)
+  claim are_told(hall, @timeline.breakages(), strikes, minute + 1)
   claim fit_their_racks(hall, @fleets)
     and @fleets.map(it => it.plan) == (old @fleets).map(it => it.plan)
   claim @is_fairly_charged()
@@ -139,10 +173,7 @@ fn Night.play_minute(edit self, hall: Hall, strikes: [Strike], minute: Minute) {
     and network.is_surveyed(hall, now.plant, now.reach)
 
   @timeline.now = minute
-  for strike in strikes {
-    if strike.minute == minute { @plant.break_part(hall, strike.part, edit @timeline) }
-  }
-
+  break_parts(edit @plant, hall, strikes, edit @timeline)
   @plant.spread(hall, edit @timeline)
   reach = network.survey(hall, @plant)
   serve_all(edit @fleets, hall, @plant, reach, edit @timeline)
@@ -154,6 +185,22 @@ fn Night.play_minute(edit self, hall: Hall, strikes: [Strike], minute: Minute) {
   @plant.bear(hall, @fleets.flat_map(fleet => fleet.draws()))
   proof network.survey_ignores_strain(hall, surveyed, @plant, reach)
   @past = proof_only(@past + [Snapshot { plant: @plant, reach, fleets: @fleets }])
+}
+
+// Breaks the parts that the gremlin chose for the current minute.
+fn break_parts(edit plant: Plant, hall: Hall, strikes: [Strike], edit timeline: Timeline) {
+  proved require were_chosen(hall, timeline.breakages(), strikes)
+  proved require are_told(hall, timeline.breakages(), strikes, timeline.now)
+  claim were_chosen(hall, timeline.breakages(), strikes)
+  claim are_told(hall, timeline.breakages(), strikes, timeline.now + 1)
+
+  for done, strike in strikes {
+    invariant were_chosen(hall, timeline.breakages(), strikes)
+    invariant are_told(hall, timeline.breakages(), strikes, timeline.now)
+    invariant are_told(hall, timeline.breakages(), strikes[..done], timeline.now + 1)
+
+    if strike.minute == timeline.now { plant.break_part(hall, strike.part, edit timeline) }
+  }
 }
 
 // The service is charged for the minute `now` if it's down, and for nothing else.
@@ -206,6 +253,7 @@ fn serve_all(
 ) {
   proved require fit_their_racks(hall, fleets)
   proved require every fleet in fleets { fleet.has_sound_log() }
+  claim timeline.breakages() == (old timeline).breakages()
   claim fit_their_racks(hall, fleets)
     and fleets.map(it => it.plan) == (old fleets).map(it => it.plan)
   claim fleets.size == (old fleets).size
@@ -228,6 +276,7 @@ fn serve_all(
 
 fn serve(edit fleet: Fleet, hall: Hall, plant: Plant, reach: Reach, edit timeline: Timeline) {
   proved require fleet.has_sound_log()
+  claim timeline.breakages() == (old timeline).breakages()
   claim takes_no_more_room(old fleet, fleet)
   claim is_charged(old fleet, fleet, reach, timeline.now)
 

@@ -57,6 +57,11 @@ pub fn Plant.rack_stoppage(self, rack: Rack) -> EventId? {
 }
 
 pub fn Plant.break_part(edit self, hall: Hall, part: PartId, edit timeline: Timeline) {
+  claim timeline.breakages().last() is some(event)
+    and timeline.breakages() == (old timeline).breakages() + [event]
+    and hall.parts.get(Int(part))?.name == event.subject
+    and event.minute == timeline.now
+
   name = hall.parts[part].name
   if @works(part) {
     @parts[part].stopped_by = timeline.record(:broken, name, "The gremlin broke {name}.", [])
@@ -90,6 +95,8 @@ pub fn Plant.bear(edit self, hall: Hall, draws: [Draw]) {
 
 // Stops everything that has been strained too far, or depends on something that has stopped.
 pub fn Plant.spread(edit self, hall: Hall, edit timeline: Timeline) {
+  claim timeline.breakages() == (old timeline).breakages()
+
   // One pass is enough, since a part is listed after the one that powers it.
   for id: PartId, part in hall.parts {
     if not @works(id) { continue }

@@ -68,6 +68,7 @@ fn propose(hall: Hall, fleets: [Fleet], fleet: Fleet, reach: Reach) -> Job? {
 pub fn start_all(edit fleets: List<Fleet>, hall: Hall, reach: Reach, edit timeline: Timeline) {
   proved require fit_their_racks(hall, fleets)
   claim fit_their_racks(hall, fleets)
+  claim timeline.breakages() == (old timeline).breakages()
   claim fleets.size == (old fleets).size
     and every i, fleet in fleets { fleet == Fleet { ..(old fleets)[i], rebuild: fleet.rebuild } }
 

@@ -1,6 +1,8 @@
 // The morning's report, which traces each outage back to the gremlin's failures.
 import ./fleet { Loss, Outage }
-import ./timeline { Event, EventId, EventKind, Timeline, chain_leads_back, is_chain }
+import ./timeline {
+  Event, EventId, EventKind, Timeline, chain_leads_back, is_chain, is_in_order, leads_on,
+}
 
 // A part or a room, and the copies that were lost because it stopped.
 pub data Dependency { name: Text, racks: List<Text> }
@@ -27,6 +29,15 @@ pub spec fn leads_back(events: [Event], explanation: Explanation) -> Bool {
     and any root in chain { events[root].kind is :broken }
 }
 
+// Each event in the chain is one of the outage's losses, or a cause of another in the chain. Causes
+// come before their effects, so each leads on to a loss.
+pub spec fn has_nothing_else(events: [Event], explanation: Explanation) -> Bool {
+  chain = explanation.chain
+  is_in_order(chain) and every id in chain {
+    explanation.outage.losses.any(loss => loss.event == id) or leads_on(events, chain, id)
+  }
+}
+
 spec fn times_listed(dependencies: [Dependency], rack: Text) -> Int {
   dependencies.sum(it => it.racks.count(listed => listed == rack))
 }
@@ -45,6 +56,7 @@ pub fn write(timeline: Timeline, outages: [Outage]) -> Report {
     it.outage == outages[i] and leads_back(result.events, it)
   }
 
+  claim every it in result.explanations { has_nothing_else(result.events, it) }
   claim every it in result.explanations { lists_racks_once(it.dependencies, it.outage.losses) }
 
   Report { events: timeline.events, explanations: outages.map(outage => explain(timeline, outage)) }
@@ -53,6 +65,7 @@ pub fn write(timeline: Timeline, outages: [Outage]) -> Report {
 fn explain(timeline: Timeline, outage: Outage) -> Explanation {
   require not outage.losses.is_empty()
   claim result.outage == outage and leads_back(timeline.events, result)
+  claim has_nothing_else(timeline.events, result)
   claim lists_racks_once(result.dependencies, outage.losses)
 
   chain = timeline.chain(outage.losses.map(loss => loss.event))

@@ -44,6 +44,9 @@ pub type Timeline { pub readonly events: List<Event> = [], pub now: Minute = 0 }
 
 pub fn Timeline.new() -> Timeline { Timeline {} }
 
+// The events in which the gremlin broke something.
+pub spec fn Timeline.breakages(self) -> [Event] { @events.filter(it => it.kind is :broken) }
+
 // Adds an event at the current minute.
 pub fn Timeline.record(
   edit self,
@@ -54,6 +57,7 @@ pub fn Timeline.record(
 ) -> EventId {
   require (kind is :broken) == causes.is_empty()
   require causes.all(cause => cause < @events.size)
+  claim if kind is not :broken { @breakages() == (old self).breakages() }
 
   @events.push(Event { minute: @now, kind, subject, text, causes })
   @events.size - 1
@@ -75,10 +79,22 @@ pub proof fn chain_leads_back(events: [Event], chain: [EventId], id: EventId) {
   if events[id].causes.first() is some(cause) { chain_leads_back(events, chain, cause) }
 }
 
+// Whether the event is a cause of another in the chain.
+pub spec fn leads_on(events: [Event], chain: [EventId], id: EventId) -> Bool {
+  any effect in chain { effect < events.size and events[effect].causes.has(id) }
+}
+
+// Earliest first, and none twice.
+pub spec fn is_in_order(chain: [EventId]) -> Bool {
+  every i in 1..chain.size { chain[i - 1] < chain[i] }
+}
+
 // Returns these events and all that led to them, earliest first.
 pub fn Timeline.chain(self, ends: [EventId]) -> List<EventId> {
   require ends.all(end => end < @events.size)
   claim is_chain(@events, result) and every end in ends { result.has(end) }
+  claim every id in result { ends.has(id) or leads_on(@events, result, id) }
+  claim is_in_order(result)
 
   var wanted = Set.of(ends), chain = List<EventId>()
   for id, event in reverse @events {
@@ -87,6 +103,11 @@ pub fn Timeline.chain(self, ends: [EventId]) -> List<EventId> {
     }
 
     invariant every end in ends { wanted.has(end) }
+    invariant is_in_order(chain)
+    invariant every other: EventId {
+      if wanted.has(other) { ends.has(other) or leads_on(@events, chain, other) }
+    }
+
     invariant every done in chain {
       every cause in @events[done].causes { wanted.has(cause) }
     }
