@@ -48,8 +48,14 @@ pub data Fleet {
   outages: List<Outage> = [],
 }
 
+// It's just as the builder placed it.
+pub spec fn Fleet.is_untouched(self) -> Bool {
+  @replicas == @plan.racks.map(rack => Replica { rack })
+    and self == Fleet { plan: @plan, replicas: @replicas }
+}
+
 pub fn Fleet.new(plan: Deployment) -> Fleet {
-  claim result.plan == plan and result.outages.is_empty()
+  claim result.plan == plan and result.is_untouched()
   claim every rack: RackId { result.copies_in(rack) == plan.racks.count(it => it == rack) }
 
   Fleet { plan, replicas: plan.racks.map(rack => Replica { rack }) }
@@ -134,6 +140,9 @@ pub fn Fleet.regroup(edit self, hall: Hall, plant: Plant, reach: Reach, edit tim
   claim @replicas.size == (old @replicas).size
     and every i, replica in @replicas { replica.rack == (old @replicas)[i].rack }
   claim self == Fleet { ..old self, replicas: @replicas }
+  claim if (old self).is_untouched() and network.is_whole(reach) {
+    self == old self and Timeline.record never called
+  }
 
   main = network.main_island(reach, @replicas.map(it => it.rack))
   prove every a in @replicas {
@@ -190,10 +199,22 @@ pub fn Fleet.shift_load(edit self, hall: Hall, edit timeline: Timeline) {
 }
 
 pub fn Fleet.draws(self) -> List<Draw> {
+  claim if @is_untouched() and @plan.racks.size >= @plan.needs { result == @plan.calm_load() }
+
+  prove if @is_untouched() {
+    @replicas.filter(it => it.status is not :lost(_)) == @replicas
+  }
+
   @replicas.filter(it => it.status is not :lost(_)).map(replica => @draw_of(replica))
 }
 
 fn Fleet.draw_of(self, replica: Replica) -> Draw {
+  claim if @is_untouched()
+      and @plan.racks.size >= @plan.needs
+      and replica == Replica { rack: replica.rack } {
+    result == Draw { rack: replica.rack, watts: @plan.calm_watts() }
+  }
+
   var draw = Draw { rack: replica.rack, watts: load.idle_watts(@plan.copy_slots()) }
   if replica.rebuilt_by is some(event) { draw.causes.push(event) }
   if replica.status is :connected and @is_up() {

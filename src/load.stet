@@ -29,3 +29,23 @@ pub fn total(draws: [Draw]) -> Int { draws.sum(draw => draw.watts) }
 pub fn cooling(hall: Hall, chillers: [PartId]) -> Int {
   chillers.sum(chiller => hall.parts[chiller].rating)
 }
+
+spec fn watts_on(hall: Hall, draws: [Draw], breaker: PartId) -> Int {
+  draws.filter(it => hall.racks.get(Int(it.rack))?.breaker == breaker).sum(it => it.watts)
+}
+
+spec fn heat_in(hall: Hall, draws: [Draw], room: RoomId) -> Int {
+  draws.filter(it => hall.racks.get(Int(it.rack))?.room == room).sum(it => it.watts)
+}
+
+// No breaker carries more than its limit, and no room makes more heat than all its chillers take.
+pub spec fn is_bearable(hall: Hall, draws: [Draw]) -> Bool {
+  (every id: PartId {
+    if hall.parts.get(Int(id)) is some(part) { watts_on(hall, draws, id) <= part.rating }
+  })
+    and every id: RoomId {
+      if hall.rooms.get(Int(id)) is some(room) {
+        heat_in(hall, draws, id) <= room.chillers.sum(it => hall.parts.get(Int(it))?.rating else 0)
+      }
+    }
+}

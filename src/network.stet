@@ -90,6 +90,11 @@ pub spec fn island_of(reach: Reach, rack: RackId) -> Island? {
   if Int(rack) < reach.items.size { reach.items[Int(rack)] } else { none }
 }
 
+// Every rack runs, and can reach every other.
+pub spec fn is_whole(reach: Reach) -> Bool {
+  every island in reach.items { island is not none and island == reach.items[0] }
+}
+
 pub fn survey(hall: Hall, plant: Plant) -> Reach {
   claim is_surveyed(hall, plant, result)
 
@@ -140,6 +145,7 @@ pub fn barriers(hall: Hall, plant: Plant, switch: PartId) -> List<EventId> {
 // The island that has the most of these racks. In a tie, it's the one with the hall's earliest
 // rack.
 pub fn main_island(reach: Reach, racks: [RackId]) -> Island? {
+  claim result is none or any rack in racks { island_of(reach, rack) == result }
   claim every rack in racks {
     if island_of(reach, rack) is some(island) {
       result is some(largest)

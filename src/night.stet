@@ -1,13 +1,14 @@
 // Plays out a night, a minute at a time.
 import ./fleet { Fleet, Outage, has_enough, times_charged, total_minutes, up_when_enough }
 import ./hall { Hall, RackId }
+import ./load { Draw }
 import ./network { Reach }
 import ./placement { Deployment }
 import ./plant { Plant }
 import ./rebuilding { fit_their_racks }
 import ./report { Report }
 import ./sabotage { Strike }
-import ./timeline { Event, Minute, Timeline, is_explained, night_minutes }
+import ./timeline { Event, Minute, Timeline, night_minutes }
 
 // The equipment and the copies as they stood in one minute. Only proofs keep these.
 spec data Snapshot { plant: Plant, reach: Reach, fleets: List<Fleet> }
@@ -72,6 +73,17 @@ spec fn are_told(hall: Hall, events: [Event], strikes: [Strike], until: Int) -> 
   }
 }
 
+// Whether each room has a chiller and all the racks are connected, while nothing is broken.
+pub fn is_well_built(hall: Hall) -> Bool {
+  reach = network.survey(hall, Plant(hall))
+  hall.rooms.all(room => not room.chillers.is_empty())
+    and reach.items.all(island => island is not none and island == reach.items[0])
+}
+
+spec fn is_calm(fleet: Fleet) -> Bool {
+  fleet.is_untouched() and fleet.plan.racks.size >= fleet.plan.needs
+}
+
 pub fn play(hall: Hall, deployments: [Deployment], strikes: [Strike]) -> Report {
   proved require placement.fits(hall, deployments)
   claim every explanation in result.explanations { report.leads_back(result.events, explanation) }
@@ -83,6 +95,13 @@ pub fn play(hall: Hall, deployments: [Deployment], strikes: [Strike]) -> Report 
   // The events that have no cause, where every chain begins, are just the gremlin's failures.
   claim were_chosen(hall, result.events.filter(it => it.causes.is_empty()), strikes)
   claim are_told(hall, result.events.filter(it => it.causes.is_empty()), strikes, night_minutes)
+
+  // If the gremlin breaks nothing, nothing happens. The second claim shows that this isn't just
+  // because `record` would panic at an event that has no cause.
+  claim if strikes.is_empty() { result.events.is_empty() and result.explanations.is_empty() }
+  claim if strikes.is_empty() and is_well_built(hall) and placement.is_stable(hall, deployments) {
+    Timeline.record never called
+  }
 
   // A service is charged once for each minute in which too few of its copies had power, cooling and
   // a connection to each other, and for no other.
@@ -123,12 +142,22 @@ fn run(hall: Hall, deployments: [Deployment], strikes: [Strike]) -> Night {
       and follow_the_plan(hall, deployments, then.fleets)
   }
 
+  spec is_quiet =
+    strikes.is_empty() and is_well_built(hall) and placement.is_stable(hall, deployments)
+  claim if is_quiet { Timeline.record never called }
+
   var night = Night(hall, deployments)
   for minute in 0..night_minutes {
     invariant follow_the_plan(hall, deployments, night.fleets)
     invariant night.past.size == minute and night.is_fairly_charged()
     invariant were_chosen(hall, night.timeline.breakages(), strikes)
     invariant are_told(hall, night.timeline.breakages(), strikes, minute)
+    invariant if is_quiet {
+      night.plant == Plant(hall)
+        and (every it in night.fleets { it.is_untouched() })
+        and Timeline.record never called
+    }
+
     invariant every then in night.past {
       network.is_surveyed(hall, then.plant, then.reach)
         and follow_the_plan(hall, deployments, then.fleets)
@@ -143,6 +172,7 @@ fn run(hall: Hall, deployments: [Deployment], strikes: [Strike]) -> Night {
 fn Night.new(hall: Hall, deployments: [Deployment]) -> Night {
   proved require placement.fits(hall, deployments)
   claim follow_the_plan(hall, deployments, result.fleets)
+  claim result.plant == Plant(hall) and every it in result.fleets { it.is_untouched() }
   claim result.past.is_empty() and result.is_fairly_charged()
 
   fleets = deployments.map(plan => Fleet(plan))
@@ -165,6 +195,15 @@ fn Night.play_minute(edit self, hall: Hall, strikes: [Strike], minute: Minute) {
     and @fleets.map(it => it.plan) == (old @fleets).map(it => it.plan)
   claim @is_fairly_charged()
 
+  spec is_quiet = strikes.is_empty()
+    and old @plant == Plant(hall)
+    and is_well_built(hall)
+    and placement.is_stable(hall, (old @fleets).map(it => it.plan))
+    and every it in old @fleets { it.is_untouched() }
+  claim if is_quiet {
+    @plant == old @plant and @fleets == old @fleets and Timeline.record never called
+  }
+
   // The snapshot is of the real equipment and copies.
   claim @past.size == minute + 1 and @past[..minute] == old @past
   claim @past.last() is some(now)
@@ -182,9 +221,17 @@ fn Night.play_minute(edit self, hall: Hall, strikes: [Strike], minute: Minute) {
   prove every i, fleet in @fleets { is_down(fleet, reach) == is_down(served[i], reach) }
   proof charges_add_up(old @fleets, @fleets, reach, minute)
   spec surveyed = @plant
-  @plant.bear(hall, @fleets.flat_map(fleet => fleet.draws()))
+  @plant.bear(hall, draws_of(@fleets))
   proof network.survey_ignores_strain(hall, surveyed, @plant, reach)
   @past = proof_only(@past + [Snapshot { plant: @plant, reach, fleets: @fleets }])
+}
+
+fn draws_of(fleets: [Fleet]) -> List<Draw> {
+  claim if every it in fleets { is_calm(it) } {
+    result == fleets.map(it => it.plan).flat_map(it => it.calm_load())
+  }
+
+  fleets.flat_map(fleet => fleet.draws())
 }
 
 // Breaks the parts that the gremlin chose for the current minute.
@@ -258,8 +305,11 @@ fn serve_all(
     and fleets.map(it => it.plan) == (old fleets).map(it => it.plan)
   claim fleets.size == (old fleets).size
     and every i, fleet in fleets { is_charged((old fleets)[i], fleet, reach, timeline.now) }
+  spec is_quiet = network.is_whole(reach) and every it in old fleets { is_calm(it) }
+  claim if is_quiet { fleets == old fleets and Timeline.record never called }
 
   for done, edit fleet in fleets {
+    invariant if is_quiet { fleets == old fleets and Timeline.record never called }
     invariant every i in 0..done { takes_no_more_room((old fleets)[i], fleets[i]) }
     invariant every i in 0..done { is_charged((old fleets)[i], fleets[i], reach, timeline.now) }
     invariant every i in done..fleets.size { fleets[i] == (old fleets)[i] }
@@ -277,6 +327,10 @@ fn serve_all(
 fn serve(edit fleet: Fleet, hall: Hall, plant: Plant, reach: Reach, edit timeline: Timeline) {
   proved require fleet.has_sound_log()
   claim timeline.breakages() == (old timeline).breakages()
+  claim if is_calm(old fleet) and network.is_whole(reach) {
+    fleet == old fleet and Timeline.record never called
+  }
+
   claim takes_no_more_room(old fleet, fleet)
   claim is_charged(old fleet, fleet, reach, timeline.now)
 

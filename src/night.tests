@@ -308,3 +308,8 @@ test "so do enough nights to have every kind of event" {
 
   expect seen.size == EventKind.all.size
 }
+
+// The proof that a calm night is uneventful takes this as given.
+test "every hall is well built" {
+  for number in 1..=9999 { expect is_well_built(architect.invent(number)) }
+}

@@ -34,10 +34,25 @@ pub spec fn fits(hall: Hall, deployments: [Deployment]) -> Bool {
     }
 }
 
+// What each of a service's copies draws while they're all serving.
+pub spec fn Deployment.calm_watts(self) -> Int {
+  100 * @copy_slots() + if @racks.is_empty() { 0 } else { @service.work.ceil_div(@racks.size) }
+}
+
+pub spec fn Deployment.calm_load(self) -> [Draw] {
+  @racks.map(rack => Draw { rack, watts: @calm_watts() })
+}
+
+// Each service has the copies that it needs, and together they overload nothing.
+pub spec fn is_stable(hall: Hall, deployments: [Deployment]) -> Bool {
+  (every it in deployments { it.racks.size >= it.needs })
+    and load.is_bearable(hall, deployments.flat_map(it => it.calm_load()))
+}
+
 // Returns a deployment for each of the hall's services, in the hall's order, or fails with a
 // Refusal.
 pub fn deploy(hall: Hall, placements: [Placement]) -> List<Deployment> {
-  claim if succeeds { fits(hall, result) }
+  claim if succeeds { fits(hall, result) and is_stable(hall, result) }
 
   for placement in placements {
     if not hall.services.any(service => service.name == placement.service) {
@@ -52,7 +67,9 @@ pub fn deploy(hall: Hall, placements: [Placement]) -> List<Deployment> {
 }
 
 fn deploy_one(hall: Hall, service: Service, placements: [Placement]) -> Deployment {
-  claim if succeeds { has_no_repeats(result.racks) }
+  claim if succeeds {
+    has_no_repeats(result.racks) and result.racks.size >= result.needs
+  }
 
   placement = match placements.filter(it => it.service == service.name) {
     [only] => only
@@ -101,7 +118,12 @@ fn check_space(hall: Hall, deployments: [Deployment]) {
 
 // A hall that failed by itself would have an outage that no gremlin explains.
 fn check_calm_night(hall: Hall, deployments: [Deployment]) {
+  claim if succeeds {
+    load.is_bearable(hall, deployments.flat_map(it => it.calm_load()))
+  }
+
   draws = deployments.flat_map(calm_draws)
+  prove draws == deployments.flat_map(it => it.calm_load())
   for id: PartId, part in hall.parts {
     watts = load.total(load.on_breaker(hall, draws, id))
     if watts > part.rating {
@@ -121,6 +143,8 @@ fn check_calm_night(hall: Hall, deployments: [Deployment]) {
 }
 
 fn calm_draws(deployment: Deployment) -> List<Draw> {
+  claim result == deployment.calm_load()
+
   watts = load.idle_watts(deployment.copy_slots())
     + load.work_watts(deployment.service, deployment.racks.size)
   deployment.racks.map(rack => Draw { rack, watts })

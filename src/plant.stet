@@ -39,6 +39,11 @@ pub fn Plant.new(hall: Hall) -> Plant {
   }
 }
 
+// Nothing has stopped, and nothing is strained.
+pub spec fn Plant.is_untouched(self) -> Bool {
+  every condition in @parts.items + @rooms.items { condition == Condition {} }
+}
+
 pub fn Plant.works(self, part: PartId) -> Bool { @parts[part].stopped_by is none }
 
 // Whether a rack has power and cooling.
@@ -80,6 +85,7 @@ pub spec fn Plant.has_same_stoppages(self, other: Plant) -> Bool {
 // Runs the breakers and the rooms for one minute under this load.
 pub fn Plant.bear(edit self, hall: Hall, draws: [Draw]) {
   claim @has_same_stoppages(old self)
+  claim if (old self).is_untouched() and load.is_bearable(hall, draws) { self == old self }
 
   for id: PartId, part in hall.parts {
     if part.kind is :breaker {
@@ -96,6 +102,9 @@ pub fn Plant.bear(edit self, hall: Hall, draws: [Draw]) {
 // Stops everything that has been strained too far, or depends on something that has stopped.
 pub fn Plant.spread(edit self, hall: Hall, edit timeline: Timeline) {
   claim timeline.breakages() == (old timeline).breakages()
+  claim if (old self).is_untouched() and hall.rooms.all(room => not room.chillers.is_empty()) {
+    self == old self and Timeline.record never called
+  }
 
   // One pass is enough, since a part is listed after the one that powers it.
   for id: PartId, part in hall.parts {

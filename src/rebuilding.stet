@@ -69,6 +69,10 @@ pub fn start_all(edit fleets: List<Fleet>, hall: Hall, reach: Reach, edit timeli
   proved require fit_their_racks(hall, fleets)
   claim fit_their_racks(hall, fleets)
   claim timeline.breakages() == (old timeline).breakages()
+  claim if every it in old fleets { it.is_untouched() } {
+    fleets == old fleets and Timeline.record never called
+  }
+
   claim fleets.size == (old fleets).size
     and every i, fleet in fleets { fleet == Fleet { ..(old fleets)[i], rebuild: fleet.rebuild } }
 

@@ -1,5 +1,5 @@
 // The morning's report, which traces each outage back to the gremlin's failures.
-import ./fleet { Loss, Outage }
+import ./fleet { Loss, Outage, total_minutes }
 import ./timeline {
   Event, EventId, EventKind, Timeline, chain_leads_back, is_chain, is_in_order, leads_on,
 }
@@ -18,7 +18,11 @@ pub data Explanation {
 pub data Report { events: List<Event>, explanations: List<Explanation> }
 
 // The minutes that each service was down, added together.
-pub fn Report.downtime(self) -> Int { @explanations.sum(it => it.outage.until - it.outage.from) }
+pub fn Report.downtime(self) -> Int {
+  claim result == total_minutes(@explanations.map(it => it.outage))
+
+  @explanations.sum(it => it.outage.until - it.outage.from)
+}
 
 // The chain has each of the outage's losses, every cause of each event in it, and a failure that
 // the gremlin chose.
