@@ -53,3 +53,9 @@ pub fn Hall.find_part(self, name: Str) -> PartId? {
 }
 
 pub fn Hall.rack_ids(self) -> List<RackId> { List.filled_by(@racks.size, i => RackId(i)) }
+
+pub fn Hall.lists_supplies_first(self) -> Bool {
+  every i, part in @parts {
+    if part.powered_by is some(supply) { Int(supply) < i } else { true }
+  }
+}

@@ -1,6 +1,6 @@
 // Which racks can reach each other.
 import ./hall { Hall, PartId, RackId, RoomId }
-import ./plant { Plant }
+import ./plant { Plant, is_cooled, is_working }
 import ./timeline { EventId }
 
 // A set of working switches that are linked together, known by the first of them.
@@ -16,14 +16,6 @@ pub spec fn is_sealed(hall: Hall, plant: Plant, side: Set<PartId>) -> Bool {
       side.has(link.a) == side.has(link.b)
     }
   }
-}
-
-spec fn is_working(plant: Plant, part: PartId) -> Bool {
-  plant.parts.items.get(Int(part)) is some(condition) and condition.stopped_by is none
-}
-
-spec fn is_cooled(plant: Plant, room: RoomId) -> Bool {
-  plant.rooms.items.get(Int(room)) is some(condition) and condition.stopped_by is none
 }
 
 // Just the racks that have power, cooling and a working switch have an island.

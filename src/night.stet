@@ -1,10 +1,10 @@
 // Plays out a night, a minute at a time.
 import ./fleet { Fleet, Outage, has_enough, times_charged, total_minutes, up_when_enough }
-import ./hall { Hall, RackId }
+import ./hall { Hall, PartId, RackId }
 import ./load { Draw }
-import ./network { Reach }
+import ./network { Reach, island_of }
 import ./placement { Deployment }
-import ./plant { Plant }
+import ./plant { Plant, has_power, is_tripping, is_working, rooms_follow_the_rules }
 import ./rebuilding { fit_their_racks }
 import ./report { Report }
 import ./sabotage { Strike }
@@ -73,10 +73,29 @@ spec fn are_told(hall: Hall, events: [Event], strikes: [Strike], until: Int) -> 
   }
 }
 
-// Whether each room has a chiller and all the racks are connected, while nothing is broken.
+spec fn is_struck(strikes: [Strike], part: PartId, minute: Int) -> Bool {
+  any strike in strikes { strike.part == part and strike.minute == minute }
+}
+
+// A copy is where it was, unless its rebuild has just ended. Then it's in the rack that was
+// planned, which has power, cooling and a connection to the copy that it was read from.
+spec fn moves_only_by_rebuild(before: Fleet, after: Fleet, reach: Reach, now: Int) -> Bool {
+  after.replicas.size == before.replicas.size and every i, replica in after.replicas {
+    replica.rack == before.replicas[i].rack
+      or (before.rebuild is some(done)
+        and done.ends == now
+        and replica.rack == done.job.target
+        and before.replicas.any(it => it.rack == done.job.source)
+        and island_of(reach, done.job.source) is not none
+        and island_of(reach, done.job.source) == island_of(reach, replica.rack))
+  }
+}
+
+// Whether its parts are in order, each room has a chiller, and all the racks are connected.
 pub fn is_well_built(hall: Hall) -> Bool {
   reach = network.survey(hall, Plant(hall))
-  hall.rooms.all(room => not room.chillers.is_empty())
+  hall.lists_supplies_first()
+    and hall.rooms.all(room => not room.chillers.is_empty())
     and reach.items.all(island => island is not none and island == reach.items[0])
 }
 
@@ -204,6 +223,24 @@ fn Night.play_minute(edit self, hall: Hall, strikes: [Strike], minute: Minute) {
     @plant == old @plant and @fleets == old @fleets and Timeline.record never called
   }
 
+  // A part stops just when the gremlin breaks it, it trips or it loses its power. None is repaired.
+  claim every id: PartId {
+    if hall.lists_supplies_first() and hall.parts.get(Int(id)) is some(part) {
+      is_working(@plant, id)
+        == (is_working(old @plant, id)
+          and not is_struck(strikes, id, minute)
+          and not is_tripping(old @plant, id)
+          and has_power(@plant, part))
+    }
+  }
+
+  claim rooms_follow_the_rules(hall, old @plant, @plant)
+  claim @past.last() is some(now)
+    and @fleets.size == (old @fleets).size
+    and every i, fleet in @fleets {
+      moves_only_by_rebuild((old @fleets)[i], fleet, now.reach, minute)
+    }
+
   // The snapshot is of the real equipment and copies.
   claim @past.size == minute + 1 and @past[..minute] == old @past
   claim @past.last() is some(now)
@@ -240,8 +277,19 @@ fn break_parts(edit plant: Plant, hall: Hall, strikes: [Strike], edit timeline: 
   proved require are_told(hall, timeline.breakages(), strikes, timeline.now)
   claim were_chosen(hall, timeline.breakages(), strikes)
   claim are_told(hall, timeline.breakages(), strikes, timeline.now + 1)
+  claim plant.rooms == old plant.rooms and every id: PartId {
+    is_working(plant, id)
+        == (is_working(old plant, id) and not is_struck(strikes, id, timeline.now))
+      and is_tripping(plant, id) == is_tripping(old plant, id)
+  }
 
   for done, strike in strikes {
+    invariant every id: PartId {
+      is_working(plant, id)
+          == (is_working(old plant, id) and not is_struck(strikes[..done], id, timeline.now))
+        and is_tripping(plant, id) == is_tripping(old plant, id)
+    }
+
     invariant were_chosen(hall, timeline.breakages(), strikes)
     invariant are_told(hall, timeline.breakages(), strikes, timeline.now)
     invariant are_told(hall, timeline.breakages(), strikes[..done], timeline.now + 1)
@@ -305,6 +353,10 @@ fn serve_all(
     and fleets.map(it => it.plan) == (old fleets).map(it => it.plan)
   claim fleets.size == (old fleets).size
     and every i, fleet in fleets { is_charged((old fleets)[i], fleet, reach, timeline.now) }
+  claim every i, fleet in fleets {
+    moves_only_by_rebuild((old fleets)[i], fleet, reach, timeline.now)
+  }
+
   spec is_quiet = network.is_whole(reach) and every it in old fleets { is_calm(it) }
   claim if is_quiet { fleets == old fleets and Timeline.record never called }
 
@@ -312,6 +364,10 @@ fn serve_all(
     invariant if is_quiet { fleets == old fleets and Timeline.record never called }
     invariant every i in 0..done { takes_no_more_room((old fleets)[i], fleets[i]) }
     invariant every i in 0..done { is_charged((old fleets)[i], fleets[i], reach, timeline.now) }
+    invariant every i in 0..done {
+      moves_only_by_rebuild((old fleets)[i], fleets[i], reach, timeline.now)
+    }
+
     invariant every i in done..fleets.size { fleets[i] == (old fleets)[i] }
 
     serve(edit fleet, hall, plant, reach, edit timeline)
@@ -332,6 +388,7 @@ fn serve(edit fleet: Fleet, hall: Hall, plant: Plant, reach: Reach, edit timelin
   }
 
   claim takes_no_more_room(old fleet, fleet)
+  claim moves_only_by_rebuild(old fleet, fleet, reach, timeline.now)
   claim is_charged(old fleet, fleet, reach, timeline.now)
 
   fleet.regroup(hall, plant, reach, edit timeline)

@@ -1,5 +1,5 @@
 // The state of the hall's equipment during a night. Nothing is repaired before morning.
-import ./hall { Hall, PartId, Rack, RoomId }
+import ./hall { Hall, Part, PartId, Rack, RoomId }
 import ./load { Draw }
 import ./timeline { EventId, Timeline }
 
@@ -39,6 +39,14 @@ pub fn Plant.new(hall: Hall) -> Plant {
   }
 }
 
+pub spec fn is_working(plant: Plant, part: PartId) -> Bool {
+  plant.parts.items.get(Int(part)) is some(condition) and condition.stopped_by is none
+}
+
+pub spec fn is_cooled(plant: Plant, room: RoomId) -> Bool {
+  plant.rooms.items.get(Int(room)) is some(condition) and condition.stopped_by is none
+}
+
 // Nothing has stopped, and nothing is strained.
 pub spec fn Plant.is_untouched(self) -> Bool {
   every condition in @parts.items + @rooms.items { condition == Condition {} }
@@ -66,6 +74,14 @@ pub fn Plant.break_part(edit self, hall: Hall, part: PartId, edit timeline: Time
     and timeline.breakages() == (old timeline).breakages() + [event]
     and hall.parts.get(Int(part))?.name == event.subject
     and event.minute == timeline.now
+
+  // That part stops, and nothing else changes.
+  claim every id: PartId {
+    is_working(self, id) == (is_working(old self, id) and id != part)
+      and is_tripping(self, id) == is_tripping(old self, id)
+  }
+
+  claim @rooms == old @rooms
 
   name = hall.parts[part].name
   if @works(part) {
@@ -99,6 +115,40 @@ pub fn Plant.bear(edit self, hall: Hall, draws: [Draw]) {
   }
 }
 
+pub spec fn is_tripping(plant: Plant, part: PartId) -> Bool {
+  plant.parts.items.get(Int(part)) is some(condition) and condition.strain >= 5_000
+}
+
+pub spec fn is_overheating(plant: Plant, room: RoomId) -> Bool {
+  plant.rooms.items.get(Int(room)) is some(condition) and condition.strain >= 20_000
+}
+
+pub spec fn has_power(plant: Plant, part: Part) -> Bool {
+  if part.powered_by is some(supply) { is_working(plant, supply) } else { true }
+}
+
+// A part keeps working unless it has tripped, or has no power.
+spec fn parts_follow_the_rules(hall: Hall, before: Plant, after: Plant) -> Bool {
+  every id: PartId {
+    if hall.parts.get(Int(id)) is some(part) {
+      is_working(after, id)
+        == (is_working(before, id) and not is_tripping(before, id) and has_power(after, part))
+    }
+  }
+}
+
+// A room keeps running unless it has overheated, or has no working chiller.
+pub spec fn rooms_follow_the_rules(hall: Hall, before: Plant, after: Plant) -> Bool {
+  every id: RoomId {
+    if hall.rooms.get(Int(id)) is some(room) {
+      is_cooled(after, id)
+        == (is_cooled(before, id)
+          and not is_overheating(before, id)
+          and room.chillers.any(it => is_working(after, it)))
+    }
+  }
+}
+
 // Stops everything that has been strained too far, or depends on something that has stopped.
 pub fn Plant.spread(edit self, hall: Hall, edit timeline: Timeline) {
   claim timeline.breakages() == (old timeline).breakages()
@@ -106,8 +156,35 @@ pub fn Plant.spread(edit self, hall: Hall, edit timeline: Timeline) {
     self == old self and Timeline.record never called
   }
 
+  claim if hall.lists_supplies_first() { parts_follow_the_rules(hall, old self, self) }
+  claim rooms_follow_the_rules(hall, old self, self)
+
+  @stop_parts(hall, edit timeline)
+  @stop_rooms(hall, edit timeline)
+}
+
+fn Plant.stop_parts(edit self, hall: Hall, edit timeline: Timeline) {
+  claim timeline.breakages() == (old timeline).breakages()
+  claim if hall.lists_supplies_first() { parts_follow_the_rules(hall, old self, self) }
+
   // One pass is enough, since a part is listed after the one that powers it.
   for id: PartId, part in hall.parts {
+    invariant every other: PartId {
+      is_tripping(self, other) == is_tripping(old self, other)
+        and (Int(other) < id or is_working(self, other) == is_working(old self, other))
+    }
+
+    invariant every other: PartId {
+      if hall.lists_supplies_first()
+          and Int(other) < id
+          and hall.parts.get(Int(other)) is some(done) {
+        is_working(self, other)
+          == (is_working(old self, other)
+            and not is_tripping(old self, other)
+            and has_power(self, done))
+      }
+    }
+
     if not @works(id) { continue }
     if part.powered_by is some(supply) and @parts[supply].stopped_by is some(cause) {
       text = "{part.name} lost its power from {hall.parts[supply].name}."
@@ -117,8 +194,27 @@ pub fn Plant.spread(edit self, hall: Hall, edit timeline: Timeline) {
       @parts[id].stopped_by = timeline.record(:tripped, part.name, text, @parts[id].strained_by)
     }
   }
+}
+
+fn Plant.stop_rooms(edit self, hall: Hall, edit timeline: Timeline) {
+  claim timeline.breakages() == (old timeline).breakages()
+  claim rooms_follow_the_rules(hall, old self, self)
 
   for id: RoomId, room in hall.rooms {
+    invariant every other: RoomId {
+      is_overheating(self, other) == is_overheating(old self, other)
+        and (Int(other) < id or is_cooled(self, other) == is_cooled(old self, other))
+    }
+
+    invariant every other: RoomId {
+      if Int(other) < id and hall.rooms.get(Int(other)) is some(done) {
+        is_cooled(self, other)
+          == (is_cooled(old self, other)
+            and not is_overheating(old self, other)
+            and done.chillers.any(it => is_working(self, it)))
+      }
+    }
+
     if @rooms[id].stopped_by is not none { continue }
     if not room.chillers.any(chiller => @works(chiller)) {
       text = "Room {room.name} shut down, with no chiller running."
