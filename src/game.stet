@@ -100,6 +100,10 @@ fn Game.check_turn(self, member: Str, side: Side, number: NightNumber) {
 }
 
 pub fn Game.place(edit self, member: Str, number: NightNumber, placements: [Placement]) {
+  claim if succeeds {
+    @placed is some(saved) and saved == placements and number == @nights.size + 1
+  }
+
   @check_turn(member, :builder, number)
   _ = placement.deploy(@hall(), placements)
   @placed = copy placements
@@ -107,6 +111,19 @@ pub fn Game.place(edit self, member: Str, number: NightNumber, placements: [Plac
 
 // Makes the gremlin's move, and plays the night.
 pub fn Game.sabotage(edit self, member: Str, number: NightNumber, failures: [Failure]) {
+  // The night that was named is added, and its report comes from its own moves, in this game's
+  // hall.
+  claim if succeeds {
+    @nights.size == number
+      and @nights.last() is some(played)
+      and played.failures == failures
+      and played.report == night.play(
+        @hall(),
+        placement.deploy(@hall(), played.placements),
+        sabotage.buy(@hall(), failures, budgets[number - 1]),
+      )
+  }
+
   @check_turn(member, :gremlin, number)
   hall = @hall()
   strikes = sabotage.buy(hall, failures, budgets[number - 1])

@@ -23,9 +23,27 @@ spec fn price_in(hall: Hall, strike: Strike) -> Int {
   if hall.parts.get(Int(strike.part)) is some(part) { price(part.kind) else 0 } else { 0 }
 }
 
+type Price = Int where 0 <= it <= 4
+
+// The prices are written out again here, so that a slip in `price` can't also excuse itself.
+fn listed_price(hall: Hall, name: Str) -> Price {
+  match hall.parts.first_where(part => part.name == name)?.kind {
+    some(:feed) => 4
+    some(:breaker) => 2
+    some(:chiller) => 1
+    some(:switch) | none => 0
+  }
+}
+
+// Audits a move as it's saved, by its names.
+pub fn is_within(hall: Hall, failures: [Failure], budget: Int) -> Bool {
+  failures.sum(failure => Int(listed_price(hall, failure.part))) <= budget
+}
+
 // Returns a strike for each failure, or fails with a Refusal.
 pub fn buy(hall: Hall, failures: [Failure], budget: Int) -> List<Strike> {
   claim if succeeds { result.sum(strike => price_in(hall, strike)) <= budget }
+  claim if succeeds { is_within(hall, failures, budget) }
   claim if succeeds {
     result.size == failures.size and every i, strike in result {
       hall.parts[strike.part].name == failures[i].part
@@ -35,7 +53,9 @@ pub fn buy(hall: Hall, failures: [Failure], budget: Int) -> List<Strike> {
   }
 
   var strikes = List<Strike>(), spent = 0
-  for failure in failures {
+  for done, failure in failures {
+    invariant spent == failures[..done].sum(it => Int(listed_price(hall, it.part)))
+
     name = failure.part
     part = hall.find_part(name)
       else fail Refusal { reason: :unknown_name, message: "There is no part {name}." }

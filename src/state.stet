@@ -2,7 +2,9 @@
 import error
 import server/saved_state { Tx }
 import server/store
-import ./game { Game, Player, Seat }
+import ./game { Game, Player, Seat, budgets }
+import ./placement
+import ./sabotage
 
 const max_games_per_member = 200
 
@@ -103,6 +105,14 @@ pub State is saved_state.Stored {
     kept_own_moves = tx.keeps_rule("players make only their own moves", is_allowed)
     proved require kept_own_moves
 
+    is_affordable = games.all_changes(before.games, (_, was, now) => keeps_to_budget(was, now))
+    kept_budget = tx.keeps_rule("each night keeps to its own budget", is_affordable)
+    proved require kept_budget
+
+    is_legal = games.all_changes(before.games, (_, was, now) => places_legally(was, now))
+    kept_placement = tx.keeps_rule("each placement is legal in its own hall", is_legal)
+    proved require kept_placement
+
     count = games.count_by(it => it.player, tx.user_id)
     tx.guard_rule(
       "a member has a limited number of games",
@@ -153,4 +163,22 @@ fn may_change_moves(member: Str, before: Game, after: Game) -> Bool {
       and after.placed is none
       and before.gremlin.is_held_by(member)
   }
+}
+
+// A change adds one night at most, and edits none, so only a new last night needs a look.
+fn keeps_to_budget(before: Game?, after: Game?) -> Bool {
+  game = after else return true
+  newest = game.nights.last() else return true
+  if before?.nights.size == game.nights.size { return true }
+  budget = budgets.get(game.nights.size - 1) else return false
+  sabotage.is_within(game.hall(), newest.failures, budget)
+}
+
+// A night is played with the placement that was saved before it, so this covers the nights too.
+fn places_legally(before: Game?, after: Game?) -> Bool {
+  game = after else return true
+  placements = game.placed else return true
+  if before is some(was) and was.placed == game.placed { return true }
+  _ = placement.deploy(game.hall(), placements) catch _ { return false }
+  true
 }

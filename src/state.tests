@@ -86,6 +86,34 @@ test "a move is never taken back or rewritten" {
   }
 }
 
+test "a saved night may cost its own budget, and no more" {
+  var game = game_between("ann", "bo")
+  for (affordable, too_dear) in [
+    ("north-breaker-1", "north-breaker-1 east-chiller-1"),
+    ("north-breaker-1 east-chiller-1", "north-feed"),
+    ("north-feed", "north-feed east-chiller-1"),
+  ] {
+    placed = after_placing(game)
+    game = after_sabotage(placed)
+    game.nights[placed.nights.size].failures = breaking(too_dear)
+    expect not may_replace("bo", placed, game)
+    game.nights[placed.nights.size].failures = breaking(affordable)
+    expect may_replace("bo", placed, game)
+  }
+
+  // A fourth night has no budget at all.
+  fourth = Game { ..game, nights: game.nights + [game.nights[0]] }
+  expect not may_replace("bo", Game { ..game, placed: spread_out() }, fourth)
+}
+
+test "a saved placement has to fit the hall" {
+  fresh = game_between("ann", "bo")
+  var too_large = spread_out()
+  too_large[2].needs = 1
+  expect may_replace("ann", fresh, Game { ..fresh, placed: spread_out() })
+  expect not may_replace("ann", fresh, Game { ..fresh, placed: too_large })
+}
+
 test "a member has at most 200 games" {
   game = game_between("ann", "ann")
   expect is_allowed(game, "ann", state => for i in 1..200 { state.games.put("{i}", game) })
