@@ -263,7 +263,7 @@ pub fn Fleet.log_minute(edit self, hall: Hall, edit timeline: Timeline) {
   setback = @setback.take()
   if @is_up() {
     if was_down {
-      rebuilds = @replicas.filter_map(it => it.rebuilt_by)
+      rebuilds = @replicas.filter(it => it.status is :connected).filter_map(it => it.rebuilt_by)
       _ = timeline.record(:service_up, @name(), "{@name()} came back up.", rebuilds)
     }
 

@@ -4,9 +4,9 @@ import ./hall { Hall, Rack }
 import ./placement { Placement }
 import ./sabotage { Failure }
 
-data Work { from: Text, to: Text, replaces: Text, minutes_left: Int }
+pub data Work { from: Text, to: Text, replaces: Text, minutes_left: Int }
 
-data ModelService {
+pub data ModelService {
   needs: Int,
   slots: Int,
   work: Int,
@@ -15,26 +15,24 @@ data ModelService {
   rebuild: Work? = none,
 }
 
-type World {
+pub data World {
   hall: Hall,
   services: List<ModelService>,
   dead: Set<Text> = Set(),
   strain: Map<Text, Int> = Map(),
 }
 
-fn World.rack(self, name: Str) -> Rack {
+pub fn World.rack(self, name: Str) -> Rack {
   @hall.racks.first_where(it => it.name == name) else panic("no such rack")
 }
 
-fn World.runs(self, name: Str) -> Bool {
+pub fn World.runs(self, name: Str) -> Bool {
   rack = @rack(name)
   not @dead.has(@hall.parts[rack.breaker].name) and not @dead.has(@hall.rooms[rack.room].name)
 }
 
-// The running racks that this one can talk to, itself included.
-fn World.neighbors(self, name: Str) -> List<Text> {
-  first = @hall.parts[@rack(name).switch].name
-  if not @runs(name) or @dead.has(first) { return [] }
+// The working switches that this one can reach, itself included.
+pub fn World.island(self, first: Text) -> Set<Text> {
   var seen = Set.of([first]), size = 0
   while seen.size > size {
     size = seen.size
@@ -45,6 +43,14 @@ fn World.neighbors(self, name: Str) -> List<Text> {
     }
   }
 
+  seen
+}
+
+// The running racks that this one can talk to, itself included.
+pub fn World.neighbors(self, name: Str) -> List<Text> {
+  first = @hall.parts[@rack(name).switch].name
+  if not @runs(name) or @dead.has(first) { return [] }
+  seen = @island(first)
   @hall.racks
     .filter(it => seen.has(@hall.parts[it.switch].name) and @runs(it.name))
     .map(it => it.name)
@@ -131,7 +137,13 @@ fn World.add_strain(edit self) {
 }
 
 // The minutes in which each service is down. The placements have to be in the hall's order.
-pub fn minutes_down(hall: Hall, placements: [Placement], failures: [Failure]) -> List<List<Int>> {
+// `watch` is shown the world after each minute in which anything changed.
+pub fn minutes_down(
+  hall: Hall,
+  placements: [Placement],
+  failures: [Failure],
+  watch: fn(Int, World),
+) -> List<List<Int>> {
   var world = World { hall, services: [] }, down = List.filled(placements.size, List<Int>())
   for i, service in hall.services {
     Placement { needs, racks, .. } = placements[i]
@@ -157,6 +169,7 @@ pub fn minutes_down(hall: Hall, placements: [Placement], failures: [Failure]) ->
       }
 
       world.add_strain()
+      watch(minute, world)
       is_settled = before == (world.dead, world.services, world.strain)
     }
 

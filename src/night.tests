@@ -8,6 +8,7 @@ import ./hall { PartId, RackId, Service }
 import ./placement { Needs, Placement }
 import ./report { Dependency, Explanation }
 import ./sabotage { Failure }
+import ./witness { Witness }
 
 fn night_in(hall: Hall, placements: [Placement], failures: [Failure]) -> Report {
   play(hall, placement.deploy(hall, placements), sabotage.buy(hall, failures, 99))
@@ -123,6 +124,13 @@ test "a lost copy is rebuilt from a survivor, which brings the service back" {
     "30 shop has a new copy in a, in place of the one in d. [3]",
     "30 shop came back up. [4]",
   ]
+}
+
+test "a rebuilt copy that has since been lost isn't why its service came back" {
+  morning = shop_night(2, "a c d", [Failure { part: "b3" }, Failure { part: "b1", minute: 40 }])
+  back = morning.events.first_where(it => it.kind is :service_up) else panic("it stayed down")
+  expect back.causes.map(id => morning.events[id].text)
+    == ["shop has a new copy in e, in place of the one in a."]
 }
 
 test "nothing is rebuilt without a surviving copy, or without free space" {
@@ -287,9 +295,12 @@ fn check_night(seed: Int) -> Report {
   expect night_in(hall, placements, []).events.is_empty()
 
   morning = night_in(hall, placements, failures)
-  expected = model.minutes_down(hall, placements, failures)
+  var seen = Witness(placements, failures)
+  expected =
+    model.minutes_down(hall, placements, failures, (minute, world) => seen.watch(minute, world))
   expect hall.services.map(service => morning.minutes_down(service.name)) == expected
   expect morning.downtime() == expected.sum(minutes => minutes.size)
+  seen.expect_true(hall, morning)
   expect_explained(morning, failures)
   origins = morning.origins(placements)
   expect_fair_blame(morning, origins)
