@@ -257,8 +257,8 @@ fn expect_origins_told(morning: Report, origins: Map<EventId, EventId>) {
   }
 }
 
-// The names of all that's behind an event, apart from what only put a lost copy in its rack.
-fn Report.behind(self, id: EventId, origins: Map<EventId, EventId>) -> Set<Text> {
+// All that's behind an event, apart from what only put a lost copy in its rack.
+fn Report.behind(self, id: EventId, origins: Map<EventId, EventId>) -> List<EventId> {
   var found: List<EventId> = [id], next = 0
   while next < found.size {
     for cause in @events[found[next]].causes {
@@ -268,20 +268,38 @@ fn Report.behind(self, id: EventId, origins: Map<EventId, EventId>) -> Set<Text>
     next += 1
   }
 
-  Set.of(found.map(it => @events[it].subject))
+  found
+}
+
+// `trails` has the events behind each loss. A part or a room stopped at its first event.
+fn expect_widest(hall: Hall, morning: Report, name: Text, trails: [List<EventId>]) {
+  equipment = hall.parts.map(it => it.name) + hall.rooms.map(it => it.name)
+  chosen = morning.events.find_where(it => it.subject == name) else panic("it never stopped")
+  width = trails.count(trail => trail.has(chosen))
+  expect equipment.has(name) and width > 0
+
+  for other in equipment {
+    rival = morning.events.find_where(it => it.subject == other) else continue
+
+    // Failures travel toward the copies, so of two that tie, the later is the nearer.
+    expect (trails.count(trail => trail.has(rival)), rival) <= (width, chosen)
+  }
 }
 
 // Each dependency lists the copies that depended on it where they were, unless an earlier one does.
-// Only a rack's earliest loss counts.
-fn expect_fair_blame(morning: Report, origins: Map<EventId, EventId>) {
+// Only a rack's earliest loss counts. Each is the widest of those left, and the nearest in a tie.
+fn expect_fair_blame(hall: Hall, morning: Report, origins: Map<EventId, EventId>) {
   for Explanation { outage, dependencies, .. } in morning.explanations {
     var left = outage.losses.filter(loss => {
       outage.losses.all(other => other.rack != loss.rack or other.event >= loss.event)
     })
 
     for Dependency { name, racks } in dependencies {
-      blamed = left.filter(loss => morning.behind(loss.event, origins).has(name))
+      blamed = left.filter(
+        loss => morning.behind(loss.event, origins).any(id => morning.events[id].subject == name)
+      )
       expect racks.sorted() == blamed.map(loss => loss.rack).sorted()
+      expect_widest(hall, morning, name, left.map(loss => morning.behind(loss.event, origins)))
       left.retain(loss => not blamed.has(loss))
     }
   }
@@ -303,7 +321,7 @@ fn check_night(seed: Int) -> Report {
   seen.expect_true(hall, morning)
   expect_explained(morning, failures)
   origins = morning.origins(placements)
-  expect_fair_blame(morning, origins)
+  expect_fair_blame(hall, morning, origins)
   expect_origins_told(morning, origins)
   morning
 }

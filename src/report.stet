@@ -85,16 +85,24 @@ fn earliest_in_each_rack(losses: [Loss]) -> List<Loss> {
     result.count(it => it.rack == rack) == if losses.any(it => it.rack == rack) { 1 } else { 0 }
   }
 
+  claim every loss in result { losses.first_where(it => it.rack == loss.rack) == loss }
+
   var earliest = List<Loss>()
-  for loss in losses {
+  for done, loss in losses {
+    invariant every rack: Text {
+      earliest.count(it => it.rack == rack)
+        == if losses[..done].any(it => it.rack == rack) { 1 } else { 0 }
+    }
+
+    invariant every kept in earliest { losses.first_where(it => it.rack == kept.rack) == kept }
+
     if not earliest.any(it => it.rack == loss.rack) { earliest.push(loss) }
   }
 
   earliest
 }
 
-// Keeps taking the stoppage that's behind the most losses left. In a tie it takes the latest, which
-// is the nearest to the copies: the breaker that they share, and not the feed above it.
+// Keeps taking the stoppage that's behind the most losses left.
 fn find_dependencies(timeline: Timeline, losses: [Loss]) -> List<Dependency> {
   claim every rack: Text {
     times_listed(result, rack) == losses.count(it => it.rack == rack)
@@ -108,9 +116,7 @@ fn find_dependencies(timeline: Timeline, losses: [Loss]) -> List<Dependency> {
         == losses.count(it => it.rack == rack)
     }
 
-    stoppages = left.flat_map(((_, causes)) => causes)
-    widest = stoppages.max_by(id => (left.count(((_, causes)) => causes.has(id)), id))
-      else panic("a copy is only lost because something stopped")
+    widest = widest_stoppage(left)
     racks = left.filter(((_, causes)) => causes.has(widest)).map(((rack, _)) => rack)
     proof splits_racks(left, widest)
     dependencies.push(Dependency { name: timeline.events[widest].subject, racks })
@@ -118,6 +124,25 @@ fn find_dependencies(timeline: Timeline, losses: [Loss]) -> List<Dependency> {
   }
 
   dependencies
+}
+
+spec fn width(left: [(Text, List<EventId>)], stoppage: EventId) -> Int {
+  left.count(it => it.1.has(stoppage))
+}
+
+// `left` has each rack with the stoppages behind it. In a tie this takes the latest, which is the
+// nearest to the copies: the breaker that they share, and not the feed above it.
+fn widest_stoppage(left: [(Text, List<EventId>)]) -> EventId {
+  claim width(left, result) > 0
+  claim every other: EventId {
+    width(left, other) < width(left, result)
+      or (width(left, other) == width(left, result) and other <= result)
+  }
+
+  stoppages = left.flat_map(((_, causes)) => causes)
+  prove every id: EventId { stoppages.has(id) == (width(left, id) > 0) }
+  stoppages.max_by(id => (left.count(((_, causes)) => causes.has(id)), id))
+    else panic("a copy is only lost because something stopped")
 }
 
 // A stoppage is either behind a rack or not, so taking it drops no rack and repeats none.
