@@ -1,4 +1,6 @@
 // Plays out a night, a minute at a time.
+part night_rules, serving
+
 import ./fleet { Fleet, Outage, has_enough, times_charged, total_minutes, up_when_enough }
 import ./hall { Hall, PartId, RackId }
 import ./load { Draw }
@@ -10,97 +12,11 @@ import ./report { Report }
 import ./sabotage { Strike }
 import ./timeline { Event, Minute, Timeline, night_minutes }
 
-// The equipment and the copies as they stood in one minute. Only proofs keep these.
-spec data Snapshot { plant: Plant, reach: Reach, fleets: List<Fleet> }
-
 type Night {
   plant: Plant,
   fleets: List<Fleet>,
   timeline: Timeline,
   past: ProofOnly<List<Snapshot>> = proof_only([]),
-}
-
-spec fn is_down(fleet: Fleet, reach: Reach) -> Bool {
-  opaque
-  not has_enough(fleet.replicas, reach, fleet.plan.needs)
-}
-
-// Each service's minutes without enough copies, added together.
-spec fn minutes_down(past: [Snapshot]) -> Int {
-  past.sum(then => then.fleets.count(it => is_down(it, then.reach)))
-}
-
-// This is 1 if the service lacked enough copies in that minute, and otherwise 0.
-spec fn times_down(past: [Snapshot], service: Text, minute: Int) -> Int {
-  then = past.get(minute) else return 0
-  then.fleets.count(it => it.plan.service.name == service and is_down(it, then.reach))
-}
-
-// There's a fleet for each deployment, and they fit their racks.
-spec fn follow_the_plan(hall: Hall, deployments: [Deployment], fleets: [Fleet]) -> Bool {
-  fleets.map(it => it.plan) == deployments and fit_their_racks(hall, fleets)
-}
-
-// The outages so far are just the minutes in which a service lacked enough copies.
-spec fn Night.is_fairly_charged(self) -> Bool {
-  (every fleet in @fleets { fleet.has_sound_log() })
-    and @fleets.sum(it => total_minutes(it.outages)) == minutes_down(@past)
-    and every service: Text {
-      every minute: Int {
-        @fleets.sum(it => times_charged(it.outages, service, minute))
-          == times_down(@past, service, minute)
-      }
-    }
-}
-
-spec fn tells_of(hall: Hall, event: Event, strike: Strike) -> Bool {
-  event.minute == strike.minute and hall.parts.get(Int(strike.part))?.name == event.subject
-}
-
-// Each of these events is a failure that the gremlin chose, at the minute that they chose.
-spec fn were_chosen(hall: Hall, events: [Event], strikes: [Strike]) -> Bool {
-  every event in events {
-    any strike in strikes { tells_of(hall, event, strike) }
-  }
-}
-
-// Each failure that the gremlin chose for a minute before `until` is among these events.
-spec fn are_told(hall: Hall, events: [Event], strikes: [Strike], until: Int) -> Bool {
-  every strike in strikes {
-    if strike.minute < until {
-      any event in events { tells_of(hall, event, strike) }
-    }
-  }
-}
-
-spec fn is_struck(strikes: [Strike], part: PartId, minute: Int) -> Bool {
-  any strike in strikes { strike.part == part and strike.minute == minute }
-}
-
-// A copy is where it was, unless its rebuild has just ended. Then it's in the rack that was
-// planned, which has power, cooling and a connection to the copy that it was read from.
-spec fn moves_only_by_rebuild(before: Fleet, after: Fleet, reach: Reach, now: Int) -> Bool {
-  after.replicas.size == before.replicas.size and every i, replica in after.replicas {
-    replica.rack == before.replicas[i].rack
-      or (before.rebuild is some(done)
-        and done.ends == now
-        and replica.rack == done.job.target
-        and before.replicas.any(it => it.rack == done.job.source)
-        and island_of(reach, done.job.source) is not none
-        and island_of(reach, done.job.source) == island_of(reach, replica.rack))
-  }
-}
-
-// Whether its parts are in order, each room has a chiller, and all the racks are connected.
-pub fn is_well_built(hall: Hall) -> Bool {
-  reach = network.survey(hall, Plant(hall))
-  hall.lists_supplies_first()
-    and hall.rooms.all(room => not room.chillers.is_empty())
-    and reach.items.all(island => island is not none and island == reach.items[0])
-}
-
-spec fn is_calm(fleet: Fleet) -> Bool {
-  fleet.is_untouched() and fleet.plan.racks.size >= fleet.plan.needs
 }
 
 pub fn play(hall: Hall, deployments: [Deployment], strikes: [Strike]) -> Report {
@@ -296,105 +212,4 @@ fn break_parts(edit plant: Plant, hall: Hall, strikes: [Strike], edit timeline: 
 
     if strike.minute == timeline.now { plant.break_part(hall, strike.part, edit timeline) }
   }
-}
-
-// The service is charged for the minute `now` if it's down, and for nothing else.
-spec fn is_charged(before: Fleet, after: Fleet, reach: Reach, now: Int) -> Bool {
-  after.has_sound_log()
-    and total_minutes(after.outages)
-      == total_minutes(before.outages) + (if is_down(after, reach) { 1 } else { 0 })
-    and every service: Text {
-      every minute: Int {
-        times_charged(after.outages, service, minute)
-          == times_charged(before.outages, service, minute)
-            + if minute == now and after.plan.service.name == service and is_down(after, reach) {
-              1
-            } else {
-              0
-            }
-      }
-    }
-}
-
-proof fn charges_add_up(before: [Fleet], after: [Fleet], reach: Reach, now: Int) {
-  require before.size == after.size
-  require every i, fleet in after { is_charged(before[i], fleet, reach, now) }
-  claim after.sum(it => total_minutes(it.outages))
-    == before.sum(it => total_minutes(it.outages)) + after.count(it => is_down(it, reach))
-  claim every service: Text {
-    every minute: Int {
-      after.sum(it => times_charged(it.outages, service, minute))
-        == before.sum(it => times_charged(it.outages, service, minute))
-          + if minute == now {
-            after.count(it => it.plan.service.name == service and is_down(it, reach))
-          } else {
-            0
-          }
-    }
-  }
-}
-
-spec fn takes_no_more_room(before: Fleet, after: Fleet) -> Bool {
-  after.plan == before.plan
-    and every rack: RackId { after.copies_in(rack) <= before.copies_in(rack) }
-}
-
-fn serve_all(
-  edit fleets: List<Fleet>,
-  hall: Hall,
-  plant: Plant,
-  reach: Reach,
-  edit timeline: Timeline,
-) {
-  proved require fit_their_racks(hall, fleets)
-  proved require every fleet in fleets { fleet.has_sound_log() }
-  claim timeline.breakages() == (old timeline).breakages()
-  claim fit_their_racks(hall, fleets)
-    and fleets.map(it => it.plan) == (old fleets).map(it => it.plan)
-  claim fleets.size == (old fleets).size
-    and every i, fleet in fleets { is_charged((old fleets)[i], fleet, reach, timeline.now) }
-  claim every i, fleet in fleets {
-    moves_only_by_rebuild((old fleets)[i], fleet, reach, timeline.now)
-  }
-
-  spec is_quiet = network.is_whole(reach) and every it in old fleets { is_calm(it) }
-  claim if is_quiet { fleets == old fleets and Timeline.record never called }
-
-  for done, edit fleet in fleets {
-    invariant if is_quiet { fleets == old fleets and Timeline.record never called }
-    invariant every i in 0..done { takes_no_more_room((old fleets)[i], fleets[i]) }
-    invariant every i in 0..done { is_charged((old fleets)[i], fleets[i], reach, timeline.now) }
-    invariant every i in 0..done {
-      moves_only_by_rebuild((old fleets)[i], fleets[i], reach, timeline.now)
-    }
-
-    invariant every i in done..fleets.size { fleets[i] == (old fleets)[i] }
-
-    serve(edit fleet, hall, plant, reach, edit timeline)
-  }
-
-  prove every rack: RackId {
-    fleets.sum(it => it.slots_in(rack)) <= (old fleets).sum(it => it.slots_in(rack))
-  } by {
-    prove every i, fleet in fleets { fleet.slots_in(rack) <= (old fleets)[i].slots_in(rack) }
-  }
-}
-
-fn serve(edit fleet: Fleet, hall: Hall, plant: Plant, reach: Reach, edit timeline: Timeline) {
-  proved require fleet.has_sound_log()
-  claim timeline.breakages() == (old timeline).breakages()
-  claim if is_calm(old fleet) and network.is_whole(reach) {
-    fleet == old fleet and Timeline.record never called
-  }
-
-  claim takes_no_more_room(old fleet, fleet)
-  claim moves_only_by_rebuild(old fleet, fleet, reach, timeline.now)
-  claim is_charged(old fleet, fleet, reach, timeline.now)
-
-  fleet.regroup(hall, plant, reach, edit timeline)
-  prove every rack: RackId { fleet.copies_in(rack) == (old fleet).copies_in(rack) }
-  rebuilding.advance(edit fleet, hall, plant, reach, edit timeline)
-  proof up_when_enough(fleet.replicas, reach, fleet.plan.needs)
-  fleet.log_minute(hall, edit timeline)
-  fleet.shift_load(hall, edit timeline)
 }

@@ -1,0 +1,88 @@
+// The terms in which a night's claims are stated. The server runs none of this.
+part of night
+
+// The equipment and the copies as they stood in one minute. Only proofs keep these.
+spec data Snapshot { plant: Plant, reach: Reach, fleets: List<Fleet> }
+
+spec fn is_down(fleet: Fleet, reach: Reach) -> Bool {
+  opaque
+  not has_enough(fleet.replicas, reach, fleet.plan.needs)
+}
+
+// Each service's minutes without enough copies, added together.
+spec fn minutes_down(past: [Snapshot]) -> Int {
+  past.sum(then => then.fleets.count(it => is_down(it, then.reach)))
+}
+
+// This is 1 if the service lacked enough copies in that minute, and otherwise 0.
+spec fn times_down(past: [Snapshot], service: Text, minute: Int) -> Int {
+  then = past.get(minute) else return 0
+  then.fleets.count(it => it.plan.service.name == service and is_down(it, then.reach))
+}
+
+// There's a fleet for each deployment, and they fit their racks.
+spec fn follow_the_plan(hall: Hall, deployments: [Deployment], fleets: [Fleet]) -> Bool {
+  fleets.map(it => it.plan) == deployments and fit_their_racks(hall, fleets)
+}
+
+// The outages so far are just the minutes in which a service lacked enough copies.
+spec fn Night.is_fairly_charged(self) -> Bool {
+  (every fleet in @fleets { fleet.has_sound_log() })
+    and @fleets.sum(it => total_minutes(it.outages)) == minutes_down(@past)
+    and every service: Text {
+      every minute: Int {
+        @fleets.sum(it => times_charged(it.outages, service, minute))
+          == times_down(@past, service, minute)
+      }
+    }
+}
+
+spec fn tells_of(hall: Hall, event: Event, strike: Strike) -> Bool {
+  event.minute == strike.minute and hall.parts.get(Int(strike.part))?.name == event.subject
+}
+
+// Each of these events is a failure that the gremlin chose, at the minute that they chose.
+spec fn were_chosen(hall: Hall, events: [Event], strikes: [Strike]) -> Bool {
+  every event in events {
+    any strike in strikes { tells_of(hall, event, strike) }
+  }
+}
+
+// Each failure that the gremlin chose for a minute before `until` is among these events.
+spec fn are_told(hall: Hall, events: [Event], strikes: [Strike], until: Int) -> Bool {
+  every strike in strikes {
+    if strike.minute < until {
+      any event in events { tells_of(hall, event, strike) }
+    }
+  }
+}
+
+spec fn is_struck(strikes: [Strike], part: PartId, minute: Int) -> Bool {
+  any strike in strikes { strike.part == part and strike.minute == minute }
+}
+
+// A copy is where it was, unless its rebuild has just ended. Then it's in the rack that was
+// planned, which has power, cooling and a connection to the copy that it was read from.
+spec fn moves_only_by_rebuild(before: Fleet, after: Fleet, reach: Reach, now: Int) -> Bool {
+  after.replicas.size == before.replicas.size and every i, replica in after.replicas {
+    replica.rack == before.replicas[i].rack
+      or (before.rebuild is some(done)
+        and done.ends == now
+        and replica.rack == done.job.target
+        and before.replicas.any(it => it.rack == done.job.source)
+        and island_of(reach, done.job.source) is not none
+        and island_of(reach, done.job.source) == island_of(reach, replica.rack))
+  }
+}
+
+// Whether its parts are in order, each room has a chiller, and all the racks are connected.
+pub fn is_well_built(hall: Hall) -> Bool {
+  reach = network.survey(hall, Plant(hall))
+  hall.lists_supplies_first()
+    and hall.rooms.all(room => not room.chillers.is_empty())
+    and reach.items.all(island => island is not none and island == reach.items[0])
+}
+
+spec fn is_calm(fleet: Fleet) -> Bool {
+  fleet.is_untouched() and fleet.plan.racks.size >= fleet.plan.needs
+}
