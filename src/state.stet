@@ -43,6 +43,33 @@ pub fn State.game_for(self, member: Str, id: Str) -> Game {
   game
 }
 
+type Answer = found(Game) | refused(error.Error)
+
+fn State.answer(self, member: Str, id: Str) -> Answer {
+  :found(@game_for(member, id) catch failure { return :refused(failure) })
+}
+
+// Only for its proof: making or changing a game that the member isn't in makes no difference to
+// what they get for any id, or to how they're refused.
+pub fn hides_other_games(
+  edit state: State,
+  member: Str,
+  asked: Str,
+  id: Str,
+  game: Game,
+) -> ProofOnly<Bool> fails nothing {
+  claim result
+
+  if game.has_player(member) or state.games.get(id)?.has_player(member) == true {
+    return proof_only(true)
+  }
+
+  before = state.answer(member, asked)
+  state.games.put(id, game)
+  after = state.answer(member, asked)
+  proof_only(identical(before, after))
+}
+
 // Changes one of the member's games, and returns it as it now is.
 pub fn State.change_game<E>(
   edit self,
