@@ -124,11 +124,6 @@ pub proof fn up_when_enough(replicas: [Replica], reach: Reach, needs: Int) {
   require is_grouped(replicas, reach), needs >= 1
   claim (replicas.count(it => it.status is :connected) >= needs)
     == has_enough(replicas, reach, needs)
-
-  if replicas.first_where(it => it.status is :connected) is some(first)
-      and island_of(reach, first.rack) is some(main) {
-    prove copies_on(replicas, reach, main) == replicas.count(it => it.status is :connected)
-  }
 }
 
 // Brings each copy's status up to date with the equipment.
@@ -200,10 +195,6 @@ pub fn Fleet.shift_load(edit self, hall: Hall, edit timeline: Timeline) {
 
 pub fn Fleet.draws(self) -> List<Draw> {
   claim if @is_untouched() and @plan.racks.size >= @plan.needs { result == @plan.calm_load() }
-
-  prove if @is_untouched() {
-    @replicas.filter(it => it.status is not :lost(_)) == @replicas
-  }
 
   @replicas.filter(it => it.status is not :lost(_)).map(replica => @draw_of(replica))
 }

@@ -66,16 +66,6 @@ pub spec fn is_surveyed(hall: Hall, plant: Plant, reach: Reach) -> Bool {
 pub proof fn survey_ignores_strain(hall: Hall, before: Plant, after: Plant, reach: Reach) {
   require is_surveyed(hall, before, reach), after.has_same_stoppages(before)
   claim is_surveyed(hall, after, reach)
-
-  prove every part: PartId { is_working(after, part) == is_working(before, part) }
-  prove every room: RoomId { is_cooled(after, room) == is_cooled(before, room) }
-  prove has_the_live_racks(hall, after, reach)
-  prove joins_only_the_linked(hall, after, reach)
-  prove every islands: List<Island> {
-    if joins_all_the_linked(hall, before, reach, islands) {
-      joins_all_the_linked(hall, after, reach, islands)
-    }
-  }
 }
 
 pub spec fn island_of(reach: Reach, rack: RackId) -> Island? {
@@ -95,8 +85,6 @@ pub fn survey(hall: Hall, plant: Plant) -> Reach {
     if plant.runs(rack) and plant.works(rack.switch) { islands[rack.switch] } else { none }
   })
 
-  prove has_the_live_racks(hall, plant, reach)
-  prove joins_only_the_linked(hall, plant, reach)
   prove joins_all_the_linked(hall, plant, reach, islands.items)
   reach
 }

@@ -83,6 +83,7 @@ fn run(hall: Hall, deployments: [Deployment], strikes: [Strike]) -> Night {
 
   var night = Night(hall, deployments)
   for minute in 0..night_minutes {
+    // What each minute hands on to the next.
     invariant follow_the_plan(hall, deployments, night.fleets)
     invariant night.past.size == minute and night.is_fairly_charged()
     invariant were_chosen(hall, night.timeline.breakages(), strikes)

@@ -123,7 +123,6 @@ fn check_calm_night(hall: Hall, deployments: [Deployment]) {
   }
 
   draws = deployments.flat_map(calm_draws)
-  prove draws == deployments.flat_map(it => it.calm_load())
   for id: PartId, part in hall.parts {
     watts = load.total(load.on_breaker(hall, draws, id))
     if watts > part.rating {

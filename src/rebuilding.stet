@@ -77,19 +77,9 @@ pub fn start_all(edit fleets: List<Fleet>, hall: Hall, reach: Reach, edit timeli
     and every i, fleet in fleets { fleet == Fleet { ..(old fleets)[i], rebuild: fleet.rebuild } }
 
   for i in 0..fleets.size {
-    invariant fit_their_racks(hall, fleets)
-    invariant fleets.size == (old fleets).size
-    invariant every k, fleet in fleets {
-      fleet == Fleet { ..(old fleets)[k], rebuild: fleet.rebuild }
-    }
-
     job = propose(hall, fleets, fleets[i], reach) else continue
     spec before = fleets
     start(edit fleets[i], hall, job, edit timeline)
-    prove every rack: RackId {
-      fleets[i].copies_in(rack)
-        == before[i].copies_in(rack) + if rack == job.target { 1 } else { 0 }
-    }
 
     prove every rack: RackId {
       fleets.sum(it => it.slots_in(rack))

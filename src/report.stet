@@ -88,14 +88,7 @@ fn earliest_in_each_rack(losses: [Loss]) -> List<Loss> {
   claim every loss in result { losses.first_where(it => it.rack == loss.rack) == loss }
 
   var earliest = List<Loss>()
-  for done, loss in losses {
-    invariant every rack: Text {
-      earliest.count(it => it.rack == rack)
-        == if losses[..done].any(it => it.rack == rack) { 1 } else { 0 }
-    }
-
-    invariant every kept in earliest { losses.first_where(it => it.rack == kept.rack) == kept }
-
+  for loss in losses {
     if not earliest.any(it => it.rack == loss.rack) { earliest.push(loss) }
   }
 

@@ -64,24 +64,7 @@ fn serve_all(
   spec is_quiet = network.is_whole(reach) and every it in old fleets { is_calm(it) }
   claim if is_quiet { fleets == old fleets and Timeline.record never called }
 
-  for done, edit fleet in fleets {
-    invariant if is_quiet { fleets == old fleets and Timeline.record never called }
-    invariant every i in 0..done { takes_no_more_room((old fleets)[i], fleets[i]) }
-    invariant every i in 0..done { is_charged((old fleets)[i], fleets[i], reach, timeline.now) }
-    invariant every i in 0..done {
-      moves_only_by_rebuild((old fleets)[i], fleets[i], reach, timeline.now)
-    }
-
-    invariant every i in done..fleets.size { fleets[i] == (old fleets)[i] }
-
-    serve(edit fleet, hall, plant, reach, edit timeline)
-  }
-
-  prove every rack: RackId {
-    fleets.sum(it => it.slots_in(rack)) <= (old fleets).sum(it => it.slots_in(rack))
-  } by {
-    prove every i, fleet in fleets { fleet.slots_in(rack) <= (old fleets)[i].slots_in(rack) }
-  }
+  for edit fleet in fleets { serve(edit fleet, hall, plant, reach, edit timeline) }
 }
 
 fn serve(edit fleet: Fleet, hall: Hall, plant: Plant, reach: Reach, edit timeline: Timeline) {

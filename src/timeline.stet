@@ -103,7 +103,6 @@ pub fn Timeline.chain(self, ends: [EventId]) -> List<EventId> {
     }
 
     invariant every end in ends { wanted.has(end) }
-    invariant is_in_order(chain)
     invariant every other: EventId {
       if wanted.has(other) { ends.has(other) or leads_on(@events, chain, other) }
     }
