@@ -49,10 +49,22 @@ pub spec fn is_stable(hall: Hall, deployments: [Deployment]) -> Bool {
     and load.is_bearable(hall, deployments.flat_map(it => it.calm_load()))
 }
 
+spec fn is_as_written(hall: Hall, deployment: Deployment, placement: Placement) -> Bool {
+  deployment.service.name == placement.service
+    and deployment.needs == placement.needs
+    and deployment.racks.size == placement.racks.size
+    and every i, rack in deployment.racks { hall.racks.get(Int(rack))?.name == placement.racks[i] }
+}
+
 // Returns a deployment for each of the hall's services, in the hall's order, or fails with a
 // Refusal.
 pub fn deploy(hall: Hall, placements: [Placement]) -> List<Deployment> {
   claim if succeeds { fits(hall, result) and is_stable(hall, result) }
+  claim if succeeds {
+    result.map(it => it.service) == hall.services and every it in result {
+      any placement in placements { is_as_written(hall, it, placement) }
+    }
+  }
 
   for placement in placements {
     if not hall.services.any(service => service.name == placement.service) {
@@ -69,6 +81,11 @@ pub fn deploy(hall: Hall, placements: [Placement]) -> List<Deployment> {
 fn deploy_one(hall: Hall, service: Service, placements: [Placement]) -> Deployment {
   claim if succeeds {
     has_no_repeats(result.racks) and result.racks.size >= result.needs
+  }
+
+  claim if succeeds {
+    result.service == service
+      and any placement in placements { is_as_written(hall, result, placement) }
   }
 
   placement = match placements.filter(it => it.service == service.name) {
