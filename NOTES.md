@@ -9,7 +9,8 @@ None.
 2. A copy is never rebuilt without a surviving copy to read from and free space to put it in.
 3. Every outage is explained by a chain that leads back to failures the gremlin chose. If they break
    nothing, nothing goes down.
-4. Nobody overspends: the gremlin keeps to the budget, and the builder to the space.
+4. Nobody overspends: the gremlin keeps to each night's own budget, and the builder to the space. No
+   rack is overfilled at any time in the night.
 5. Nobody makes my move for me, and nobody outside my game sees it.
 6. Once a move is accepted, it's never lost, changed or played twice.
 7. If a chain tells me that a copy was lost, and I didn't place that copy, the chain also tells me of
@@ -31,6 +32,7 @@ None.
   if its target stops in the same minute.
 - A copy that's lost in an outage's first minute, and replaced in that same minute, isn't one of the
   outage's lost copies, since the service never did without it.
+- When a service comes back up, the causes given are the rebuilds of the copies that now serve it.
 - A night keeps the report that it was given when it was played, whatever a later release would say.
 - The builder may place before the gremlin has joined. A move can't be changed, and has no deadline.
 - An invitation works once, and not for its maker. A game is deleted when its last player leaves.

@@ -110,34 +110,53 @@ if it's out of turn, and 422 if it breaks a rule.
 
 ## What's proved, and what's tested
 
-Proved, for every input:
+Proved, for every input. The proofs are about calls that return. That a night never panics is only
+tested, and a panic would refuse the gremlin's move and save nothing.
 
-- A rack is counted only if its breaker, room and switch all work. The copies that are counted
-  together have a path of working switches between them. A step that logs a minute adds one minute
-  of downtime if too few are counted, and none otherwise.
-- A rebuild is planned only from a connected copy, to a rack that it can reach and that has the free
-  slots. It finishes only if that copy is still connected and can still reach it.
-- Each outage's chain has its lost copies, every cause of every event in it, and at least one
-  event in which the gremlin broke a part. Only those events have no cause. This rests on a check,
-  made as each event is recorded, that it was given causes and that they came earlier.
-- An outage's shared dependencies list each rack in which it recorded a loss exactly once, and no
-  other rack.
-- Failures that are accepted cost no more than the budget that they're checked against, and are all
-  power or cooling parts. A placement that's accepted fits its racks and the allowance.
-- No route lets anyone make another's move, take an occupied seat, or change a move once it's made.
-  A game is fetched by its id only for one of its players. These trust the library's store and
-  sign-in.
+- **Downtime.** A report charges a service once for each minute in which too few of its copies had
+  power, cooling and a path of working switches between them, and for no other minute. Its total is
+  the sum of those. A service counts all of its largest connected group.
+- **Failures.** In each minute's step, a part stops just if the gremlin breaks it, it has lost its
+  supply or its strain has reached 5,000. A room stops just if it has no working chiller or its
+  strain has reached 20,000. Nothing is repaired. How much strain builds up is only tested.
+- **Rebuilding.** In each minute's step, a copy moves only when its rebuild ends. It lands in the
+  planned rack, and only if that rack and the source both have power, cooling and a connection to
+  each other. In no minute of the night is a rack overfilled, counting half-built copies, or given
+  two copies of one service. That rebuilds do start and finish when they should is only tested.
+- **A calm night.** If the gremlin breaks nothing, an accepted placement's night has no events and
+  no outages.
+- **Chains.** An outage's chain has its recorded losses and all their recorded causes, in order, and
+  nothing else. It has at least one event with no cause. Such events are just the failures that the
+  gremlin chose, each at its minute. This rests on a check, made as each event is recorded, that it
+  was given causes and that they came earlier. That they're the true causes is only tested.
+- **Dependencies.** They list each rack in which the outage recorded a loss exactly once, and no
+  other. The helpers that choose them keep a rack's first loss, and pick the widest of the stoppages
+  that they're given, and the latest in a tie. Finding those stoppages, and putting the helpers'
+  answers in the report, are only tested.
+- **Spending.** No route saves a night that costs more than that night's own budget, or a fourth
+  night. Failures that are accepted are all power or cooling parts. No route saves a placement unless
+  it fits its racks and the allowance, and overloads nothing. The gremlin's move plays the night from
+  that night's own moves, as they were written.
+- **Players.** No route lets anyone make another's move, take an occupied seat, or change a move once
+  it's made. A game is fetched by its id only for one of its players, and neither the answer nor the
+  refusal depends on anyone else's games. That each route passes the real caller is only tested.
+
+The rules about what routes save are also checked at each change, and trust the library's store and
+sign-in. The proofs about failures and a calm night take a hall that's soundly wired, and a test
+checks that of all 9,999.
+
+Checked at run time, and not proved: a member's limit of 200 games.
 
 Only tested:
 
-- That a night runs those steps in the right order, how failures spread, load and heat, which racks
-  are found to be connected, and which rebuild is chosen. Made-up nights are compared, minute by
-  minute, with a plain model of the rules above.
-- That a chain's causes are the true ones, and include the rebuild of each lost copy that the
-  builder didn't place. That nothing happens if nothing is broken.
-- Which losses an outage records, that a rack's earliest is the one that counts, and which
-  dependency is named.
-- The prices, a copy's size and the count of slots in use, which the proofs above take as given.
-- That legal moves are accepted, each night's budget, whose turn it is and who wins.
-- That lists and replies show nothing to outsiders, and that a move survives crashes, disk faults
-  and being sent twice.
+- Load and heat, which rebuild is chosen and how long it takes, and ties between groups. Made-up
+  nights are compared, minute by minute, with a plain model of the rules above.
+- That the events, their causes and an outage's losses are the true ones, and that a chain has the
+  rebuild of each lost copy that the builder didn't place. For each made-up night, these are worked
+  out again from the model alone, and have to match exactly.
+- That the dependency named is the widest of all the parts and rooms, and the nearest in a tie.
+- A copy's size, the allowance of 60 and the budgets of 2, 3 and 4, which the proofs take as given.
+- That legal moves are accepted, whose turn it is and who wins.
+- That a reply shows a night just as it's stored.
+- That lists and replies show outsiders nothing of a game, its moves or its reports, and that a move
+  survives crashes, disk faults and being sent twice.
