@@ -8,9 +8,9 @@ import ./sabotage { Failure }
 import ./timeline { Minute }
 
 // Explains the night's first outage.
-fn first_outage(hall: Hall, needs: Needs, racks: Str, parts: Str) -> Explanation {
+fn first_outage(hall: Hall, needs: Needs, racks: Str, failures: [Failure]) -> Explanation {
   deployments = placement.deploy(hall, [place("shop", needs, racks)])
-  night.play(hall, deployments, sabotage.buy(hall, breaking(parts), 99)).explanations[0]
+  night.play(hall, deployments, sabotage.buy(hall, failures, 99)).explanations[0]
 }
 
 fn Explanation.blame(self) -> List<Text> {
@@ -18,7 +18,7 @@ fn Explanation.blame(self) -> List<Text> {
 }
 
 fn blame(hall: Hall, needs: Needs, racks: Str, parts: Str) -> List<Text> {
-  first_outage(hall, needs, racks, parts).blame()
+  first_outage(hall, needs, racks, breaking(parts)).blame()
 }
 
 test "the shared dependency is the nearest one that the lost copies have in common" {
@@ -41,7 +41,21 @@ test "a failure is behind the copies that its shifted load took down" {
 
 test "a chain leaves out failures that had nothing to do with the outage" {
   // Event 0 breaks c2, which the copies never miss. Event 1 breaks b1, and 2 and 3 lose them.
-  expect first_outage(small_hall(), 2, "a b", "c2 b1").chain == [1, 2, 3]
+  expect first_outage(small_hall(), 2, "a b", breaking("c2 b1")).chain == [1, 2, 3]
+}
+
+test "a half-built copy counts as lost, even if its source goes at the same time" {
+  // Both times, the rebuild is from a to b, which share a breaker and a switch.
+  unpowered = [Failure { part: "b3" }, Failure { part: "b1", minute: 10 }]
+  expect first_outage(small_hall(), 2, "a d", unpowered).blame() == ["b1: a b", "b3: d"]
+
+  cut_off = [Failure { part: "b2" }, Failure { part: "hub", minute: 10 }]
+  expect first_outage(small_hall(), 4, "a c d e", cut_off).blame() == ["s2: a b", "b2: c"]
+}
+
+test "a rebuild that loses only its source blames nothing for its target" {
+  failures = [Failure { part: "b3" }, Failure { part: "b2", minute: 10 }]
+  expect first_outage(small_hall(), 2, "c d", failures).blame() == ["b2: c", "b3: d"]
 }
 
 // A game's third night in hall 1. Each service has how many copies it needs, and their racks.
