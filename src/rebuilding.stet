@@ -1,7 +1,7 @@
 // Replacing the copies that a service has lost. Each service rebuilds one at a time.
 import ./fleet { Fleet, Job, Loss, Rebuild, Replica, is_grouped }
 import ./hall { Hall, RackId }
-import ./network { Reach }
+import ./network { Reach, island_of }
 import ./plant { Plant }
 import ./timeline { EventId, Timeline }
 
@@ -100,6 +100,13 @@ fn start(edit fleet: Fleet, hall: Hall, job: Job, edit timeline: Timeline) {
   fleet.rebuild = Rebuild { job, ends: timeline.now + minutes, started_by }
 }
 
+// The rack has no power, cooling or switch, or no path to a copy that's serving.
+spec fn is_out_of_touch(fleet: Fleet, reach: Reach, rack: RackId) -> Bool {
+  island_of(reach, rack) is none or any replica in fleet.replicas {
+    replica.status is :connected and island_of(reach, replica.rack) != island_of(reach, rack)
+  }
+}
+
 // Abandons the service's rebuild if either end of it is gone, or finishes it if its time has come.
 pub fn advance(edit fleet: Fleet, hall: Hall, plant: Plant, reach: Reach, edit timeline: Timeline) {
   // A copy appears only at the end of a rebuild whose source is still there, and can still reach
@@ -126,6 +133,11 @@ pub fn advance(edit fleet: Fleet, hall: Hall, plant: Plant, reach: Reach, edit t
 
   // The new copy joins the largest group, so it's right that it counts at once.
   claim if is_grouped(old fleet.replicas, reach) { is_grouped(fleet.replicas, reach) }
+
+  // A half-built copy is lost just as a whole one would be, whatever became of its source.
+  claim if (old fleet.rebuild) is some(work) and is_out_of_touch(old fleet, reach, work.job.target) {
+    fleet.rebuild is none and fleet.setback?.rack == hall.racks[work.job.target].name
+  }
 
   Rebuild { job, ends, started_by } = fleet.rebuild else return
   target = hall.racks[job.target]

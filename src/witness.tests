@@ -94,11 +94,15 @@ fn Story.watch_rebuild_end(
   edit book: Notebook,
 ) -> (Text, Label)? {
   (work, start) = try @rebuild.take()
-  if @taken_by.get(work.from) is some(cause) {
-    _ = book.note(:rebuild_abandoned, @name, [work.to], [cause])
-  } else if not world.neighbors(work.from).has(work.to) {
+
+  // It's lost as a whole copy would be: its rack can't talk at all, or not to those that serve.
+  if not Set.of(world.neighbors(work.to)).has_all(Set.of(service.serving + [work.to])) {
     causes = book.why_gone(world, work.to) + [start]
     return (work.to, book.note(:rebuild_abandoned, @name, [work.to], causes))
+  }
+
+  if @taken_by.get(work.from) is some(cause) {
+    _ = book.note(:rebuild_abandoned, @name, [work.to], [cause])
   } else if service.racks.has(work.to) {
     @rebuilt_by[work.to] = book.note(:rebuilt, @name, [work.to, work.replaces], [start])
     _ = @taken_by.swap_remove(work.replaces)
