@@ -28,8 +28,8 @@ None.
 - Breaking a part that has already stopped costs its price, and does nothing.
 - An outage's shared dependency is the stopped part or room behind the most of its lost copies, and
   the nearest to them in a tie. Any copies left over are listed under further dependencies.
-- A rebuild that loses its source is reported as just that, and not as a lost half-built copy, even
-  if its target stops in the same minute.
+- A half-built copy is lost or cut off just when a whole one in its rack would be. A rebuild that
+  loses only its source is reported as just that, and its target isn't one of the lost copies.
 - A copy that's lost in an outage's first minute, and replaced in that same minute, isn't one of the
   outage's lost copies, since the service never did without it.
 - When a service comes back up, the causes given are the rebuilds of the copies that now serve it.

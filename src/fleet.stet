@@ -67,6 +67,12 @@ pub fn Fleet.connected_count(self) -> Int { @replicas.count(it => it.status is :
 
 pub fn Fleet.is_up(self) -> Bool { @connected_count() >= @plan.needs }
 
+// Whether a copy in this rack would be neither lost nor cut off.
+pub fn Fleet.is_in_touch_with(self, reach: Reach, rack: RackId) -> Bool {
+  reach[rack] is not none
+    and @replicas.all(it => it.status is not :connected or reach[it.rack] == reach[rack])
+}
+
 pub fn Fleet.replica_in(self, rack: RackId) -> edit Replica {
   @replicas.first_where(it => it.rack == rack) else panic("a Job names racks that have a copy")
 }

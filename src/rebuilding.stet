@@ -135,17 +135,14 @@ pub fn advance(edit fleet: Fleet, hall: Hall, plant: Plant, reach: Reach, edit t
   claim if is_grouped(old fleet.replicas, reach) { is_grouped(fleet.replicas, reach) }
 
   // A half-built copy is lost just as a whole one would be, whatever became of its source.
-  claim if (old fleet.rebuild) is some(work) and is_out_of_touch(old fleet, reach, work.job.target) {
+  claim if (old fleet.rebuild) is some(work)
+      and is_out_of_touch(old fleet, reach, work.job.target) {
     fleet.rebuild is none and fleet.setback?.rack == hall.racks[work.job.target].name
   }
 
   Rebuild { job, ends, started_by } = fleet.rebuild else return
   target = hall.racks[job.target]
-  if fleet.replica_in(job.source).status.cause() is some(cause) {
-    text = "{fleet.name()} lost the source of its rebuild in {target.name}."
-    _ = timeline.record(:rebuild_abandoned, fleet.name(), text, [cause])
-    fleet.rebuild = none
-  } else if reach[job.target] != reach[job.source] {
+  if not fleet.is_in_touch_with(reach, job.target) {
     text = "{fleet.name()} lost its half-built copy in {target.name}."
     causes: List<EventId> = match plant.rack_stoppage(target) {
       some(cause) => [cause]
@@ -154,6 +151,10 @@ pub fn advance(edit fleet: Fleet, hall: Hall, plant: Plant, reach: Reach, edit t
 
     event = timeline.record(:rebuild_abandoned, fleet.name(), text, causes + [started_by])
     fleet.setback = Loss { rack: target.name, event }
+    fleet.rebuild = none
+  } else if fleet.replica_in(job.source).status.cause() is some(cause) {
+    text = "{fleet.name()} lost the source of its rebuild in {target.name}."
+    _ = timeline.record(:rebuild_abandoned, fleet.name(), text, [cause])
     fleet.rebuild = none
   } else if timeline.now == ends {
     text =
