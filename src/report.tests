@@ -58,6 +58,14 @@ test "a rebuild that loses only its source blames nothing for its target" {
   expect first_outage(small_hall(), 2, "c d", failures).blame() == ["b2: c", "b3: d"]
 }
 
+test "a later loss stays in the chain, even if the copy is replaced in that minute" {
+  // The copy in c is cut off by event 2. Event 6 breaks b2, 7 loses the copy and 8 replaces it.
+  failures = [Failure { part: "hub" }, Failure { part: "b2", minute: 30 }]
+  explanation = first_outage(small_hall(), 3, "a c d", failures)
+  expect explanation.outage.until == 480 and explanation.blame() == ["s2: c d"]
+  expect explanation.chain == [0, 1, 2, 3, 6, 7]
+}
+
 // A game's third night in hall 1. Each service has how many copies it needs, and their racks.
 fn third_night(services: [(Needs, Str)], failures: [(Str, Minute)]) -> Report {
   hall = architect.invent(1)
