@@ -257,6 +257,18 @@ fn expect_origins_told(morning: Report, origins: Map<EventId, EventId>) {
   }
 }
 
+// Every loss that the timeline gives a service while it's already down is in that outage's chain.
+fn expect_losses_told(morning: Report) {
+  for Explanation { outage, chain, .. } in morning.explanations {
+    for id, event in morning.events {
+      is_loss = event.kind is :copy_lost | :copy_cut_off or event.text.contains("half-built")
+      if is_loss and event.subject == outage.service and outage.from < event.minute < outage.until {
+        expect chain.has(id)
+      }
+    }
+  }
+}
+
 // All that's behind an event, apart from what only put a lost copy in its rack.
 fn Report.behind(self, id: EventId, origins: Map<EventId, EventId>) -> List<EventId> {
   var found: List<EventId> = [id], next = 0
@@ -305,11 +317,17 @@ fn expect_fair_blame(hall: Hall, morning: Report, origins: Map<EventId, EventId>
   }
 }
 
-// Plays a made-up night, and checks it against the model.
-fn check_night(seed: Int) -> Report {
+data Moves { hall: Hall, placements: List<Placement>, failures: List<Failure> }
+
+fn any_moves(seed: Int) -> Moves {
   var rng = random.new(seed)
   hall = architect.invent(rng.between(1, 9999))
-  (placements, failures) = (any_placements(hall, edit rng), any_failures(hall, edit rng))
+  Moves { hall, placements: any_placements(hall, edit rng), failures: any_failures(hall, edit rng) }
+}
+
+// Plays a made-up night, and checks it against the model.
+fn check_night(moves: Moves) -> Report {
+  Moves { hall, placements, failures } = moves
   expect night_in(hall, placements, []).events.is_empty()
 
   morning = night_in(hall, placements, failures)
@@ -320,22 +338,41 @@ fn check_night(seed: Int) -> Report {
   expect morning.downtime() == expected.sum(minutes => minutes.size)
   seen.expect_true(hall, morning)
   expect_explained(morning, failures)
+  expect_losses_told(morning)
   origins = morning.origins(placements)
   expect_fair_blame(hall, morning, origins)
   expect_origins_told(morning, origins)
   morning
 }
 
-test "a night agrees with the model, and explains its outages" (seed: Int) { _ = check_night(seed) }
+test "a night agrees with the model, and explains its outages" (seed: Int) {
+  _ = check_night(any_moves(seed))
+}
 
 test "so do enough nights to have every kind of event" {
   set_time_limit(120s)
   var seen = Set<Text>()
   for seed in 0..500 {
-    seen.extend(check_night(seed).events.map(event => event.kind.name))
+    seen.extend(check_night(any_moves(seed)).events.map(event => event.kind.name))
   }
 
   expect seen.size == EventKind.all.size
+}
+
+// Chance seldom strikes just as a rebuild ends, so this aims at its new rack and its old one.
+test "so do nights with a failure in the minute that a rebuild ends" {
+  set_time_limit(120s)
+  for seed in 0..100 {
+    Moves { hall, placements, failures } = any_moves(seed)
+    end = night_in(hall, placements, failures).events.first_where(it => it.kind is :rebuilt)
+      else continue
+    for rack in hall.racks.filter(it => end.text.contains(it.name)) {
+      aimed = Failure { part: hall.parts[rack.breaker].name, minute: end.minute }
+      if not failures.any(it => it.part == aimed.part) {
+        _ = check_night(Moves { hall, placements, failures: failures + [aimed] })
+      }
+    }
+  }
 }
 
 // The proof that a calm night is uneventful takes this as given.
