@@ -236,8 +236,9 @@ pub spec fn Fleet.has_sound_log(self) -> Bool {
   }
 }
 
-// Counts the current minute as downtime, unless the service is up.
-pub fn Fleet.log_minute(edit self, hall: Hall, edit timeline: Timeline) {
+// Counts the current minute as downtime, unless the service is up. `missing` is its losses as they
+// were before this minute's rebuild ended.
+pub fn Fleet.log_minute(edit self, hall: Hall, missing: [Loss], edit timeline: Timeline) {
   proved require @has_sound_log()
   spec is_up = (old @replicas).count(it => it.status is :connected) >= old @plan.needs
   claim total_minutes(@outages) == total_minutes(old @outages) + if is_up { 0 } else { 1 }
@@ -267,7 +268,8 @@ pub fn Fleet.log_minute(edit self, hall: Hall, edit timeline: Timeline) {
     return
   }
 
-  losses = @losses(hall)
+  // A copy that has just been replaced is no part of an outage that's only now beginning.
+  losses = if was_down { copy missing } else { @losses(hall) }
   if not was_down {
     text = "{@name()} went down, with {@connected_count()} of the {@plan.needs} that it needs."
     _ = timeline.record(:service_down, @name(), text, losses.map(it => it.event))

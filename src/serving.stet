@@ -80,8 +80,9 @@ fn serve(edit fleet: Fleet, hall: Hall, plant: Plant, reach: Reach, edit timelin
 
   fleet.regroup(hall, plant, reach, edit timeline)
   prove every rack: RackId { fleet.copies_in(rack) == (old fleet).copies_in(rack) }
+  missing = fleet.losses(hall)
   rebuilding.advance(edit fleet, hall, plant, reach, edit timeline)
   proof up_when_enough(fleet.replicas, reach, fleet.plan.needs)
-  fleet.log_minute(hall, edit timeline)
+  fleet.log_minute(hall, missing, edit timeline)
   fleet.shift_load(hall, edit timeline)
 }

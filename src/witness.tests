@@ -86,6 +86,13 @@ fn Story.watch_copies(edit self, world: World, service: ModelService, edit book:
   @running = service.racks.filter(rack => world.runs(rack))
 }
 
+// An outage that goes on has each loss as it happens, even of a copy that's about to be replaced.
+fn Story.watch_further_losses(edit self, service: ModelService) {
+  if @is_down and service.serving.size < service.needs {
+    for rack, event in @taken_by { @outages[@outages.size - 1].add((rack, event)) }
+  }
+}
+
 // Returns the half-built copy that was lost, if one was.
 fn Story.watch_rebuild_end(
   edit self,
@@ -174,6 +181,7 @@ pub fn Witness.watch(edit self, minute: Int, world: World) {
   for i, edit story in @stories {
     service = world.services[i]
     story.watch_copies(world, service, edit @book)
+    story.watch_further_losses(service)
     half_built = story.watch_rebuild_end(world, service, edit @book)
     story.watch_rebuild_start(service, edit @book)
     story.watch_health(service, half_built, edit @book)
