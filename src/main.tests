@@ -216,6 +216,17 @@ test "deleting an account forfeits its games" {
   })
 }
 
+test "an invitation dies with its maker's account" {
+  with_server(() => {
+    (ann, bo) = (sign_up("ann"), sign_up("bo"))
+    game = ann.post("/games", `{"side":"builder"}`)
+    simulate(only: [], () => {
+      expect ann.delete("/me").status() == 204
+      expect accept(bo, game).status() == 404
+    })
+  })
+}
+
 // Whoever has the invitation is meant to find the game by it.
 test "nobody else can tell that Ann has a game" {
   two_worlds.run(
