@@ -3,7 +3,9 @@ import json
 import tasks
 import server/access_test { Customer }
 import server/request_search
-import server/scenarios { Reply, TestClient, anonymous, as_user, day, kill, start, wait }
+import server/scenarios {
+  Reply, TestClient, anonymous, as_user, day, kill, start, stored_rows, wait,
+}
 import server/two_worlds
 import ./fixtures { breaking, spread_out }
 import ./game { Side }
@@ -224,6 +226,30 @@ test "an invitation dies with its maker's account" {
       expect ann.delete("/me").status() == 204
       expect accept(bo, game).status() == 404
     })
+  })
+}
+
+fn is_stored(text: Str) -> Bool { stored_rows().any(row => row.value.contains(text)) }
+
+// No time passes here, so it doesn't help if a background job would put things right.
+test "from the moment that an account is deleted, it has left every game" {
+  stage = each("invited", "to place", "to be broken")
+  with_server(() => {
+    (ann, bo) = (sign_up("ann"), sign_up("bo"))
+    game = ann.post("/games", `{"side":"builder","hall":1}`)
+    path = "/games/{game.text_at("id")}"
+    if stage != "invited" { expect accept(bo, game).status() == 200 }
+    if stage == "to be broken" { expect place(ann, path, 1).status() == 201 }
+
+    expect is_stored(`"ann"`)
+    simulate(only: [], () => {
+      expect ann.delete("/me").status() == 204
+      expect not is_stored(`"ann"`)
+    })
+
+    if stage != "invited" {
+      expect break_parts(bo, path, 1, "").text_at("error") == "game_over"
+    }
   })
 }
 
