@@ -36,4 +36,5 @@ None.
 - A night keeps the report that it was given when it was played, whatever a later release would say.
 - The builder may place before the gremlin has joined. A move can't be changed, and has no deadline.
 - An invitation works once, and not for its maker. A game is deleted when its last player leaves.
-- A member may have 200 games, finished or not. Deleting an account leaves them all.
+- A member may have 200 games, finished or not. Deleting an account leaves them all at once, as
+  `DELETE /games/:id` would.

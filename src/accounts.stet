@@ -15,6 +15,8 @@ pub fn add_routes(edit router: http.Router<Text>) {
     group.write("DELETE /me", leave)
   })
 
+  // This erases the replies that were kept for a removed member's idempotency keys, and leaves any
+  // games that they still have.
   members.on_removed(edit router, database, State.remove_member)
 }
 
@@ -34,5 +36,13 @@ fn log_out(caller: SignedIn<Text>, request: Request) -> Response {
 // Ten minutes after logging in, a member has to send their password to do this.
 fn leave(caller: SignedIn<Text>, request: Request) -> Response {
   password = account.password_if_sent(request)
-  members.delete_account(request, caller, password, database, password_grace: 600s)
+  members.confirm_caller(request, caller, password, database, grace: 600s)
+
+  // It's all one change, so that nobody can join or play a game against an account that's gone.
+  database.write(request, caller, (state, tx) => {
+    tx.allow_when_full()
+    state.remove_member(edit tx, caller.id)
+    members.remove_account(edit tx, tx.user_id, members.as_self(), database)
+    http.empty(204)
+  })
 }

@@ -116,7 +116,7 @@ pub fn State.leave_game(edit self, member: Str, id: Str) {
   if game.has_players() { @games.put(id, game) } else { @games.remove(id) }
 }
 
-// The library calls this as the member whose account was deleted.
+// Leaves every game. The change has to be made as the member whose account is being deleted.
 pub fn State.remove_member(edit self, edit tx: Tx, _member_id: Str) {
   State { games: _ } = self  // A new table won't compile until it's listed here.
   for id in @games.all_with_key(it => it.player, tx.user_id).keys() { @leave_game(tx.user_id, id) }
