@@ -208,6 +208,18 @@ test "whatever fails, an acknowledged night is kept, and a retry doesn't play an
   })
 }
 
+test "a report isn't kept for a retry once its game is gone" {
+  with_server(() => {
+    ann = sign_up("ann")
+    game = "/games/{ann.post("/games", `{"side":"both","hall":1}`).text_at("id")}"
+    expect place(ann, game, 1).status() == 201
+    careful_ann = ann.with_header("idempotency-key", "night-1")
+    expect break_parts(careful_ann, game, 1, "north-breaker-1").status() == 201
+    expect ann.delete(game).status() == 204
+    expect break_parts(careful_ann, game, 1, "north-breaker-1").status() == 404
+  })
+}
+
 test "deleting an account forfeits its games" {
   with_server(() => {
     (ann, bo) = (sign_up("ann"), sign_up("bo"))
