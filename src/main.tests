@@ -220,6 +220,28 @@ test "a report isn't kept for a retry once its game is gone" {
   })
 }
 
+// Only games count toward a member's limit, so nothing else that they leave behind may be large.
+test "a write's idempotency key takes little room, however large its reply" {
+  with_server(() => {
+    (ann, bo) = (sign_up("ann"), sign_up("bo"))
+    made = ann.with_header("idempotency-key", "make").post("/games", `{"side":"builder","hall":1}`)
+    game = "/games/{made.text_at("id")}"
+    expect accept(bo.with_header("idempotency-key", "accept"), made).status() == 200
+    for i, parts in ["", "east-breaker-1", "north-feed"] {
+      key = "night-{i + 1}"
+      expect place(ann.with_header("idempotency-key", key), game, i + 1).status() == 201
+      expect break_parts(bo.with_header("idempotency-key", key), game, i + 1, parts).status() == 201
+    }
+
+    expect bo.get("{game}/nights/3").body.size > 4_000
+    for player in [ann, bo] {
+      expect player.with_header("idempotency-key", "leave").delete(game).status() == 204
+    }
+
+    for row in stored_rows() { expect row.value.size < 2_000 }
+  })
+}
+
 test "deleting an account forfeits its games" {
   with_server(() => {
     (ann, bo) = (sign_up("ann"), sign_up("bo"))
