@@ -35,6 +35,8 @@ None.
 - When a service comes back up, the causes given are the rebuilds of the copies that now serve it.
 - A night keeps the report that it was given when it was played, whatever a later release would say.
 - The builder may place before the gremlin has joined. A move can't be changed, and has no deadline.
+- A gremlin's move that's repeated under its `Idempotency-Key` gets the same report, or 404 once they
+  have left the game. A repeat of `POST /games` gets 409, since its reply may have an invitation.
 - An invitation works once, and not for its maker. A game is deleted when its last player leaves.
 - A member may have 200 games, finished or not. Deleting an account leaves them all at once, as
   `DELETE /games/:id` would.

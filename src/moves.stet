@@ -3,7 +3,7 @@ import error
 import json { Json }
 import server/http { Created, Request, Response, SignedIn }
 import server/verbs { Verbs }
-import ./game { Game, NightNumber }
+import ./game { NightNumber }
 import ./night_view { NightView }
 import ./placement { Placement }
 import ./refusal { Refusal }
@@ -34,7 +34,7 @@ fn place(
       return refuse(refusal)
     }
 
-    show_move(game, night)
+    Created(night_view.of(game, night) else panic("a move was just made on that night")).respond()
   })
 }
 
@@ -49,8 +49,8 @@ fn break_parts(
   night: NightNumber,
   move: GremlinMove,
 ) -> Response {
-  database.write(request, caller, (state, tx) => {
-    game = state.change_game(
+  outcome = database.write(request, caller, (state, tx) => {
+    _ = state.change_game(
       tx.user_id,
       id,
       it => it.sabotage(tx.user_id, night, move.failures),
@@ -58,16 +58,16 @@ fn break_parts(
       return refuse(refusal)
     }
 
-    show_move(game, night)
+    http.empty(201)
   })
+
+  // A write's own response is kept for a day under its idempotency key, even if the game is
+  // deleted. A report is too large for that, and never changes, so it's read back from the game.
+  if outcome.status == 201 { Created(show(caller, request, id, night)).respond() } else { outcome }
 }
 
 fn show(caller: SignedIn<Text>, request: Request, id: Str, night: NightNumber) -> NightView {
   database.read(request, state => error.found(night_view.of(state.game_for(caller.id, id), night)))
-}
-
-fn show_move(game: Game, night: NightNumber) -> Response {
-  Created(night_view.of(game, night) else panic("a move was just made on that night")).respond()
 }
 
 // This has the same form as the library's errors, whose messages can't quote the player.
