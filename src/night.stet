@@ -70,6 +70,7 @@ fn outages_of(fleets: [Fleet]) -> List<Outage> {
 fn run(hall: Hall, deployments: [Deployment], strikes: [Strike]) -> Night {
   proved require placement.fits(hall, deployments)
   claim result.past.size == night_minutes and result.is_fairly_charged()
+  claim is_one_night(hall, deployments, strikes, result.past)
   claim were_chosen(hall, result.timeline.breakages(), strikes)
   claim are_told(hall, result.timeline.breakages(), strikes, night_minutes)
   claim every then in result.past {
@@ -86,6 +87,9 @@ fn run(hall: Hall, deployments: [Deployment], strikes: [Strike]) -> Night {
     // What each minute hands on to the next.
     invariant follow_the_plan(hall, deployments, night.fleets)
     invariant night.past.size == minute and night.is_fairly_charged()
+    invariant is_one_night(hall, deployments, strikes, night.past)
+    invariant night.plant == plant_before(hall, night.past, minute)
+      and night.fleets == fleets_before(deployments, night.past, minute)
     invariant were_chosen(hall, night.timeline.breakages(), strikes)
     invariant are_told(hall, night.timeline.breakages(), strikes, minute)
     invariant if is_quiet {
@@ -109,6 +113,7 @@ fn Night.new(hall: Hall, deployments: [Deployment]) -> Night {
   proved require placement.fits(hall, deployments)
   claim follow_the_plan(hall, deployments, result.fleets)
   claim result.plant == Plant(hall) and every it in result.fleets { it.is_untouched() }
+  claim result.fleets == deployments.map(plan => Fleet(plan))
   claim result.past.is_empty() and result.is_fairly_charged()
 
   fleets = deployments.map(plan => Fleet(plan))
@@ -140,23 +145,8 @@ fn Night.play_minute(edit self, hall: Hall, strikes: [Strike], minute: Minute) {
     @plant == old @plant and @fleets == old @fleets and Timeline.record never called
   }
 
-  // A part stops just when the gremlin breaks it, it trips or it loses its power. None is repaired.
-  claim every id: PartId {
-    if hall.lists_supplies_first() and hall.parts.get(Int(id)) is some(part) {
-      is_working(@plant, id)
-        == (is_working(old @plant, id)
-          and not is_struck(strikes, id, minute)
-          and not is_tripping(old @plant, id)
-          and has_power(@plant, part))
-    }
-  }
-
-  claim rooms_follow_the_rules(hall, old @plant, @plant)
   claim @past.last() is some(now)
-    and @fleets.size == (old @fleets).size
-    and every i, fleet in @fleets {
-      moves_only_by_rebuild((old @fleets)[i], fleet, now.reach, minute)
-    }
+    and comes_next(hall, strikes, minute, old @plant, old @fleets, now)
 
   // The snapshot is of the real equipment and copies.
   claim @past.size == minute + 1 and @past[..minute] == old @past

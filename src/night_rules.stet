@@ -75,6 +75,58 @@ spec fn moves_only_by_rebuild(before: Fleet, after: Fleet, reach: Reach, now: In
   }
 }
 
+// `now` is what this minute makes of that equipment and those copies. A part stops just when the
+// gremlin breaks it, it trips or it loses its power, and none is repaired.
+spec fn comes_next(
+  hall: Hall,
+  strikes: [Strike],
+  minute: Int,
+  plant: Plant,
+  fleets: [Fleet],
+  now: Snapshot,
+) -> Bool {
+  opaque
+  (every id: PartId {
+    if hall.lists_supplies_first() and hall.parts.get(Int(id)) is some(part) {
+      is_working(now.plant, id)
+        == (is_working(plant, id)
+          and not is_struck(strikes, id, minute)
+          and not is_tripping(plant, id)
+          and has_power(now.plant, part))
+    }
+  })
+    and rooms_follow_the_rules(hall, plant, now.plant)
+    and now.fleets.size == fleets.size
+    and every i, fleet in now.fleets { moves_only_by_rebuild(fleets[i], fleet, now.reach, minute) }
+}
+
+spec fn plant_before(hall: Hall, past: [Snapshot], minute: Int) -> Plant {
+  if past.get(minute - 1) is some(then) { then.plant } else { Plant(hall) }
+}
+
+spec fn fleets_before(deployments: [Deployment], past: [Snapshot], minute: Int) -> List<Fleet> {
+  if past.get(minute - 1) is some(then) { then.fleets } else { deployments.map(it => Fleet(it)) }
+}
+
+// It begins with everything working and the builder's copies, and each minute follows the last.
+spec fn is_one_night(
+  hall: Hall,
+  deployments: [Deployment],
+  strikes: [Strike],
+  past: [Snapshot],
+) -> Bool {
+  every minute, now in past {
+    comes_next(
+      hall,
+      strikes,
+      minute,
+      plant_before(hall, past, minute),
+      fleets_before(deployments, past, minute),
+      now,
+    )
+  }
+}
+
 // Whether its parts are in order, each room has a chiller, and all the racks are connected.
 pub fn is_well_built(hall: Hall) -> Bool {
   reach = network.survey(hall, Plant(hall))
