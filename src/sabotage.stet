@@ -35,9 +35,10 @@ fn listed_price(hall: Hall, name: Str) -> Price {
   }
 }
 
-// Audits a move as it's saved, by its names.
+// Audits a move as it's saved, by its names. What has no price can't be broken at all.
 pub fn is_within(hall: Hall, failures: [Failure], budget: Int) -> Bool {
-  failures.sum(failure => Int(listed_price(hall, failure.part))) <= budget
+  failures.all(failure => listed_price(hall, failure.part) > 0)
+    and failures.sum(failure => Int(listed_price(hall, failure.part))) <= budget
 }
 
 // Returns a strike for each failure, or fails with a Refusal.

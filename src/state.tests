@@ -106,6 +106,13 @@ test "a saved night may cost its own budget, and no more" {
   expect not may_replace("bo", Game { ..game, placed: spread_out() }, fourth)
 }
 
+test "a saved night can't break what has no price" {
+  placed = after_placing(game_between("ann", "bo"))
+  var game = after_sabotage(placed)
+  game.nights[0].failures = breaking(each("north-switch-1", "north-a", "nonesuch"))
+  expect not may_replace("bo", placed, game)
+}
+
 test "a saved placement has to fit the hall" {
   fresh = game_between("ann", "bo")
   var too_large = spread_out()
