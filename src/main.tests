@@ -263,6 +263,21 @@ test "an invitation dies with its maker's account" {
   })
 }
 
+test "whoever accepts an invitation as its maker's account is deleted wins, or is too late" {
+  with_server(() => {
+    (ann, bo) = (sign_up("ann"), sign_up("bo"))
+    game = ann.post("/games", `{"side":"builder"}`)
+    statuses = simulate(only: [], () => tasks.map_index(2, i => match i {
+      0 => ann.delete("/me").status()
+      else => accept(bo, game).status()
+    }))
+
+    seen = bo.get("/games/{game.text_at("id")}")
+    expect statuses == [204, seen.status()]
+    expect seen.status() == 404 or seen.text_at("winner") == "gremlin"
+  })
+}
+
 fn is_stored(text: Str) -> Bool { stored_rows().any(row => row.value.contains(text)) }
 
 // No time passes here, so it doesn't help if a background job would put things right.

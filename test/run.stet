@@ -89,6 +89,10 @@ fn main() {
     expect_refusal(api, "/games/{id}/nights/1/placement", json.encode(move), status)
   }
 
+  // An account with the most games is deleted in one change.
+  _ = api.request("/me", web.Request { method: "DELETE" })
+  expect_refusal(api, "/games", `{"side":"both"}`, 401)
+
   // On Windows, :term is a kill.
   stopped = exec.stop(server, :term, 10s)
   if stopped is not :exited(0) and Process.system() is not :windows {
