@@ -33,6 +33,9 @@ fn Condition.bear(edit self, draws: [Draw], capacity: Int, shortfalls: [EventId]
 pub data Plant { parts: SideTable<PartId, Condition>, rooms: SideTable<RoomId, Condition> }
 
 pub fn Plant.new(hall: Hall) -> Plant {
+  claim result.is_untouched()
+  claim result.parts.items.size == hall.parts.size and result.rooms.items.size == hall.rooms.size
+
   Plant {
     parts: SideTable<PartId, Condition>.filled(hall.parts, Condition {}),
     rooms: SideTable<RoomId, Condition>.filled(hall.rooms, Condition {}),
