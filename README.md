@@ -75,9 +75,10 @@ like this:
 
 **In the morning,** each outage has a *chain*: the events in which it lost its copies, and all that
 led to them. Wherever a chain loses a copy that was rebuilt or half-built that night, it also has
-that rebuild, back to the gremlin's failure. A copy that survives brings in nothing. A failure that
-only narrowed where a rebuild could go needn't be in a chain, so a chain's failures alone may not
-bring about the same outage.
+that rebuild, back to the gremlin's failure. A copy that survives brings in nothing. A failure
+needn't be in a chain if it only narrowed where a rebuild could go, changed when one began, decided
+which group was the largest or took load away. So a chain's failures alone may not bring about the
+same outage.
 
 An outage's *shared dependencies* are the stopped parts and rooms behind its lost copies. A failure
 that only explains why a copy was in its rack isn't one of them. A copy that's cut off counts as
@@ -116,13 +117,16 @@ tested, and a panic would refuse the gremlin's move and save nothing.
 - **Downtime.** A report charges a service once for each minute in which too few of its copies had
   power, cooling and a path of working switches between them, and for no other minute. Its total is
   the sum of those. A service counts all of its largest connected group.
-- **Failures.** In each minute's step, a part stops just if the gremlin breaks it, it has lost its
-  supply or its strain has reached 5,000. A room stops just if it has no working chiller or its
-  strain has reached 20,000. Nothing is repaired. How much strain builds up is only tested.
-- **Rebuilding.** In each minute's step, a copy moves only when its rebuild ends. It lands in the
-  planned rack, and only if that rack and the source both have power, cooling and a connection to
-  each other. In no minute of the night is a rack overfilled, counting half-built copies, or given
-  two copies of one service. That rebuilds do start and finish when they should is only tested.
+- **Failures.** A night begins with everything working. From each minute to the next, a part stops
+  just if the gremlin breaks it, it has lost its supply or its strain has reached 5,000. A room stops
+  just if it has no working chiller or its strain has reached 20,000. Nothing is repaired. How much
+  strain builds up is only tested.
+- **Rebuilding.** Copies begin where the builder placed them, and one moves only when its rebuild
+  ends. It lands in the planned rack, and only if that rack and the source both have power, cooling
+  and a connection to each other. In no minute of the night is a rack overfilled, counting half-built
+  copies, or given two copies of one service. That rebuilds do start and finish when they should is
+  only tested. The step that ends a rebuild notes the loss of a half-built copy whose rack has
+  stopped or is cut off. That the outage then counts it is only tested.
 - **A calm night.** If the gremlin breaks nothing, an accepted placement's night has no events and
   no outages.
 - **Chains.** An outage's chain has its recorded losses and all their recorded causes, in order, and
@@ -133,9 +137,9 @@ tested, and a panic would refuse the gremlin's move and save nothing.
   other. The helpers that choose them keep a rack's first loss, and pick the widest of the stoppages
   that they're given, and the latest in a tie. Finding those stoppages, and putting the helpers'
   answers in the report, are only tested.
-- **Spending.** No route saves a night that costs more than that night's own budget, or a fourth
-  night. Failures that are accepted are all power or cooling parts. No route saves a placement unless
-  it fits its racks and the allowance, and overloads nothing. The gremlin's move plays the night from
+- **Spending.** No route saves a night that costs more than that night's own budget, or breaks
+  anything but power and cooling parts, or is a fourth night. No route saves a placement unless it
+  fits its racks and the allowance, and overloads nothing. The gremlin's move plays the night from
   that night's own moves, as they were written.
 - **Players.** No route lets anyone make another's move, take an occupied seat, or change a move once
   it's made. A game is fetched by its id only for one of its players, and neither the answer nor the
@@ -154,9 +158,13 @@ Only tested:
 - That the events, their causes and an outage's losses are the true ones, and that a chain has the
   rebuild of each lost copy that the builder didn't place. For each made-up night, these are worked
   out again from the model alone, and have to match exactly.
-- That the dependency named is the widest of all the parts and rooms, and the nearest in a tie.
+- That the dependency named is the widest of all the parts and rooms, and the last to stop in a tie.
+- That a chain has every loss that its service had after the outage's first minute, and until it
+  came back up.
 - A copy's size, the allowance of 60 and the budgets of 2, 3 and 4, which the proofs take as given.
-- That legal moves are accepted, whose turn it is and who wins.
+- That legal moves are accepted, whose turn it is, who wins, and that no move follows a forfeit.
+- That taking an open seat needs its invitation, and that a deleted account leaves its games at once.
+- That a report isn't kept under an idempotency key, where it would outlast its game.
 - That a reply shows a night just as it's stored.
 - That lists and replies show outsiders nothing of a game, its moves or its reports, and that a move
   survives crashes, disk faults and being sent twice.

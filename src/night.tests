@@ -293,13 +293,13 @@ fn expect_widest(hall: Hall, morning: Report, name: Text, trails: [List<EventId>
   for other in equipment {
     rival = morning.events.find_where(it => it.subject == other) else continue
 
-    // Failures travel toward the copies, so of two that tie, the later is the nearer.
+    // Of two that tie, the later wins. It's the nearer to the copies, if one led to the other.
     expect (trails.count(trail => trail.has(rival)), rival) <= (width, chosen)
   }
 }
 
 // Each dependency lists the copies that depended on it where they were, unless an earlier one does.
-// Only a rack's earliest loss counts. Each is the widest of those left, and the nearest in a tie.
+// Only a rack's earliest loss counts. Each is the widest of those left, and the latest in a tie.
 fn expect_fair_blame(hall: Hall, morning: Report, origins: Map<EventId, EventId>) {
   for Explanation { outage, dependencies, .. } in morning.explanations {
     var left = outage.losses.filter(loss => {

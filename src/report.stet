@@ -124,7 +124,7 @@ spec fn width(left: [(Text, List<EventId>)], stoppage: EventId) -> Int {
 }
 
 // `left` has each rack with the stoppages behind it. In a tie this takes the latest, which is the
-// nearest to the copies: the breaker that they share, and not the feed above it.
+// nearer to the copies if one led to the other: the breaker that they share, and not its feed.
 fn widest_stoppage(left: [(Text, List<EventId>)]) -> EventId {
   claim width(left, result) > 0
   claim every other: EventId {
