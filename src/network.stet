@@ -85,6 +85,7 @@ pub fn survey(hall: Hall, plant: Plant) -> Reach {
     if plant.runs(rack) and plant.works(rack.switch) { islands[rack.switch] } else { none }
   })
 
+  // These are the islands that `is_surveyed` asks for.
   prove joins_all_the_linked(hall, plant, reach, islands.items)
   reach
 }
