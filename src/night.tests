@@ -72,6 +72,11 @@ test "a copy that was cut off takes over when the main island dies" {
     == 0
 }
 
+test "unless a service regroups, its copies are lost and cut off in the builder's order" {
+  expect shop_night(4, "d c a b", breaking("hub b2")).story()[3..5]
+    == ["0 shop lost touch with its copy in d. [2]", "0 shop lost its copy in c. [1]"]
+}
+
 // Only a, b and d have room for a copy.
 fn cramped_hall() -> Hall {
   var hall = small_hall()

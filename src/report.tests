@@ -162,3 +162,134 @@ test "a rack's later losses don't count in choosing the widest dependency" {
   expect morning.outage("search", 0, 480).blame()
     == ["east-switch-1: east-a1 east-a3", "east-a: east-a2"]
 }
+
+// The event has this text and these causes, in any order.
+fn Report.expect_event(self, id: EventId, text: Str, causes: [EventId]) {
+  expect (@events[id].text, @events[id].causes.sorted()) == (text, causes)
+}
+
+test "a service that goes back to a copy that was cut off says so, and why" {
+  morning = third_night(
+    [
+      (3, "west-b3 east-b1 east-a2"),
+      (2, "west-b1 north-b2 east-a1"),
+      (2, "east-b2 east-b3 north-b3 north-a3 west-a3"),
+    ],
+    [("north-breaker-2", 0), ("west-breaker-1", 10)],
+  )
+
+  morning.expect_event(23, "photos lost its copy in east-b3.", [19])
+  morning.expect_event(24, "photos regrouped on north-b3.", [14, 23])
+  morning.expect_event(25, "photos lost touch with its copy in east-b2.", [2, 11, 24])
+  expect morning.events[24].minute == 20 and morning.events[24].kind.name == "regrouped"
+
+  photos = morning.outage("photos", 20, 70)
+  expect photos.chain == [0, 2, 3, 4, 5, 9, 11, 14, 15, 17, 19, 23, 24, 25]
+  expect photos.blame() == ["west-switch-1: east-b2 east-b3 west-a3", "north-breaker-2: north-a3"]
+}
+
+test "a regrouping is a cause of losing a half-built copy that it leaves behind" {
+  morning = third_night(
+    [
+      (1, "west-b1 north-a1 north-a3"),
+      (1, "east-a2 west-a3"),
+      (2, "east-a3 east-a1 west-a2 west-b2"),
+    ],
+    [("west-feed", 0)],
+  )
+
+  morning.expect_event(22, "photos regrouped on west-a2.", [13, 20, 21])
+  morning.expect_event(23, "photos lost its half-built copy in north-b3.", [6, 7, 17, 22])
+  expect morning.events[22].minute == 50
+
+  photos = morning.outage("photos", 50, 100)
+  expect photos.chain == [0, 1, 2, 3, 5, 6, 7, 13, 14, 15, 17, 18, 20, 21, 22, 23]
+  expect photos.dependencies.map(it => it.name) == ["west-feed"]
+}
+
+test "a switch that has just split the old group is a cause of the regrouping" {
+  morning = third_night(
+    [
+      (2, "north-a2 west-b3 north-a1"),
+      (2, "north-b2 west-a1 east-b3 north-a1 west-a2 north-b1"),
+      (2, "north-a3 east-a2 west-b2 north-a2"),
+    ],
+    [("north-breaker-2", 0), ("west-breaker-2", 0)],
+  )
+
+  expect morning.events[19].subject == "east-switch-2" and morning.events[19].minute == 7
+  morning.expect_event(22, "search lost touch with its copy in east-b3.", [19])
+  morning.expect_event(23, "search regrouped on north-a1, north-b2.", [8, 9, 19, 22])
+  morning.expect_event(24, "search lost touch with its copy in west-a1.", [5, 19, 23])
+  morning.expect_event(25, "search lost touch with its copy in west-a2.", [5, 19, 23])
+  expect not morning.explanations.any(it => it.outage.service == "search")
+
+  // This rack has lost its own switch, and so has the only copy that photos has left.
+  morning.expect_event(26, "search lost its half-built copy in east-b2.", [16, 19])
+  expect not morning.events.any(it => it.text.starts_with("photos regrouped"))
+}
+
+test "two services regroup in one minute, and one of them is already down" {
+  morning = third_night(
+    [
+      (2, "east-a2 west-a3"),
+      (2, "west-a1 east-a3 east-a2 west-b2"),
+      (2, "north-a3 west-a2 north-a2 north-b1"),
+    ],
+    [("west-feed", 0)],
+  )
+
+  morning.expect_event(24, "search regrouped on west-a1.", [11, 23])
+  morning.expect_event(28, "photos regrouped on west-a2.", [15, 26, 27])
+  expect morning.events[24].minute == 6 and morning.events[28].minute == 6
+  expect morning.outage("search", 0, 480).blame()
+    == ["west-feed: east-a2 east-a3 north-a1 west-a1 west-b2"]
+}
+
+test "losing a copy that was already cut off isn't a cause of a regrouping" {
+  morning = third_night(
+    [
+      (3, "west-b3 east-b3 north-b3 east-a3 north-b1"),
+      (
+        8,
+        "north-b1 north-b2 west-b1 north-a3 east-a1 east-b2 north-b3 east-a3 east-a2 east-b1 west-a1",
+      ),
+      (2, "west-a1 west-a2 north-a3 east-b2"),
+    ],
+    [("west-breaker-1", 0), ("east-breaker-1", 20)],
+  )
+
+  for i, rack in ["north-b2", "east-a1", "north-b3", "east-a2", "east-b1"] {
+    event = morning.events[31 + i]
+    expect event.minute == 20 and event.subject == "search" and event.text.ends_with(" {rack}.")
+  }
+
+  morning.expect_event(36, "search regrouped on east-b2.", [20, 30, 31, 33, 34, 35])
+  morning.expect_event(37, "search lost touch with its copy in west-b1.", [2, 12, 30, 36])
+}
+
+test "a night on which nothing regroups has no more events for it" {
+  morning = third_night(
+    [
+      (2, "east-a1 east-b1 west-a1"),
+      (2, "north-a2 east-b2 west-b2"),
+      (2, "north-a3 east-a3 west-a3"),
+    ],
+    [("east-breaker-1", 60)],
+  )
+
+  expect morning.events.map(it => "{it.minute} {it.text} {it.causes}") == [
+    "60 The gremlin broke east-breaker-1. []",
+    "60 east-chiller-1 lost its power from east-breaker-1. [0]",
+    "60 north-switch-2 lost its power from east-breaker-1. [0]",
+    "60 checkout lost its copy in east-a1. [0]",
+    "60 checkout lost its copy in east-b1. [0]",
+    "60 checkout went down, with 1 of the 2 that it needs. [3, 4]",
+    "60 checkout began a 30-minute rebuild from west-a1 to north-b1. [3]",
+    "90 checkout has a new copy in north-b1, in place of the one in east-a1. [6]",
+    "90 checkout came back up. [7]",
+    "90 checkout shifted its work onto north-b1, west-a1, at 600 W a copy. [4]",
+    "90 checkout began a 30-minute rebuild from north-b1 to north-a1. [4]",
+    "120 checkout has a new copy in north-a1, in place of the one in east-b1. [10]",
+  ]
+}
