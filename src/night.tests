@@ -6,6 +6,7 @@ import ./fixtures { breaking, place, small_hall }
 import ./fleet { Outage }
 import ./hall { PartId, RackId, Service }
 import ./placement { Needs, Placement }
+import ./reader { Reader }
 import ./report { Dependency, Explanation }
 import ./sabotage { Failure }
 import ./witness { Witness }
@@ -336,9 +337,17 @@ fn check_night(moves: Moves) -> Report {
   expect night_in(hall, placements, []).events.is_empty()
 
   morning = night_in(hall, placements, failures)
-  var seen = Witness(placements, failures)
-  expected =
-    model.minutes_down(hall, placements, failures, (minute, world) => seen.watch(minute, world))
+  var seen = Witness(placements, failures), readers = placements.map(it => Reader(it))
+  expected = model.minutes_down(hall, placements, failures, (minute, world) => {
+    seen.watch(minute, world)
+
+    // A player can tell which copies each service is running on.
+    for i, edit reader in readers {
+      reader.read_through(hall, morning.events, minute)
+      expect reader.group == Set.of(world.services[i].serving)
+    }
+  })
+
   expect hall.services.map(service => morning.minutes_down(service.name)) == expected
   expect morning.downtime() == expected.sum(minutes => minutes.size)
   seen.expect_true(hall, morning)

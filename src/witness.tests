@@ -3,6 +3,7 @@
 import ./hall { Hall }
 import ./model { ModelService, Work, World }
 import ./placement { Placement }
+import ./reader { racks_named }
 import ./report { Report }
 import ./sabotage { Failure }
 import ./timeline { Event, EventKind }
@@ -15,8 +16,7 @@ fn label(minute: Int, kind: EventKind, subject: Str, racks: [Text]) -> Label {
 }
 
 fn label_of(hall: Hall, event: Event) -> Label {
-  words = event.text.words().map(word => Text(word.cut('.').0.cut(',').0))
-  label(event.minute, event.kind, event.subject, words.filter(it => hall.find_rack(it) is not none))
+  label(event.minute, event.kind, event.subject, racks_named(hall, event))
 }
 
 type Notebook {
