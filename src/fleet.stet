@@ -24,6 +24,28 @@ fn Replica.origin(self) -> List<EventId> {
   if @rebuilt_by is some(event) { [event] } else { [] }
 }
 
+// Marks a copy that isn't in its service's group as lost or cut off, and tells of it if that's
+// news. `regrouping` is the event that has just left it behind, if one has.
+fn Replica.drop_out(
+  edit self,
+  service: Str,
+  hall: Hall,
+  plant: Plant,
+  regrouping: EventId?,
+  edit timeline: Timeline,
+) {
+  rack = hall.racks[@rack]
+  if plant.rack_stoppage(rack) is some(cause) and @status is not :lost(_) {
+    text = "{service} lost its copy in {rack.name}."
+    @status = :lost(timeline.record(:copy_lost, service, text, [cause] + @origin()))
+  } else if @status is :connected {
+    text = "{service} lost touch with its copy in {rack.name}."
+    var causes = network.barriers(hall, plant, rack.switch) + @origin()
+    if regrouping is some(cause) { causes.push(cause) }
+    @status = :cut_off(timeline.record(:copy_cut_off, service, text, causes))
+  }
+}
+
 // Reading the copy in `source` to make one in `target`, which takes the place of the one in
 // `replaces`.
 pub data Job { source: RackId, target: RackId, replaces: RackId }
@@ -132,8 +154,15 @@ pub proof fn up_when_enough(replicas: [Replica], reach: Reach, needs: Int) {
     == has_enough(replicas, reach, needs)
 }
 
-// Brings each copy's status up to date with the equipment.
-pub fn Fleet.regroup(edit self, hall: Hall, plant: Plant, reach: Reach, edit timeline: Timeline) {
+// Brings each copy's status up to date with the equipment. If the service regroups, on copies that
+// were cut off, this returns the event that says so.
+pub fn Fleet.find_group(
+  edit self,
+  hall: Hall,
+  plant: Plant,
+  reach: Reach,
+  edit timeline: Timeline,
+) -> EventId? {
   claim is_grouped(@replicas, reach)
   claim timeline.breakages() == (old timeline).breakages()
 
@@ -153,6 +182,15 @@ pub fn Fleet.regroup(edit self, hall: Hall, plant: Plant, reach: Reach, edit tim
     }
   }
 
+  // Islands only ever split, so the group is either all copies that were cut off, or has none.
+  returning =
+    @replicas.filter(it => it.status is :cut_off(_) and main is not none and reach[it.rack] == main)
+  regrouping: EventId? = if returning.is_empty() {
+    none
+  } else {
+    @tell_regrouping(returning, hall, plant, reach, edit timeline)
+  }
+
   service = @plan.service.name
   for done, edit replica in @replicas {
     invariant every i in 0..done {
@@ -162,17 +200,10 @@ pub fn Fleet.regroup(edit self, hall: Hall, plant: Plant, reach: Reach, edit tim
 
     invariant every i, it in @replicas { it.rack == (old @replicas)[i].rack }
 
-    rack = hall.racks[replica.rack]
     if main is not none and reach[replica.rack] == main {
       replica.status = :connected
-    } else if plant.rack_stoppage(rack) is some(cause) and replica.status is not :lost(_) {
-      text = "{service} lost its copy in {rack.name}."
-      causes = [cause] + replica.origin()
-      replica.status = :lost(timeline.record(:copy_lost, service, text, causes))
-    } else if replica.status is :connected {
-      text = "{service} lost touch with its copy in {rack.name}."
-      causes = network.barriers(hall, plant, rack.switch) + replica.origin()
-      replica.status = :cut_off(timeline.record(:copy_cut_off, service, text, causes))
+    } else {
+      replica.drop_out(service, hall, plant, regrouping, edit timeline)
     }
   }
 
@@ -183,6 +214,36 @@ pub fn Fleet.regroup(edit self, hall: Hall, plant: Plant, reach: Reach, edit tim
   prove if main is some(island) {
     copies_on(@replicas, reach, island) == @replicas.count(it => it.status is :connected)
   }
+
+  regrouping
+}
+
+// Tells of the copies that have lost their power, cooling or switch, and then that the service has
+// gone back to those in `group`. The rest of the old group is still to be cut off.
+fn Fleet.tell_regrouping(
+  edit self,
+  group: [Replica],
+  hall: Hall,
+  plant: Plant,
+  reach: Reach,
+  edit timeline: Timeline,
+) -> EventId {
+  service = @plan.service.name
+  var causes = group.filter_map(it => it.status.cause())
+  for edit replica in @replicas {
+    was_serving = replica.status is :connected
+    if reach[replica.rack] is none {
+      replica.drop_out(service, hall, plant, none, edit timeline)
+      if was_serving and replica.status.cause() is some(loss) { causes.push(loss) }
+    } else if was_serving {
+      for barrier in network.barriers(hall, plant, hall.racks[replica.rack].switch) {
+        if timeline.events[barrier].minute == timeline.now { causes.push_unique(barrier) }
+      }
+    }
+  }
+
+  names = group.sorted_by(it => Int(it.rack)).map(it => hall.racks[it.rack].name).join(", ")
+  timeline.record(:regrouped, service, "{service} regrouped on {names}.", causes)
 }
 
 // Notes which copies are covering for missing ones. A service that's down has no work to shift.

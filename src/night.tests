@@ -275,12 +275,14 @@ fn expect_losses_told(morning: Report) {
   }
 }
 
-// All that's behind an event, apart from what only put a lost copy in its rack.
+// All that's behind an event, apart from a regrouping and what only put a lost copy in its rack.
 fn Report.behind(self, id: EventId, origins: Map<EventId, EventId>) -> List<EventId> {
   var found: List<EventId> = [id], next = 0
   while next < found.size {
     for cause in @events[found[next]].causes {
-      if origins.get(found[next]) != cause { found.push_unique(cause) }
+      if origins.get(found[next]) != cause and @events[cause].kind is not :regrouped {
+        found.push_unique(cause)
+      }
     }
 
     next += 1

@@ -108,7 +108,15 @@ spec fn is_out_of_touch(fleet: Fleet, reach: Reach, rack: RackId) -> Bool {
 }
 
 // Abandons the service's rebuild if either end of it is gone, or finishes it if its time has come.
-pub fn advance(edit fleet: Fleet, hall: Hall, plant: Plant, reach: Reach, edit timeline: Timeline) {
+// `regrouping` is the event in which it has just regrouped, if it has.
+pub fn advance(
+  edit fleet: Fleet,
+  hall: Hall,
+  plant: Plant,
+  reach: Reach,
+  regrouping: EventId?,
+  edit timeline: Timeline,
+) {
   // A copy appears only at the end of a rebuild whose source is still there, and can still reach
   // it.
   claim if fleet.replicas != old fleet.replicas {
@@ -144,12 +152,14 @@ pub fn advance(edit fleet: Fleet, hall: Hall, plant: Plant, reach: Reach, edit t
   target = hall.racks[job.target]
   if not fleet.is_in_touch_with(reach, job.target) {
     text = "{fleet.name()} lost its half-built copy in {target.name}."
-    causes: List<EventId> = match plant.rack_stoppage(target) {
+    var causes: List<EventId> = match plant.rack_stoppage(target) {
       some(cause) => [cause]
       none => network.barriers(hall, plant, target.switch)
     }
 
-    event = timeline.record(:rebuild_abandoned, fleet.name(), text, causes + [started_by])
+    causes.push(started_by)
+    if reach[job.target] is not none and regrouping is some(cause) { causes.push(cause) }
+    event = timeline.record(:rebuild_abandoned, fleet.name(), text, causes)
     fleet.setback = Loss { rack: target.name, event }
     fleet.rebuild = none
   } else if fleet.replica_in(job.source).status.cause() is some(cause) {

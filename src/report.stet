@@ -148,21 +148,25 @@ proof fn splits_racks(left: [(Text, List<EventId>)], stoppage: EventId) {
 }
 
 // The stoppages that a lost copy depended on. That's fewer than its chain has, since what only
-// explains why a copy was in its rack isn't something that it depended on there.
+// explains why a copy was in its rack, or why its service left it, isn't something that it depended
+// on there.
 fn stoppages_behind(timeline: Timeline, loss: Loss) -> List<EventId> {
   var found = Set.of([loss.event])
   for id, event in reverse timeline.events {
     if found.has(id) {
-      found.extend(event.causes.filter(it => not is_origin(timeline.events[it].kind, event.kind)))
+      found.extend(
+        event.causes.filter(it => not only_explains(timeline.events[it].kind, event.kind))
+      )
     }
   }
 
   found.keys().filter(id => timeline.events[id].kind.stops_equipment())
 }
 
-// Whether a cause only says how the copy that was lost came to be there.
-table is_origin(cause: EventKind, effect: EventKind) -> Bool {
+// Whether a cause only says how the copy that was lost came to be there, or to be left behind.
+table only_explains(cause: EventKind, effect: EventKind) -> Bool {
   :rebuilt         | :copy_lost or :copy_cut_off => true
   :rebuild_started | :rebuild_abandoned          => true
+  :regrouped       | _                           => true
   _                | _                           => false
 }

@@ -1,5 +1,5 @@
-// The services' part of a minute: they regroup, end their rebuilds, and are charged if they're
-// down.
+// The services' part of a minute: they find their groups, end their rebuilds, and are charged if
+// they're down.
 part of night
 
 // The service is charged for the minute `now` if it's down, and for nothing else.
@@ -78,10 +78,10 @@ fn serve(edit fleet: Fleet, hall: Hall, plant: Plant, reach: Reach, edit timelin
   claim moves_only_by_rebuild(old fleet, fleet, reach, timeline.now)
   claim is_charged(old fleet, fleet, reach, timeline.now)
 
-  fleet.regroup(hall, plant, reach, edit timeline)
+  regrouping = fleet.find_group(hall, plant, reach, edit timeline)
   prove every rack: RackId { fleet.copies_in(rack) == (old fleet).copies_in(rack) }
   missing = fleet.losses(hall)
-  rebuilding.advance(edit fleet, hall, plant, reach, edit timeline)
+  rebuilding.advance(edit fleet, hall, plant, reach, regrouping, edit timeline)
   proof up_when_enough(fleet.replicas, reach, fleet.plan.needs)
   fleet.log_minute(hall, missing, edit timeline)
   fleet.shift_load(hall, edit timeline)

@@ -21,6 +21,7 @@ pub type EventKind =
   | rebuilt
   | service_down
   | service_up
+  | regrouped  // on copies that were cut off
 
 pub EventKind is Json
 

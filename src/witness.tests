@@ -73,7 +73,15 @@ fn Story.origin(self, rack: Str) -> List<Label> {
   if @rebuilt_by.get(rack) is some(event) { [event] } else { [] }
 }
 
-fn Story.watch_copies(edit self, world: World, service: ModelService, edit book: Notebook) {
+// Returns the regrouping, if the group is now copies that were cut off a minute ago.
+fn Story.watch_copies(
+  edit self,
+  world: World,
+  service: ModelService,
+  edit book: Notebook,
+) -> Label? {
+  old_group = @running.filter(rack => not @taken_by.has(rack))
+  cut_off_by = service.serving.filter_map(rack => copy @taken_by.get(rack))
   for rack in @running {
     if service.serving.has(rack) {
       _ = @taken_by.swap_remove(rack)
@@ -84,6 +92,18 @@ fn Story.watch_copies(edit self, world: World, service: ModelService, edit book:
   }
 
   @running = service.racks.filter(rack => world.runs(rack))
+  if cut_off_by.is_empty() { return none }
+  expect cut_off_by.size == service.serving.size
+
+  stopped = old_group.filter(rack => world.neighbors(rack).is_empty())
+  left_behind = old_group.filter(rack => not stopped.has(rack))
+  new_barriers = left_behind
+    .flat_map(rack => book.why_gone(world, rack))
+    .filter(switch => switch.starts_with("{book.minute} "))
+  causes = cut_off_by + stopped.map(rack => @taken_by[rack]) + new_barriers
+  regrouping = book.note(:regrouped, @name, service.serving, causes)
+  for rack in left_behind { book.causes[@taken_by[rack]].add(regrouping) }
+  regrouping
 }
 
 // An outage that goes on has each loss as it happens, even of a copy that's about to be replaced.
@@ -98,13 +118,15 @@ fn Story.watch_rebuild_end(
   edit self,
   world: World,
   service: ModelService,
+  regrouping: Label?,
   edit book: Notebook,
 ) -> (Text, Label)? {
   (work, start) = try @rebuild.take()
 
   // It's lost as a whole copy would be: its rack can't talk at all, or not to those that serve.
   if not Set.of(world.neighbors(work.to)).has_all(Set.of(service.serving + [work.to])) {
-    causes = book.why_gone(world, work.to) + [start]
+    var causes = book.why_gone(world, work.to) + [start]
+    if regrouping is some(event) and world.neighbors(work.to).has(work.to) { causes.push(event) }
     return (work.to, book.note(:rebuild_abandoned, @name, [work.to], causes))
   }
 
@@ -180,9 +202,9 @@ pub fn Witness.watch(edit self, minute: Int, world: World) {
   @watch_equipment(world)
   for i, edit story in @stories {
     service = world.services[i]
-    story.watch_copies(world, service, edit @book)
+    regrouping = story.watch_copies(world, service, edit @book)
     story.watch_further_losses(service)
-    half_built = story.watch_rebuild_end(world, service, edit @book)
+    half_built = story.watch_rebuild_end(world, service, regrouping, edit @book)
     story.watch_rebuild_start(service, edit @book)
     story.watch_health(service, half_built, edit @book)
   }
