@@ -391,6 +391,46 @@ test "so do nights with a failure in the minute that a rebuild ends" {
   }
 }
 
+fn Report.regroupings(self) -> List<Event> { @events.filter(it => it.kind is :regrouped) }
+
+// Few nights have a regrouping, so this looks through more of them than the model has time for.
+test "so do many nights on which a service regroups" {
+  set_time_limit(120s)
+  var count = 0
+  for seed in 500..3000 {
+    moves = any_moves(seed)
+    if not night_in(moves.hall, moves.placements, moves.failures).regroupings().is_empty() {
+      count += check_night(moves).regroupings().size
+    }
+  }
+
+  expect count >= 50
+}
+
+test "a copy that has been cut off twice brings only the later time into a regrouping" {
+  morning = check_night(Moves {
+    hall: architect.invent(5154),
+    placements: [
+      place("checkout", 3, "north-a2 west-b1 west-a1 west-a2"),
+      place("search", 7, "west-a3 north-b1 west-b2 east-b1 east-b2 west-b1 east-a3"),
+      place("photos", 2, "east-a3 north-a3 east-a1 north-b1 north-b2 east-b1"),
+    ],
+    failures: [
+      Failure { part: "north-breaker-1", minute: 20 },
+      Failure { part: "east-breaker-2", minute: 30 },
+      Failure { part: "east-chiller-1", minute: 40 },
+      Failure { part: "west-breaker-3", minute: 50 },
+    ],
+  })
+
+  // Events 22 and 45 both lose touch with west-b1.
+  expect morning.regroupings().map(it => "{it.minute} {it.text} {it.causes}") == [
+    "40 search regrouped on west-b1, west-b2. [21, 22, 32]",
+    "50 search regrouped on north-b1. [34, 43]",
+    "127 search regrouped on west-b1. [45, 50, 51]",
+  ]
+}
+
 // The proof that a calm night is uneventful takes this as given.
 test "every hall is well built" {
   for number in 1..=9999 { expect is_well_built(architect.invent(number)) }
