@@ -166,6 +166,18 @@ pub fn Fleet.find_group(
   claim is_grouped(@replicas, reach)
   claim timeline.breakages() == (old timeline).breakages()
 
+  // A regrouping is recorded just when a copy that was cut off serves again.
+  claim (result is not none) == any i, replica in @replicas {
+    replica.status is :connected and (old @replicas)[i].status is :cut_off(_)
+  }
+
+  claim if result is some(id) {
+    timeline.events.get(id) is some(event)
+      and event.kind is :regrouped
+      and event.subject == @plan.service.name
+      and event.minute == timeline.now
+  }
+
   // No copy appears, moves or is forgotten.
   claim @replicas.size == (old @replicas).size
     and every i, replica in @replicas { replica.rack == (old @replicas)[i].rack }
