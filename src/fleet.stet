@@ -171,6 +171,7 @@ pub fn Fleet.find_group(
     replica.status is :connected and (old @replicas)[i].status is :cut_off(_)
   }
 
+  claim if result is none { Timeline.record(kind: :regrouped) never called }
   claim if result is some(id) {
     timeline.events.get(id) is some(event)
       and event.kind is :regrouped
