@@ -1,28 +1,13 @@
 # Notes
 
 ## Open questions about the spec
-The examples give each service's `needs` and racks, in the order checkout, search, photos.
-
-- **Of two equally wide dependencies, is the "nearest" the one that stopped last?** Here it is. It
-  could be the one with the fewest events between it and the copies, which would change the name
-  in about one outage in 170. In hall 8429, place 3: east-a3 north-b1 west-b1; 2: west-a1 north-a1;
-  4: north-a1 west-a3 north-b3 east-a3, and break north-breaker-2 and west-breaker-2. Checkout's
-  outage from minute 69 names north-breaker-1, though east-chiller-1 cooled all three lost copies.
-- **If a copy is cut off because its group stops being the largest, what caused that?** Here it's
-  only the switches that split the network, however long ago. The losses that shrank the group
-  could be causes too, and would then share the blame. And no event says that the other group serves
-  again. In hall 5462, place 2: east-b3 east-b2; 3: east-a2 east-a3 west-a2 west-b3 north-b2
-  west-a3; 2: west-b2 west-b1, and break north-feed. See search's copy in west-a2, at minute 16.
-- **May a chain leave out more than the one limit that was agreed?** That was a failure that only
-  narrowed where a rebuild could go. Chains also leave out one that only changed when a rebuild
-  began, decided which group was the largest or took load away, and README.md says so. Having those
-  too would make chains longer, and change the causes of events.
-- **Is a copy that's lost and replaced in an outage's first minute one of its lost copies?** Here it
-  isn't, since the outage never did without it. Counting it would blame a failure that made no
-  difference, but would match the timeline, which shows a loss in that minute.
-- **May anyone sign up?** Here they may. One account can hold about 10 MB of games, and a day's
-  100,000 idempotency keys of up to about 1 KB each. All of it is in memory, so enough accounts can
-  fill the server, and moves then get 507. Sign-up could be by invitation, or old games could expire.
+- **Should a chain have a regrouping whenever it shows the copies that came back at work?** Here it
+  has one only as the cause of a loss, since no other event may gain a cause. So rule 10 holds of the
+  timeline, but a chain that's read alone can lose touch with a copy and then rebuild from it, on
+  about 1 in 16 of the nights that have a regrouping. In hall 1, place checkout 1: north-a1; search
+  5: west-a1 north-b1 west-b1 north-a3 east-a1 east-a3 north-a2; photos 2: east-a2 north-a3 east-b1
+  west-b3 west-a2, and break west-feed at 20. The chain of search's outage from minute 73 has events
+  15 and 42, and not the regrouping, 38. Making it a cause of such rebuilds and shifts would mend that.
 
 ## What must always hold
 1. My service counts as up only while enough of its copies have power, cooling and a connection to
@@ -37,6 +22,10 @@ The examples give each service's `needs` and racks, in the order checkout, searc
 7. If a chain tells me that a copy was lost, and I didn't place that copy, the chain also tells me of
    the rebuild that put it there, back to the gremlin's failure.
 8. Each rack in which an outage lost a copy is listed exactly once among its shared dependencies.
+9. From my placement and the timeline alone, I can tell which copies a service is running on at the
+   end of any minute.
+10. No report shows a rebuild from a copy, or work shifted onto one, that it last told me was lost or
+    cut off.
 
 ## Other rules
 - A hall's number gives the same hall in every release, since a saved game has only the number.
@@ -46,6 +35,8 @@ The examples give each service's `needs` and racks, in the order checkout, searc
   a whole watt.
 - Lost copies are replaced before those that are cut off. One that's cut off keeps its slots and its
   idle draw until it's replaced, and serves again if its group becomes the largest.
+- A service's losses in one minute are told in the order of its placement, where a rebuilt copy has
+  the place of the one that it replaced. A regrouping splits them in two, as README.md says.
 - A copy whose switch is dead doesn't count, even if the service needs only one.
 - Only copies draw power and make heat. Chillers, switches and half-built copies don't.
 - Breaking a part that has already stopped costs its price, and does nothing.

@@ -61,9 +61,10 @@ like this:
 1. *Failures spread.* Feeds power breakers, and breakers power racks, chillers and switches. A room
    shuts down as soon as its last chiller stops. A copy is lost if its rack loses power or its room
    shuts.
-2. *Copies regroup.* Copies are connected if their racks' switches work, and are joined by links
+2. *Copies form groups.* Copies are connected if their racks' switches work, and are joined by links
    through working switches. A service runs on its largest connected group, and is **up** if that
-   has as many copies as it needs. Its other copies are cut off.
+   has as many copies as it needs. Its other copies are cut off. If its group shrinks, so that
+   copies which were cut off become the largest, it *regroups* on them.
 3. *Copies are rebuilt,* one at a time for each service, even one that's down, at 10 minutes a slot.
    A rebuild reads a copy in the group, and writes to the emptiest rack that it can reach which has
    room and no copy of that service. It's abandoned if either end is lost or cut off.
@@ -73,18 +74,32 @@ like this:
    watt in a room over its working chillers' `cooling_watts`. Each watt to spare takes one away. A
    breaker trips at 5,000 and a room overheats at 20,000, as the next minute begins.
 
-**In the morning,** each outage has a *chain*: the events in which it lost its copies, and all that
-led to them. Wherever a chain loses a copy that was rebuilt or half-built that night, it also has
-that rebuild, back to the gremlin's failure. A copy that survives brings in nothing. A failure
-needn't be in a chain if it only narrowed where a rebuild could go, changed when one began, decided
-which group was the largest or took load away. So a chain's failures alone may not bring about the
-same outage.
+**In the morning,** the *timeline* has the night's events. In a minute in which a service regroups,
+its events begin like this:
+
+1. Its copies that are lost, or whose own switch has stopped.
+2. An event of kind `regrouped`, which names the whole new group in the hall's order: "search
+   regrouped on north-a1, north-b2." Its causes are the latest event that cut off each of those
+   copies, the events of step 1 for copies of the old group, and any switch that stopped in this
+   minute and is a cause in step 3.
+3. The rest of the old group, which it loses touch with. The regrouping is one of the causes of each.
+
+The regrouping is also a cause of losing a half-built copy in that minute, if its rack still has
+power, cooling and a working switch. It's a cause of nothing else.
+
+Each outage has a *chain*: the events in which it lost its copies, and all that led to them. Wherever
+a chain loses a copy that was rebuilt or half-built that night, it also has that rebuild, back to the
+gremlin's failure. A copy that survives brings in nothing, unless the chain has a regrouping on it.
+A failure needn't be in a chain if it only narrowed where a rebuild could go, changed when one began,
+took load away or decided which group was the largest. The last kind is there if it's behind a
+regrouping that the chain has, but one that only shrank the old group in an earlier minute isn't a
+cause of that. So a chain's failures alone may not bring about the same outage.
 
 An outage's *shared dependencies* are the stopped parts and rooms behind its lost copies. A failure
-that only explains why a copy was in its rack isn't one of them. A copy that's cut off counts as
-lost, and so does a half-built one that's lost during the outage. Each rack is counted once, by its
-earliest loss in that outage, both in choosing the dependencies and in their `lost_copies`. Its later
-losses stay in the chain.
+that only explains why a copy was in its rack, or why its service regrouped, isn't one of them. A
+copy that's cut off counts as lost, and so does a half-built one that's lost during the outage. Each
+rack is counted once, by its earliest loss in that outage, both in choosing the dependencies and in
+their `lost_copies`. Its later losses stay in the chain.
 
 ## The API
 
@@ -127,6 +142,9 @@ tested, and a panic would refuse the gremlin's move and save nothing.
   copies, or given two copies of one service. That rebuilds do start and finish when they should is
   only tested. The step that ends a rebuild notes the loss of a half-built copy whose rack has
   stopped or is cut off. That the outage then counts it is only tested.
+- **Regrouping.** The step that finds a service's group records a regrouping, for that service and
+  minute, just when a copy that was cut off serves again. The racks that it names, its causes and its
+  place among the minute's events are only tested.
 - **A calm night.** If the gremlin breaks nothing, an accepted placement's night has no events and
   no outages.
 - **Chains.** An outage's chain has its recorded losses and all their recorded causes, in order, and
@@ -158,6 +176,10 @@ Only tested:
 - That the events, their causes and an outage's losses are the true ones, and that a chain has the
   rebuild of each lost copy that the builder didn't place. For each made-up night, these are worked
   out again from the model alone, and have to match exactly.
+- That the placement and the timeline's texts tell which copies a service is running on at the end of
+  each minute, and that the timeline never has a rebuild from a copy, or work shifted onto one, that
+  it last said was lost or cut off.
+- That a regrouping brings nothing into an outage's dependencies.
 - That the dependency named is the widest of all the parts and rooms, and the last to stop in a tie.
 - That a chain has every loss that its service had after the outage's first minute, and until it
   came back up.
