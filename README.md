@@ -12,6 +12,17 @@ and reports the minutes of downtime and the shared dependency behind each outage
 It listens on 127.0.0.1:8080 and saves its games in data/. Set `HOST`, `PORT` or `DATA` to change
 that, and `HOSTS` to the names that it's reached by.
 
+**Anyone who can reach it may sign up, and every game is held in memory** as well as on disk. Games
+never expire, so enough accounts can fill it. One account can hold about 10 MB of games, and a day's
+100,000 idempotency keys of up to about 1 KB each. `STET_MEMORY`, as in `STET_MEMORY=2G`, sets the
+limit, which is otherwise the container's or the machine's. The log warns when half of it is used.
+
+At three quarters, which took about 60 accounts of 200 large games under `512M`, every player's new
+games and moves get 507, with the error `memory` and the message "there's no room to save it".
+Signing up may get 503. Nothing that was accepted is lost, and players can still sign in, read their
+games, leave them and delete their accounts. A refused move can be sent again once that has made
+room, or the server has been restarted with a higher limit.
+
 ## A first night
 
 This uses curl and jq. It plays both sides, in hall 1.
