@@ -195,7 +195,7 @@ pub fn Fleet.find_group(
     }
   }
 
-  // Islands only ever split, so the group is either all copies that were cut off, or has none.
+  // Islands only ever split, so if any copy comes back, those that do are the whole group.
   returning =
     @replicas.filter(it => it.status is :cut_off(_) and main is not none and reach[it.rack] == main)
   regrouping: EventId? = if returning.is_empty() {
