@@ -1,13 +1,7 @@
 # Notes
 
 ## Open questions about the spec
-- **Should a chain have a regrouping whenever it shows the copies that came back at work?** Here it
-  has one only as the cause of a loss, since no other event may gain a cause. So rule 10 holds of the
-  timeline, but a chain that's read alone can lose touch with a copy and then rebuild from it, on
-  about 1 in 16 of the nights that have a regrouping. In hall 1, place checkout 1: north-a1; search
-  5: west-a1 north-b1 west-b1 north-a3 east-a1 east-a3 north-a2; photos 2: east-a2 north-a3 east-b1
-  west-b3 west-a2, and break west-feed at 20. The chain of search's outage from minute 73 has events
-  15 and 42, and not the regrouping, 38. Making it a cause of such rebuilds and shifts would mend that.
+None.
 
 ## What must always hold
 1. My service counts as up only while enough of its copies have power, cooling and a connection to
@@ -24,8 +18,12 @@
 8. Each rack in which an outage lost a copy is listed exactly once among its shared dependencies.
 9. From my placement and the timeline alone, I can tell which copies a service is running on at the
    end of any minute.
-10. No report shows a rebuild from a copy, or work shifted onto one, that it last told me was lost or
-    cut off.
+10. No timeline shows a rebuild from a copy, or work shifted onto one, that it last told me was lost
+    or cut off.
+11. I can act on a debrief. The game would accept its worst attack and its advised placement for that
+    night, and playing them gives the minutes that it promised.
+12. No attack does more harm than the one called worst, and following the advice always lowers that.
+13. A debrief tells nothing of a night that hasn't been played, and nothing to anyone outside my game.
 
 ## Other rules
 - A hall's number gives the same hall in every release, since a saved game has only the number.
@@ -48,6 +46,8 @@
   outage's lost copies, since the service never did without it.
 - When a service comes back up, the causes given are the rebuilds of the copies that now serve it.
 - A night keeps the report that it was given when it was played, whatever a later release would say.
+- A debrief takes 10 seconds at most on an idle server. Meanwhile other requests, including moves in
+  that game, are still answered within a second.
 - The builder may place before the gremlin has joined. A move can't be changed, and has no deadline.
 - A gremlin's move that's repeated under its `Idempotency-Key` gets the same report, or 404 once they
   have left the game. A repeat of `POST /games` gets 409, since its reply may have an invitation.

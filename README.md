@@ -106,6 +106,9 @@ took load away or decided which group was the largest. The last kind is there if
 regrouping that the chain has, but one that only shrank the old group in an earlier minute isn't a
 cause of that. So a chain's failures alone may not bring about the same outage.
 
+A chain may also omit a regrouping. It can then lose touch with a copy, and go on to show a rebuild
+from it, or work shifted onto it. To follow a service's copies, read the timeline.
+
 An outage's *shared dependencies* are the stopped parts and rooms behind its lost copies. A failure
 that only explains why a copy was in its rack, or why its service regrouped, isn't one of them. A
 copy that's cut off counts as lost, and so does a half-built one that's lost during the outage. Each
