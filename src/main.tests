@@ -313,6 +313,10 @@ test "nobody else can tell that Ann has a game" {
         outsiders: [bo, anonymous()],
         () => ann.post("/games", `{"side":"builder"}`),
       )
+
+      // Her session has to be used in both worlds. Otherwise only one of them saves when it was
+      // last seen, and a token that's drawn later can differ by chance.
+      expect ann.get("/games").status() == 200
     },
     except: ["POST /invitations/accept"],
   )
