@@ -68,6 +68,11 @@ pub fn Game.leave(edit self, member: Str) {
 
 pub fn Game.downtime(self) -> Int { @nights.sum(played => played.report.downtime()) }
 
+pub fn Game.played_night(self, number: NightNumber) -> PlayedNight {
+  @nights.get(number - 1)
+    else fail error.conflict("Night {number} hasn't been played.", code: "not_played")
+}
+
 // Whoever leaves before the last night has been played loses.
 pub fn Game.winner(self) -> Side? {
   if @nights.size >= budgets.size {

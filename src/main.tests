@@ -192,6 +192,78 @@ test "when a move is sent twice at once, it's played once" {
   })
 }
 
+// The first night in README.md.
+const first_placement = """
+  \{"services":[
+    \{"service":"checkout", "needs":2, "racks":["east-a1","east-b1","west-a1"]},
+    \{"service":"search",   "needs":2, "racks":["north-a2","east-b2","west-b2"]},
+    \{"service":"photos",   "needs":2, "racks":["north-a3","east-a3","west-a3"]}]}
+  """
+
+const first_failures = `{"failures":[{"part":"east-breaker-1","minute":60}]}`
+
+fn expect_not_played(player: TestClient, game: Str, night: Int) {
+  reply = player.get("{game}/nights/{night}/debrief")
+  expect reply.status() == 409 and reply.text_at("error") == "not_played"
+}
+
+fn expect_no_debriefs(outsider: TestClient, game: Str) {
+  for night in 1..=3 {
+    reply = outsider.get("{game}/nights/{night}/debrief")
+    expect reply.status() == 404 and reply.body == outsider.get("{game}/nights/{night}").body
+    expect anonymous().get("{game}/nights/{night}/debrief").status() == 401
+  }
+}
+
+test "a night's players get its debrief once it has been played, and nobody else ever does" {
+  with_server(() => {
+    (ann, bob, eve) = (sign_up("ann"), sign_up("bob"), sign_up("eve"))
+    game = start_duel(ann, bob)
+    for (player, move, body) in [
+      (ann, "placement", first_placement),
+      (bob, "failures", first_failures),
+    ] {
+      for asker in [ann, bob] { expect_not_played(asker, game, 1) }
+      expect_no_debriefs(eve, game)
+      expect player.post("{game}/nights/1/{move}", body).status() == 201
+    }
+
+    path = "{game}/nights/1/debrief"
+    saved = stored_rows()
+    first = ann.get(path)
+    expect first.status() == 200 and bob.get(path).body == first.body and stored_rows() == saved
+    expect_no_debriefs(eve, game)
+    for night in ["0", "4", "-1", "one"] {
+      expect ann.get("{game}/nights/{night}/debrief").status() == 404
+    }
+
+    expect place(ann, game, 2).status() == 201 and bob.delete(game).status() == 204
+    expect ann.get(path).body == first.body
+    kill()
+    start([])
+    expect ann.get(path).body == first.body
+    for night in 2..=3 { expect_not_played(ann, game, night) }
+    expect_no_debriefs(bob, game)
+  })
+}
+
+// Plays the first night in a practice game, and returns the night's path.
+fn practice(player: TestClient, placement: Str, failures: Str) -> Text {
+  night = "/games/{player.post("/games", `{"side":"both","hall":1}`).text_at("id")}/nights/1"
+  expect player.post("{night}/placement", placement).status() == 201
+  expect player.post("{night}/failures", failures).status() == 201
+  night
+}
+
+test "the first night's debrief" {
+  with_server(() => {
+    ann = sign_up("ann")
+    expect ann.get("{practice(ann, first_placement, first_failures)}/debrief").body
+      == `{"night":1,"downtime":30,`
+        + `"failures":[{"part":"east-breaker-1","minute":60,"downtime_without":0}]}`
+  })
+}
+
 // This runs many times, with a crash, a power loss or a disk fault at each write in turn.
 test "whatever fails, an acknowledged night is kept, and a retry doesn't play another" {
   with_server(() => {
@@ -335,7 +407,7 @@ test "nobody else can tell that a move was made, or what came of it" {
       :gremlin => break_parts(bo, game, 1, "north-breaker-1")
     })
 
-    worlds.also_get(["{game}/nights/1"])
+    worlds.also_get(["{game}/nights/1", "{game}/nights/1/debrief"])
   })
 }
 

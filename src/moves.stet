@@ -3,7 +3,9 @@ import error
 import json { Json }
 import server/http { Created, Request, Response, SignedIn }
 import server/verbs { Verbs }
-import ./game { NightNumber }
+import ./debrief
+import ./debrief_view { DebriefView }
+import ./game { NightNumber, budgets }
 import ./night_view { NightView }
 import ./placement { Placement }
 import ./refusal { Refusal }
@@ -14,6 +16,7 @@ pub fn add_routes(edit router: http.Router<Text>) {
   router.write("POST /games/:id/nights/:night/placement", place)
   router.write("POST /games/:id/nights/:night/failures", break_parts)
   router.read("GET /games/:id/nights/:night", show)
+  router.read("GET /games/:id/nights/:night/debrief", show_debrief)
 }
 
 data BuilderMove is Json { services: List<Placement> }
@@ -68,6 +71,21 @@ fn break_parts(
 
 fn show(caller: SignedIn<Text>, request: Request, id: Str, night: NightNumber) -> NightView {
   database.read(request, state => error.found(night_view.of(state.game_for(caller.id, id), night)))
+}
+
+// The night is copied out of the store, so that nothing waits while it's played over.
+fn show_debrief(
+  caller: SignedIn<Text>,
+  request: Request,
+  id: Str,
+  night: NightNumber,
+) -> DebriefView {
+  (hall, played) = database.read(request, state => {
+    game = state.game_for(caller.id, id)
+    (game.hall(), game.played_night(night))
+  })
+
+  request.compute(() => debrief_view.of(night, debrief.of(hall, budgets[night - 1], played)))
 }
 
 // This has the same form as the library's errors, whose messages can't quote the player.
