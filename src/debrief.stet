@@ -1,5 +1,6 @@
 // Looks back on a night by playing it again in other ways.
 import json { Json }
+import ./attack
 import ./game { PlayedNight }
 import ./hall { Hall }
 import ./night
@@ -10,13 +11,26 @@ import ./sabotage { Failure }
 // One of the gremlin's failures, and the night's downtime had just that one been left out.
 pub data WeighedFailure is Json { part: Text, minute: Int, downtime_without: Int }
 
-pub data Debrief { downtime: Int, failures: List<WeighedFailure> }
+// A move of the gremlin's, and what comes of it.
+pub data Outcome { failures: List<Failure>, report: Report }
+
+pub data Debrief { downtime: Int, failures: List<WeighedFailure>, worst: Outcome }
 
 // It's given one night and not the game, so it can't tell of another.
 pub fn of(hall: Hall, budget: Int, played: PlayedNight) -> Debrief {
   deployments = placement.deploy(hall, played.placements) catch _ {
     panic("it was legal when it was made")
   }
+
+  attacks = attack.all(hall, budget)
+  var outcomes = attacks.map(it => {
+    failures = it.failures(hall)
+    Outcome { failures, report: replay(hall, budget, deployments, failures) }
+  })
+
+  // The first wins a tie, so the gremlin's own move is the worst only if it did strictly more.
+  outcomes.push(Outcome { failures: played.failures, report: played.report })
+  worst = outcomes.max_by(it => it.report.downtime()) else never
 
   Debrief {
     downtime: played.report.downtime(),
@@ -25,6 +39,7 @@ pub fn of(hall: Hall, budget: Int, played: PlayedNight) -> Debrief {
       downtime_without = replay(hall, budget, deployments, others).downtime()
       WeighedFailure { part: failure.part, minute: failure.minute, downtime_without }
     }),
+    worst,
   }
 }
 

@@ -15,6 +15,39 @@ fn Debrief.weighed(self) -> List<Text> {
   @failures.map(it => "{it.part} at {it.minute}: {it.downtime_without}")
 }
 
+fn Debrief.calls_worst(self, failures: [Failure], downtime: Int) -> Bool {
+  @worst.failures == failures and @worst.report.downtime() == downtime
+}
+
+test "if no attack does any harm, the worst is to break nothing" {
+  found = debrief_of(
+    1,
+    [
+      place("checkout", 1, "north-b3 north-a3 west-a2 east-a3"),
+      place("search", 2, "west-b2 west-a3 east-b1 east-a2 east-b3"),
+      place("photos", 2, "east-a1 west-b1 east-b2"),
+    ],
+    [Failure { part: "west-breaker-2", minute: 5 }],
+  )
+
+  expect found.calls_worst([], 0) and found.worst.report.events.is_empty()
+}
+
+test "of attacks that tie, the first is the worst" {
+  found = debrief_of(
+    1,
+    [
+      place("checkout", 2, "north-b1 east-a1 west-b3 north-a3"),
+      place("search", 2, "east-b1 north-b2 north-b1"),
+      place("photos", 2, "north-a2 west-a1 north-a1 west-a3"),
+    ],
+    [],
+  )
+
+  expect found.failures.is_empty()
+  expect found.calls_worst(breaking("north-breaker-1"), 40)
+}
+
 test "the gremlin's timing can do more than any attack" {
   failures = [Failure { part: "east-chiller-2", minute: 40 }, Failure { part: "north-breaker-1" }]
   found = debrief_of(
@@ -29,6 +62,7 @@ test "the gremlin's timing can do more than any attack" {
 
   expect found.downtime == 881
   expect found.weighed() == ["east-chiller-2 at 40: 0", "north-breaker-1 at 0: 0"]
+  expect found.calls_worst(failures, 881)
 }
 
 test "breaking more can do less harm" {
@@ -44,4 +78,50 @@ test "breaking more can do less harm" {
 
   expect found.downtime == 50
   expect found.weighed() == ["east-breaker-1 at 0: 0", "north-chiller-1 at 0: 500"]
+  expect found.calls_worst(breaking("east-breaker-1 north-chiller-2"), 970)
+}
+
+test "the last night's budget buys four chillers" {
+  found = debrief_of(
+    3,
+    [
+      place("checkout", 3, "north-b2 east-a2 north-a1 east-a3 east-b1"),
+      place("search", 3, "east-a1 west-a1 north-b1 east-b1"),
+      place("photos", 3, "north-a1 east-a3 north-b1 east-b2"),
+    ],
+    [Failure { part: "east-feed", minute: 100 }],
+  )
+
+  expect found.downtime == 433
+  expect found.calls_worst(
+    breaking("east-chiller-1 east-chiller-2 west-chiller-1 west-chiller-2"),
+    1360,
+  )
+}
+
+test "a last night with 30 copies" {
+  found = debrief_of(
+    3,
+    [
+      place(
+        "checkout",
+        4,
+        "north-a1 north-a3 north-b2 east-a1 east-a3 east-b2 west-a1 west-a3 west-b2 west-b3",
+      ),
+      place(
+        "search",
+        6,
+        "north-a2 north-b1 north-b3 east-a2 east-b1 east-b3 west-a2 west-b1 west-b3 north-a1",
+      ),
+      place(
+        "photos",
+        8,
+        "north-a1 north-a2 north-b2 north-b3 east-a1 east-a3 east-b2 west-a1 west-a3 west-b2",
+      ),
+    ],
+    breaking("north-feed"),
+  )
+
+  expect found.downtime == 980
+  expect found.calls_worst(breaking("north-breaker-1 north-chiller-2 west-chiller-1"), 1176)
 }

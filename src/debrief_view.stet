@@ -2,10 +2,20 @@
 import json { Json }
 import ./debrief { Debrief, WeighedFailure }
 import ./game { NightNumber }
+import ./night_view { ReportView }
+import ./sabotage { Failure }
 
-pub data DebriefView { night: Int, downtime: Int, failures: List<WeighedFailure> }
+data WorstView { failures: List<Failure>, report: ReportView }
+
+pub data DebriefView { night: Int, downtime: Int, failures: List<WeighedFailure>, worst: WorstView }
 pub DebriefView is Json { writes_null = true }
 
 pub fn of(night: NightNumber, found: Debrief) -> DebriefView {
-  DebriefView { night, downtime: found.downtime, failures: found.failures }
+  Debrief { downtime, failures, worst } = found
+  DebriefView {
+    night,
+    downtime,
+    failures,
+    worst: WorstView { failures: worst.failures, report: night_view.of_report(worst.report) },
+  }
 }

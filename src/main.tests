@@ -258,9 +258,19 @@ fn practice(player: TestClient, placement: Str, failures: Str) -> Text {
 test "the first night's debrief" {
   with_server(() => {
     ann = sign_up("ann")
+    worst = `[{"part":"east-chiller-1","minute":0},{"part":"west-chiller-1","minute":0}]`
+    played = ann.get(practice(ann, first_placement, `{"failures":` + worst + "}"))
+    expect played.int_at("report.downtime") == 196
     expect ann.get("{practice(ann, first_placement, first_failures)}/debrief").body
-      == `{"night":1,"downtime":30,`
-        + `"failures":[{"part":"east-breaker-1","minute":60,"downtime_without":0}]}`
+      == [
+        `{"night":1,"downtime":30,`,
+        `"failures":[{"part":"east-breaker-1","minute":60,"downtime_without":0}],`,
+        `"worst":{"failures":`,
+        worst,
+        `,"report":`,
+        played.json_at("report"),
+        `}}`,
+      ].join("")
   })
 }
 
@@ -401,7 +411,12 @@ test "nobody else can tell that a move was made, or what came of it" {
     (ann, bo, cy) = (sign_up("ann"), sign_up("bo"), sign_up("cy"))
     game = start_duel(ann, bo)
     _ = start_duel(ann, cy)  // Playing Ann in another game doesn't let Cy into this one.
-    if side is :gremlin { expect place(ann, game, 1).status() == 201 }
+
+    // The outsiders try every word and number that Ann is sent, so her debrief has to be short.
+    if side is :gremlin {
+      expect ann.post("{game}/nights/1/placement", first_placement).status() == 201
+    }
+
     _ = worlds.secretly(owner: ann, outsiders: [cy, anonymous()], () => match side {
       :builder => place(ann, game, 1)
       :gremlin => break_parts(bo, game, 1, "north-breaker-1")

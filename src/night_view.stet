@@ -18,7 +18,8 @@ data OutageView {
   chain: List<EventView>,
 }
 
-data ReportView { downtime: Int, outages: List<OutageView>, timeline: List<EventView> }
+pub data ReportView { downtime: Int, outages: List<OutageView>, timeline: List<EventView> }
+pub ReportView is Json
 
 pub data NightView {
   night: Int,
@@ -43,7 +44,7 @@ pub fn of(game: Game, night: NightNumber) -> NightView? {
   }
 }
 
-fn of_report(report: Report) -> ReportView {
+pub fn of_report(report: Report) -> ReportView {
   ReportView {
     downtime: report.downtime(),
     outages: report.explanations.map(explanation => of_outage(report, explanation)),
