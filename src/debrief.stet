@@ -1,6 +1,6 @@
 // Looks back on a night by playing it again in other ways.
 import json { Json }
-import ./attack
+import ./attack { Attack }
 import ./game { PlayedNight }
 import ./hall { Hall }
 import ./night
@@ -14,7 +14,15 @@ pub data WeighedFailure is Json { part: Text, minute: Int, downtime_without: Int
 // A move of the gremlin's, and what comes of it.
 pub data Outcome { failures: List<Failure>, report: Report }
 
-pub data Debrief { downtime: Int, failures: List<WeighedFailure>, worst: Outcome }
+// An attack that takes the service down for these `minutes`, while no smaller subset of it does.
+pub data WeakPoint is Json { service: Text, parts: List<Text>, cost: Int, minutes: Int }
+
+pub data Debrief {
+  downtime: Int,
+  failures: List<WeighedFailure>,
+  worst: Outcome,
+  weak_points: List<WeakPoint>,
+}
 
 // It's given one night and not the game, so it can't tell of another.
 pub fn of(hall: Hall, budget: Int, played: PlayedNight) -> Debrief {
@@ -28,6 +36,8 @@ pub fn of(hall: Hall, budget: Int, played: PlayedNight) -> Debrief {
     Outcome { failures, report: replay(hall, budget, deployments, failures) }
   })
 
+  weak_points = hall.services.flat_map(it => weak_points_of(it.name, attacks, outcomes))
+
   // The first wins a tie, so the gremlin's own move is the worst only if it did strictly more.
   outcomes.push(Outcome { failures: played.failures, report: played.report })
   worst = outcomes.max_by(it => it.report.downtime()) else never
@@ -40,7 +50,24 @@ pub fn of(hall: Hall, budget: Int, played: PlayedNight) -> Debrief {
       WeighedFailure { part: failure.part, minute: failure.minute, downtime_without }
     }),
     worst,
+    weak_points,
   }
+}
+
+// `outcomes` has one for each attack. Breaking more can do less harm, so it isn't enough to leave
+// out one part at a time. But any subset that takes the service down has a weak point within it,
+// which is cheaper, and so has already been found.
+fn weak_points_of(service: Str, attacks: [Attack], outcomes: [Outcome]) -> List<WeakPoint> {
+  var found = List<WeakPoint>()
+  for i, outcome in outcomes {
+    minutes = outcome.report.downtime_of(service)
+    parts = outcome.failures.map(it => it.part)
+    if minutes > 0 and not found.any(smaller => smaller.parts.all(part => parts.has(part))) {
+      found.push(WeakPoint { service, parts, cost: attacks[i].cost, minutes })
+    }
+  }
+
+  found
 }
 
 // The report that the game would give for this move of the gremlin's.

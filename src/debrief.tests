@@ -19,6 +19,16 @@ fn Debrief.calls_worst(self, failures: [Failure], downtime: Int) -> Bool {
   @worst.failures == failures and @worst.report.downtime() == downtime
 }
 
+fn Debrief.weaknesses(self, service: Str) -> List<Text> {
+  @weak_points
+    .filter(it => it.service == service)
+    .map(it => "{it.parts.join(" ")}, at {it.cost}: {it.minutes}")
+}
+
+fn Debrief.weak_point_counts(self) -> List<Int> {
+  ["checkout", "search", "photos"].map(service => @weaknesses(service).size)
+}
+
 test "if no attack does any harm, the worst is to break nothing" {
   found = debrief_of(
     1,
@@ -31,6 +41,7 @@ test "if no attack does any harm, the worst is to break nothing" {
   )
 
   expect found.calls_worst([], 0) and found.worst.report.events.is_empty()
+  expect found.weak_points.is_empty()
 }
 
 test "of attacks that tie, the first is the worst" {
@@ -46,6 +57,13 @@ test "of attacks that tie, the first is the worst" {
 
   expect found.failures.is_empty()
   expect found.calls_worst(breaking("north-breaker-1"), 40)
+  expect found.weak_point_counts() == [1, 3, 0]
+  expect found.weaknesses("checkout") == ["north-breaker-2, at 2: 30"]
+  expect found.weaknesses("search") == [
+    "north-breaker-1, at 2: 40",
+    "east-breaker-1, at 2: 40",
+    "north-chiller-2 west-chiller-2, at 2: 40",
+  ]
 }
 
 test "the gremlin's timing can do more than any attack" {
@@ -63,6 +81,8 @@ test "the gremlin's timing can do more than any attack" {
   expect found.downtime == 881
   expect found.weighed() == ["east-chiller-2 at 40: 0", "north-breaker-1 at 0: 0"]
   expect found.calls_worst(failures, 881)
+  expect found.weak_point_counts() == [5, 5, 6]
+  expect found.weaknesses("photos")[0] == "north-chiller-2 west-chiller-2, at 2: 30"
 }
 
 test "breaking more can do less harm" {
@@ -79,6 +99,7 @@ test "breaking more can do less harm" {
   expect found.downtime == 50
   expect found.weighed() == ["east-breaker-1 at 0: 0", "north-chiller-1 at 0: 500"]
   expect found.calls_worst(breaking("east-breaker-1 north-chiller-2"), 970)
+  expect found.weak_point_counts() == [7, 6, 7]
 }
 
 test "the last night's budget buys four chillers" {
@@ -97,6 +118,12 @@ test "the last night's budget buys four chillers" {
     breaking("east-chiller-1 east-chiller-2 west-chiller-1 west-chiller-2"),
     1360,
   )
+
+  expect found.weak_point_counts() == [28, 26, 31]
+
+  // east-breaker-1, north-chiller-1 and west-chiller-1 take photos down, and no two of them do.
+  expect found.weaknesses("photos").filter(it => it.contains("east-breaker-1"))
+    == ["east-breaker-1, at 2: 40"]
 }
 
 test "a last night with 30 copies" {
@@ -124,4 +151,5 @@ test "a last night with 30 copies" {
 
   expect found.downtime == 980
   expect found.calls_worst(breaking("north-breaker-1 north-chiller-2 west-chiller-1"), 1176)
+  expect found.weak_point_counts() == [7, 34, 42]
 }

@@ -1,21 +1,29 @@
 // A debrief as its players see it.
 import json { Json }
-import ./debrief { Debrief, WeighedFailure }
+import ./debrief { Debrief, WeakPoint, WeighedFailure }
 import ./game { NightNumber }
 import ./night_view { ReportView }
 import ./sabotage { Failure }
 
 data WorstView { failures: List<Failure>, report: ReportView }
 
-pub data DebriefView { night: Int, downtime: Int, failures: List<WeighedFailure>, worst: WorstView }
+pub data DebriefView {
+  night: Int,
+  downtime: Int,
+  failures: List<WeighedFailure>,
+  worst: WorstView,
+  weak_points: List<WeakPoint>,
+}
+
 pub DebriefView is Json { writes_null = true }
 
 pub fn of(night: NightNumber, found: Debrief) -> DebriefView {
-  Debrief { downtime, failures, worst } = found
+  Debrief { downtime, failures, worst, weak_points } = found
   DebriefView {
     night,
     downtime,
     failures,
     worst: WorstView { failures: worst.failures, report: night_view.of_report(worst.report) },
+    weak_points,
   }
 }

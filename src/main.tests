@@ -269,7 +269,13 @@ test "the first night's debrief" {
         worst,
         `,"report":`,
         played.json_at("report"),
-        `}}`,
+        `},"weak_points":[`,
+        `{"service":"checkout","parts":["east-breaker-1"],"cost":2,"minutes":30},`,
+        `{"service":"search","parts":["east-breaker-2"],"cost":2,"minutes":40},`,
+        `{"service":"search","parts":["west-breaker-2"],"cost":2,"minutes":40},`,
+        `{"service":"photos","parts":["north-breaker-1"],"cost":2,"minutes":50},`,
+        `{"service":"photos","parts":["north-breaker-2"],"cost":2,"minutes":50},`,
+        `{"service":"photos","parts":["east-chiller-1","west-chiller-1"],"cost":2,"minutes":196}]}`,
       ].join("")
   })
 }

@@ -24,6 +24,14 @@ pub fn Report.downtime(self) -> Int {
   @explanations.sum(it => it.outage.until - it.outage.from)
 }
 
+pub fn Report.downtime_of(self, service: Str) -> Int {
+  @explanations.sum(it => if it.outage.service == service {
+    it.outage.until - it.outage.from
+  } else {
+    0
+  })
+}
+
 // The chain has each of the outage's losses, every cause of each event in it, and a failure that
 // the gremlin chose.
 pub spec fn leads_back(events: [Event], explanation: Explanation) -> Bool {
