@@ -1,10 +1,12 @@
 // Looks back on a night by playing it again in other ways.
+part advice
+
 import json { Json }
 import ./attack { Attack }
 import ./game { PlayedNight }
 import ./hall { Hall }
 import ./night
-import ./placement { Deployment }
+import ./placement { Deployment, Placement }
 import ./report { Report }
 import ./sabotage { Failure }
 
@@ -22,6 +24,7 @@ pub data Debrief {
   failures: List<WeighedFailure>,
   worst: Outcome,
   weak_points: List<WeakPoint>,
+  advice: Advice?,
 }
 
 // It's given one night and not the game, so it can't tell of another.
@@ -41,6 +44,7 @@ pub fn of(hall: Hall, budget: Int, played: PlayedNight) -> Debrief {
   // The first wins a tie, so the gremlin's own move is the worst only if it did strictly more.
   outcomes.push(Outcome { failures: played.failures, report: played.report })
   worst = outcomes.max_by(it => it.report.downtime()) else never
+  threats = outcomes.sorted_by(it => -it.report.downtime()).map(it => it.failures)
 
   Debrief {
     downtime: played.report.downtime(),
@@ -51,6 +55,7 @@ pub fn of(hall: Hall, budget: Int, played: PlayedNight) -> Debrief {
     }),
     worst,
     weak_points,
+    advice: advise(hall, budget, played.placements, threats, worst.report.downtime()),
   }
 }
 

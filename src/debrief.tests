@@ -1,7 +1,6 @@
 import ./architect
 import ./fixtures { breaking, place }
 import ./game { NightNumber, budgets }
-import ./placement { Placement }
 
 // Plays a night in hall 1, and debriefs it.
 fn debrief_of(number: NightNumber, placements: [Placement], failures: [Failure]) -> Debrief {
@@ -29,6 +28,10 @@ fn Debrief.weak_point_counts(self) -> List<Int> {
   ["checkout", "search", "photos"].map(service => @weaknesses(service).size)
 }
 
+fn Debrief.advises(self, service: Str, from: Str, to: Str, worst_downtime: Int) -> Bool {
+  @advice == Advice { move: Move { service, from, to }, worst_downtime }
+}
+
 test "if no attack does any harm, the worst is to break nothing" {
   found = debrief_of(
     1,
@@ -41,7 +44,7 @@ test "if no attack does any harm, the worst is to break nothing" {
   )
 
   expect found.calls_worst([], 0) and found.worst.report.events.is_empty()
-  expect found.weak_points.is_empty()
+  expect found.weak_points.is_empty() and found.advice is none
 }
 
 test "of attacks that tie, the first is the worst" {
@@ -64,6 +67,8 @@ test "of attacks that tie, the first is the worst" {
     "east-breaker-1, at 2: 40",
     "north-chiller-2 west-chiller-2, at 2: 40",
   ]
+
+  expect found.advice is none
 }
 
 test "the gremlin's timing can do more than any attack" {
@@ -83,6 +88,7 @@ test "the gremlin's timing can do more than any attack" {
   expect found.calls_worst(failures, 881)
   expect found.weak_point_counts() == [5, 5, 6]
   expect found.weaknesses("photos")[0] == "north-chiller-2 west-chiller-2, at 2: 30"
+  expect found.advises("checkout", "west-b1", "west-a3", 90)
 }
 
 test "breaking more can do less harm" {
@@ -100,6 +106,7 @@ test "breaking more can do less harm" {
   expect found.weighed() == ["east-breaker-1 at 0: 0", "north-chiller-1 at 0: 500"]
   expect found.calls_worst(breaking("east-breaker-1 north-chiller-2"), 970)
   expect found.weak_point_counts() == [7, 6, 7]
+  expect found.advises("photos", "north-a1", "west-a1", 510)
 }
 
 test "the last night's budget buys four chillers" {
@@ -120,6 +127,7 @@ test "the last night's budget buys four chillers" {
   )
 
   expect found.weak_point_counts() == [28, 26, 31]
+  expect found.advises("search", "north-b1", "west-a2", 1262)
 
   // east-breaker-1, north-chiller-1 and west-chiller-1 take photos down, and no two of them do.
   expect found.weaknesses("photos").filter(it => it.contains("east-breaker-1"))
@@ -152,4 +160,5 @@ test "a last night with 30 copies" {
   expect found.downtime == 980
   expect found.calls_worst(breaking("north-breaker-1 north-chiller-2 west-chiller-1"), 1176)
   expect found.weak_point_counts() == [7, 34, 42]
+  expect found.advises("photos", "north-a1", "east-a2", 980)
 }

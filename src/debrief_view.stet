@@ -6,6 +6,7 @@ import ./night_view { ReportView }
 import ./sabotage { Failure }
 
 data WorstView { failures: List<Failure>, report: ReportView }
+data AdviceView { service: Text, from: Text, to: Text, worst_downtime: Int }
 
 pub data DebriefView {
   night: Int,
@@ -13,17 +14,24 @@ pub data DebriefView {
   failures: List<WeighedFailure>,
   worst: WorstView,
   weak_points: List<WeakPoint>,
+  advice: AdviceView?,
 }
 
 pub DebriefView is Json { writes_null = true }
 
 pub fn of(night: NightNumber, found: Debrief) -> DebriefView {
-  Debrief { downtime, failures, worst, weak_points } = found
+  Debrief { downtime, failures, worst, weak_points, advice } = found
   DebriefView {
     night,
     downtime,
     failures,
     worst: WorstView { failures: worst.failures, report: night_view.of_report(worst.report) },
     weak_points,
+    advice: advice.map(it => AdviceView {
+      service: it.move.service,
+      from: it.move.from,
+      to: it.move.to,
+      worst_downtime: it.worst_downtime,
+    }),
   }
 }

@@ -275,8 +275,25 @@ test "the first night's debrief" {
         `{"service":"search","parts":["west-breaker-2"],"cost":2,"minutes":40},`,
         `{"service":"photos","parts":["north-breaker-1"],"cost":2,"minutes":50},`,
         `{"service":"photos","parts":["north-breaker-2"],"cost":2,"minutes":50},`,
-        `{"service":"photos","parts":["east-chiller-1","west-chiller-1"],"cost":2,"minutes":196}]}`,
+        `{"service":"photos","parts":["east-chiller-1","west-chiller-1"],"cost":2,"minutes":196}],`,
+        `"advice":{"service":"photos","from":"north-a3","to":"north-b3","worst_downtime":40}}`,
       ].join("")
+  })
+}
+
+test "a debrief's advice is null if no move helps" {
+  with_server(() => {
+    ann = sign_up("ann")
+    services = [
+      fixtures.place("checkout", 1, "north-b3 north-a3 west-a2 east-a3"),
+      fixtures.place("search", 2, "west-b2 west-a3 east-b1 east-a2 east-b3"),
+      fixtures.place("photos", 2, "east-a1 west-b1 east-b2"),
+    ]
+
+    night = practice(ann, json.object().put("services", services).finish(), `{"failures":[]}`)
+    expect ann.get("{night}/debrief").body
+      == `{"night":1,"downtime":0,"failures":[],"worst":{"failures":[],`
+        + `"report":{"downtime":0,"outages":[],"timeline":[]}},"weak_points":[],"advice":null}`
   })
 }
 
