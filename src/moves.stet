@@ -43,7 +43,7 @@ fn place(
 
 data GremlinMove is Json { failures: List<Failure> }
 
-// A night takes a few milliseconds to play, so it's played and saved in the same change as the
+// A night takes under a millisecond to play, so it's played and saved in the same change as the
 // move.
 fn break_parts(
   caller: SignedIn<Text>,

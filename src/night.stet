@@ -160,17 +160,35 @@ fn Night.play_minute(edit self, hall: Hall, strikes: [Strike], minute: Minute) {
     and network.is_surveyed(hall, now.plant, now.reach)
 
   @timeline.now = minute
+  told = @timeline.events.size
   break_parts(edit @plant, hall, strikes, edit @timeline)
   @plant.spread(hall, edit @timeline)
+
+  // In most minutes nothing stops and no rebuild ends, so there's nothing to work out again. A
+  // debrief plays thousands of nights, and needs that to be quick.
+  is_news = @timeline.events.size > told or @fleets.any(it => it.rebuild?.ends == minute)
+  if minute == 0 or is_news { @adjust(hall) } else { @carry_on(hall) }
+}
+
+// The rest of a minute in which the copies may be lost, regroup, be rebuilt or draw another load.
+fn Night.adjust(edit self, hall: Hall) {
   reach = network.survey(hall, @plant)
   serve_all(edit @fleets, hall, @plant, reach, edit @timeline)
   spec served = @fleets
   rebuilding.start_all(edit @fleets, hall, reach, edit @timeline)
   prove every i, fleet in @fleets { is_down(fleet, reach) == is_down(served[i], reach) }
-  proof charges_add_up(old @fleets, @fleets, reach, minute)
+  proof charges_add_up(old @fleets, @fleets, reach, @timeline.now)
   spec surveyed = @plant
   @plant.bear(hall, draws_of(@fleets))
   proof network.survey_ignores_strain(hall, surveyed, @plant, reach)
+  @past = proof_only(@past + [Snapshot { plant: @plant, reach, fleets: @fleets }])
+}
+
+// The rest of a minute that's like the last. Only the downtime and the strain add up.
+fn Night.carry_on(edit self, hall: Hall) {
+  for edit fleet in @fleets { fleet.log_minute(hall, [], edit @timeline) }
+  @plant.bear_again()
+  spec reach = @past[@past.size - 1].reach
   @past = proof_only(@past + [Snapshot { plant: @plant, reach, fleets: @fleets }])
 }
 

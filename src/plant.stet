@@ -13,6 +13,8 @@ pub data Condition {
   stopped_by: EventId? = none,
   // This grows each minute by the watts that it can't handle, and shrinks by those it has to spare.
   strain: Size = 0,
+  // What each minute adds to the strain, until the load or the capacity changes.
+  drift: Int = 0,
   // The events behind that strain.
   strained_by: List<EventId> = [],
 }
@@ -21,13 +23,19 @@ pub data Condition {
 fn Condition.bear(edit self, draws: [Draw], capacity: Int, shortfalls: [EventId] = []) {
   if @stopped_by is not none { return }
   excess = load.total(draws) - capacity
-  @strain = max(@strain + excess, 0)
-  if @strain == 0 { @strained_by.clear() }
+  @drift = max(excess, -@strain)
+  @bear_again()
   if excess > 0 {
     for cause in shortfalls + draws.flat_map(draw => draw.causes) {
       @strained_by.push_unique(cause)
     }
   }
+}
+
+fn Condition.bear_again(edit self) {
+  if @stopped_by is not none { return }
+  @strain = max(@strain + @drift, 0)
+  if @strain == 0 { @strained_by.clear() }
 }
 
 pub data Plant { parts: SideTable<PartId, Condition>, rooms: SideTable<RoomId, Condition> }
@@ -116,6 +124,12 @@ pub fn Plant.bear(edit self, hall: Hall, draws: [Draw]) {
     cooling = load.cooling(hall, room.chillers.filter(chiller => @works(chiller)))
     @rooms[id].bear(load.in_room(hall, draws, id), cooling, @stoppages(room.chillers))
   }
+}
+
+// Runs them for another minute under the same load. Nothing may have stopped since.
+pub fn Plant.bear_again(edit self) {
+  for edit part in @parts.items { part.bear_again() }
+  for edit room in @rooms.items { room.bear_again() }
 }
 
 pub spec fn is_tripping(plant: Plant, part: PartId) -> Bool {
