@@ -1,13 +1,47 @@
+import random { Rng }
 import ./architect
-import ./fixtures { breaking, place }
-import ./game { NightNumber, budgets }
+import ./debrief_model
+import ./fixtures { any_placements, breaking, place }
+import ./game { Game, NightNumber, Player, budgets }
+
+// A practice game in which these moves have just been accepted, after calm nights up to `number`.
+fn practice(
+  hall: Hall,
+  number: NightNumber,
+  placements: [Placement],
+  failures: [Failure],
+) -> PlayedNight {
+  ann = Player { id: "ann", name: "Ann" }
+  var game = Game { builder: :taken(ann), gremlin: :taken(ann), hall_number: hall.number }
+  for turn in 1..=number {
+    game.place("ann", turn, placements)
+    game.sabotage("ann", turn, if turn == number { failures } else { [] })
+  }
+
+  game.played_night(number)
+}
+
+// Debriefs a night, and checks that the game accepts the worst attack and the advice, and that they
+// do what was promised.
+fn act_on_debrief(hall: Hall, number: NightNumber, played: PlayedNight) -> Debrief {
+  found = of(hall, budgets[number - 1], played)
+  Outcome { failures, report } = found.worst
+  expect practice(hall, number, played.placements, failures).report == report
+  expect report.downtime() >= played.report.downtime()
+  if found.advice is some(advice) {
+    placements = debrief_model.moved(played.placements, advice.move)
+    again = of(hall, budgets[number - 1], practice(hall, number, placements, played.failures))
+    expect again.worst.report.downtime() == advice.worst_downtime
+      and advice.worst_downtime < report.downtime()
+  }
+
+  found
+}
 
 // Plays a night in hall 1, and debriefs it.
 fn debrief_of(number: NightNumber, placements: [Placement], failures: [Failure]) -> Debrief {
-  (hall, budget) = (architect.invent(1), budgets[number - 1])
-  report =
-    night.play(hall, placement.deploy(hall, placements), sabotage.buy(hall, failures, budget))
-  of(hall, budget, PlayedNight { placements, failures, report })
+  hall = architect.invent(1)
+  act_on_debrief(hall, number, practice(hall, number, placements, failures))
 }
 
 fn Debrief.weighed(self) -> List<Text> {
@@ -161,4 +195,49 @@ test "a last night with 30 copies" {
   expect found.calls_worst(breaking("north-breaker-1 north-chiller-2 west-chiller-1"), 1176)
   expect found.weak_point_counts() == [7, 34, 42]
   expect found.advises("photos", "north-a1", "east-a2", 980)
+}
+
+// Makes up a night. Its services are in any order, and its failures are timed to fall in rebuilds.
+fn any_night(number: NightNumber, edit rng: Rng) -> (Hall, PlayedNight) {
+  hall = architect.invent(rng.between(1, 9999))
+  var placements = any_placements(hall, edit rng), failures = List<Failure>()
+  rng.shuffle(edit placements)
+  for part in rng.sample(hall.parts, 8) {
+    more = failures + [Failure { part: part.name, minute: 10 * rng.below(6) }]
+    if sabotage.is_within(hall, more, budgets[number - 1]) { failures = more }
+  }
+
+  (hall, practice(hall, number, placements, failures))
+}
+
+test "a debrief agrees with a plain one that plays every attack after every move" {
+  set_time_limit(120s)
+  (number, seed) = each((1, 0), (1, 1), (1, 2), (1, 3), (1, 4), (1, 5), (2, 6), (2, 7), (3, 8))
+  var rng = random.new(seed)
+  (hall, played) = any_night(number, edit rng)
+  budget = budgets[number - 1]
+  expect of(hall, budget, played) == debrief_model.of(hall, budget, played)
+}
+
+test "a player can act on the debriefs of made-up nights" {
+  set_time_limit(120s)
+  var rng = random.new(0), advised = 0
+  for round in 0..30 {
+    number = 1 + round % 3
+    (hall, played) = any_night(number, edit rng)
+    if act_on_debrief(hall, number, played).advice is not none { advised += 1 }
+  }
+
+  expect advised > 20
+}
+
+test "the gremlin's own move isn't the worst if it only ties with an attack" {
+  placements = [
+    place("checkout", 2, "north-b1 east-a1 west-b3 north-a3"),
+    place("search", 2, "east-b1 north-b2 north-b1"),
+    place("photos", 2, "north-a2 west-a1 north-a1 west-a3"),
+  ]
+
+  found = debrief_of(1, placements, [Failure { part: "east-breaker-1", minute: 9 }])
+  expect found.downtime == 40 and found.calls_worst(breaking("north-breaker-1"), 40)
 }

@@ -1,4 +1,5 @@
 // A hall that's small enough to work through by hand.
+import random { Rng }
 import ./hall { Hall, Link, Part, PartId, Rack, Room, RoomId, Service }
 import ./placement { Needs, Placement }
 import ./sabotage { Failure }
@@ -59,4 +60,18 @@ pub fn spread_out() -> List<Placement> {
     place("search", 3, "north-a2 north-b2 east-a2 east-b2 west-a2 west-b2"),
     place("photos", 4, "north-a3 north-b3 east-a3 east-b3 west-a3 west-b3"),
   ]
+}
+
+// A legal placement, made up at random.
+pub fn any_placements(hall: Hall, edit rng: Rng) -> List<Placement> {
+  loop {
+    placements = hall.services.map(service => {
+      needs = rng.between(1, 6)
+      racks = rng.sample(hall.racks, rng.between(needs, needs + 4)).map(rack => rack.name)
+      Placement { service: service.name, needs, racks }
+    })
+
+    _ = placement.deploy(hall, placements) catch _ { continue }
+    return placements
+  }
 }

@@ -2,7 +2,7 @@ import random { Rng }
 import ./architect
 import ./model
 import ./timeline { Event, EventId, EventKind }
-import ./fixtures { breaking, place, small_hall }
+import ./fixtures { any_placements, breaking, place, small_hall }
 import ./fleet { Outage }
 import ./hall { PartId, RackId, Service }
 import ./placement { Needs, Placement }
@@ -174,19 +174,6 @@ test "a rebuilt copy's load can trip a breaker, and is blamed for it" {
   expect morning.outages().map(it => (it.from, it.until)) == [(0, 30), (40, 480)]
   expect morning.story()[4] == "30 shop has a new copy in b, in place of the one in d. [3]"
   expect morning.story()[6] == "40 b1 tripped, after carrying more than its 2500 W. [4]"
-}
-
-fn any_placements(hall: Hall, edit rng: Rng) -> List<Placement> {
-  loop {
-    placements = hall.services.map(service => {
-      needs = rng.between(1, 6)
-      racks = rng.sample(hall.racks, rng.between(needs, needs + 4)).map(rack => rack.name)
-      Placement { service: service.name, needs, racks }
-    })
-
-    _ = placement.deploy(hall, placements) catch _ { continue }
-    return placements
-  }
 }
 
 // More than any budget buys, at minutes that often fall in a rebuild or on its last minute.
