@@ -297,6 +297,28 @@ test "a debrief's advice is null if no move helps" {
   })
 }
 
+test "both players get the same debrief while the game goes on around it" {
+  set_time_limit(120s)
+  with_server(() => {
+    (ann, bob) = (sign_up("ann"), sign_up("bob"))
+    game = start_duel(ann, bob)
+    expect ann.post("{game}/nights/1/placement", first_placement).status() == 201
+    expect bob.post("{game}/nights/1/failures", first_failures).status() == 201
+    expect place(ann, game, 2).status() == 201
+
+    path = "{game}/nights/1/debrief"
+    before = ann.get(path)
+    replies = simulate(only: [], () => tasks.map_index(3, i => match i {
+      0 => ann.get(path)
+      1 => break_parts(bob, game, 2, "north-breaker-1")
+      else => bob.get(path)
+    }))
+
+    expect replies.map(it => it.status()) == [200, 201, 200]
+    expect replies[0].body == before.body and replies[2].body == before.body
+  })
+}
+
 // This runs many times, with a crash, a power loss or a disk fault at each write in turn.
 test "whatever fails, an acknowledged night is kept, and a retry doesn't play another" {
   with_server(() => {

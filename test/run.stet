@@ -2,6 +2,7 @@
 import exec
 import json { Json }
 import settings
+import tasks
 import unix
 import web
 
@@ -15,6 +16,8 @@ data Placement is Json { service: Text, needs: Int, racks: List<Text> }
 data BuilderMove is Json { services: List<Placement> }
 data Report is Json { downtime: Int }
 data Night is Json { report: Report? }
+data Advice is Json { service: Text, from: Text, to: Text, worst_downtime: Int }
+data Debrief is Json { advice: Advice? }
 
 const max_games = 200
 
@@ -58,6 +61,70 @@ fn play(api: web.Client, hall: Int) -> Int {
   downtime
 }
 
+// Thirty copies in hall 1, which have the most moves for a debrief to try.
+fn crowded_move() -> Text {
+  services: List<(Text, Int, Text)> = [
+    (
+      "checkout",
+      4,
+      "north-a1 north-a3 north-b2 east-a1 east-a3 east-b2 west-a1 west-a3 west-b2 west-b3",
+    ),
+    (
+      "search",
+      6,
+      "north-a2 north-b1 north-b3 east-a2 east-b1 east-b3 west-a2 west-b1 west-b3 north-a1",
+    ),
+    (
+      "photos",
+      8,
+      "north-a1 north-a2 north-b2 north-b3 east-a1 east-a3 east-b2 west-a1 west-a3 west-b2",
+    ),
+  ]
+
+  json.encode(BuilderMove {
+    services: services.map(((service, needs, racks)) => Placement {
+      service,
+      needs,
+      racks: racks.words().map(it => Text(it)),
+    }),
+  })
+}
+
+fn expect_within<E>(limit: Duration, what: Str, work: fn() fails E) {
+  began = Clock.monotonic()
+  work()
+  if Clock.monotonic() - began > limit { panic("{what} took over {limit}") }
+}
+
+// The largest debrief comes in time, and doesn't hold up a move.
+fn debrief_during_a_move(api: web.Client) {
+  ids = List.filled_by(2, _ => api.post_json<Game>("/games", `{"side":"both","hall":1}`).id)
+  for i, attack in attacks {
+    _ = api.post_json<Night>("/games/{ids[0]}/nights/{i + 1}/placement", crowded_move())
+    _ = api.post_json<Night>("/games/{ids[0]}/nights/{i + 1}/failures", attack)
+  }
+
+  _ = tasks.all(
+    () => expect_within(10s, "a debrief", () => {
+      advice = api.get_json<Debrief>("/games/{ids[0]}/nights/3/debrief").advice
+      if advice
+          != Advice { service: "photos", from: "north-a1", to: "east-a2", worst_downtime: 980 } {
+        panic("the advice is wrong")
+      }
+    }),
+    () => {
+      _ = tasks.sleep(50ms)
+      expect_within(1s, "a move", () => {
+        _ = api.post_json<Night>("/games/{ids[1]}/nights/1/placement", crowded_move())
+      })
+    },
+  )
+
+  for id in ids {
+    _ = api.request("/games/{id}", web.Request { method: "DELETE" })
+  }
+}
+
 fn expect_refusal(api: web.Client, path: Url, body: Str, status: Int) {
   request = web.Request { method: "POST", body: :bytes("application/json", copy body.bytes) }
   if not (api.send(path, request) is :response(response) and response.status == status) {
@@ -71,6 +138,7 @@ fn main() {
   login = Login { name: "ann", password: "a long password" }
   token = api.post_json<Joined>("/join", json.encode(login)).token
   api.auth = web.bearer_from_secret(copy token, url)
+  debrief_during_a_move(api)
   downtimes = List.filled_by(max_games, i => play(api, hall: i + 1))
   expect_refusal(api, "/games", `{"side":"both"}`, 409)
 
