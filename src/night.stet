@@ -1,7 +1,9 @@
 // Plays out a night, a minute at a time.
 part night_rules, serving
 
-import ./fleet { Fleet, Outage, has_enough, times_charged, total_minutes, up_when_enough }
+import ./fleet {
+  Fleet, Outage, has_enough, is_grouped, times_charged, total_minutes, up_when_enough,
+}
 import ./hall { Hall, PartId, RackId }
 import ./load { Draw }
 import ./network { Reach, island_of }
@@ -91,6 +93,7 @@ fn run(hall: Hall, deployments: [Deployment], strikes: [Strike]) -> Night {
     // What each minute hands on to the next.
     invariant follow_the_plan(hall, deployments, night.fleets)
     invariant night.past.size == minute and night.is_fairly_charged()
+    invariant minute == 0 or night.is_up_to_date(hall)
     invariant is_one_night(hall, deployments, strikes, night.past)
     invariant night.plant == plant_before(hall, night.past, minute)
       and night.fleets == fleets_before(deployments, night.past, minute)
@@ -132,13 +135,14 @@ fn Night.new(hall: Hall, deployments: [Deployment]) -> Night {
 fn Night.play_minute(edit self, hall: Hall, strikes: [Strike], minute: Minute) {
   proved require fit_their_racks(hall, @fleets)
   proved require @past.size == minute and @is_fairly_charged()
+  proved require minute == 0 or @is_up_to_date(hall)
   proved require were_chosen(hall, @timeline.breakages(), strikes)
   proved require are_told(hall, @timeline.breakages(), strikes, minute)
   claim were_chosen(hall, @timeline.breakages(), strikes)
   claim are_told(hall, @timeline.breakages(), strikes, minute + 1)
   claim fit_their_racks(hall, @fleets)
     and @fleets.map(it => it.plan) == (old @fleets).map(it => it.plan)
-  claim @is_fairly_charged()
+  claim @is_fairly_charged() and @is_up_to_date(hall)
 
   spec is_quiet = strikes.is_empty()
     and old @plant == Plant(hall)
@@ -172,6 +176,19 @@ fn Night.play_minute(edit self, hall: Hall, strikes: [Strike], minute: Minute) {
 
 // The rest of a minute in which the copies may be lost, regroup, be rebuilt or draw another load.
 fn Night.adjust(edit self, hall: Hall) {
+  proved require fit_their_racks(hall, @fleets)
+  proved require @past.size == @timeline.now and @is_fairly_charged()
+  claim @timeline.breakages() == (old @timeline).breakages()
+  claim @has_ended_minute(old self, hall)
+
+  spec is_quiet = old @plant == Plant(hall)
+    and is_well_built(hall)
+    and placement.is_stable(hall, (old @fleets).map(it => it.plan))
+    and every it in old @fleets { it.is_untouched() }
+  claim if is_quiet {
+    @plant == old @plant and @fleets == old @fleets and Timeline.record never called
+  }
+
   reach = network.survey(hall, @plant)
   serve_all(edit @fleets, hall, @plant, reach, edit @timeline)
   spec served = @fleets
@@ -186,9 +203,19 @@ fn Night.adjust(edit self, hall: Hall) {
 
 // The rest of a minute that's like the last. Only the downtime and the strain add up.
 fn Night.carry_on(edit self, hall: Hall) {
-  for edit fleet in @fleets { fleet.log_minute(hall, [], edit @timeline) }
-  @plant.bear_again()
+  proved require fit_their_racks(hall, @fleets) and @is_up_to_date(hall)
+  proved require @past.size == @timeline.now and @is_fairly_charged()
+  claim @timeline.breakages() == (old @timeline).breakages()
+  claim @has_ended_minute(old self, hall)
+  claim if (old @plant).is_untouched() and every it in old @fleets { is_calm(it) } {
+    @plant == old @plant and @fleets == old @fleets and Timeline.record never called
+  }
+
   spec reach = @past[@past.size - 1].reach
+  charge_all(edit @fleets, hall, proof_only(reach), edit @timeline)
+  proof charges_add_up(old @fleets, @fleets, reach, @timeline.now)
+  @plant.bear_again()
+  proof network.survey_ignores_strain(hall, old @plant, @plant, reach)
   @past = proof_only(@past + [Snapshot { plant: @plant, reach, fleets: @fleets }])
 }
 
@@ -211,6 +238,9 @@ fn break_parts(edit plant: Plant, hall: Hall, strikes: [Strike], edit timeline: 
         == (is_working(old plant, id) and not is_struck(strikes, id, timeline.now))
       and is_tripping(plant, id) == is_tripping(old plant, id)
   }
+
+  claim timeline.events.size > (old timeline).events.size
+    or (timeline.events.size == (old timeline).events.size and plant == old plant)
 
   for done, strike in strikes {
     invariant every id: PartId {

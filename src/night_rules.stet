@@ -37,6 +37,29 @@ spec fn Night.is_fairly_charged(self) -> Bool {
     }
 }
 
+// The latest minute's survey still holds, and so do the groups that were found by it.
+spec fn Night.is_up_to_date(self, hall: Hall) -> Bool {
+  @past.last() is some(then)
+    and network.is_surveyed(hall, @plant, then.reach)
+    and every fleet in @fleets { is_grouped(fleet.replicas, then.reach) }
+}
+
+// What the rest of a minute has to do once its failures have spread, however it goes about it.
+spec fn Night.has_ended_minute(self, before: Night, hall: Hall) -> Bool {
+  @past.last() is some(now)
+    and @past == before.past + [now]
+    and now.plant == @plant
+    and now.fleets == @fleets
+    and @plant.has_same_stoppages(before.plant)
+    and @is_up_to_date(hall)
+    and @is_fairly_charged()
+    and follow_the_plan(hall, before.fleets.map(it => it.plan), @fleets)
+    and @fleets.size == before.fleets.size
+    and every i, fleet in @fleets {
+      moves_only_by_rebuild(before.fleets[i], fleet, now.reach, before.timeline.now)
+    }
+}
+
 spec fn tells_of(hall: Hall, event: Event, strike: Strike) -> Bool {
   event.minute == strike.minute and hall.parts.get(Int(strike.part))?.name == event.subject
 }

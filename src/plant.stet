@@ -128,6 +128,9 @@ pub fn Plant.bear(edit self, hall: Hall, draws: [Draw]) {
 
 // Runs them for another minute under the same load. Nothing may have stopped since.
 pub fn Plant.bear_again(edit self) {
+  claim @has_same_stoppages(old self)
+  claim if (old self).is_untouched() { self == old self }
+
   for edit part in @parts.items { part.bear_again() }
   for edit room in @rooms.items { room.bear_again() }
 }
@@ -175,6 +178,10 @@ pub fn Plant.spread(edit self, hall: Hall, edit timeline: Timeline) {
 
   claim if hall.lists_supplies_first() { parts_follow_the_rules(hall, old self, self) }
   claim rooms_follow_the_rules(hall, old self, self)
+
+  // Nothing stops without an event.
+  claim timeline.events.size > (old timeline).events.size
+    or (timeline.events.size == (old timeline).events.size and self == old self)
 
   @stop_parts(hall, edit timeline)
   @stop_rooms(hall, edit timeline)

@@ -61,6 +61,8 @@ fn serve_all(
     moves_only_by_rebuild((old fleets)[i], fleet, reach, timeline.now)
   }
 
+  claim every fleet in fleets { is_grouped(fleet.replicas, reach) }
+
   spec is_quiet = network.is_whole(reach) and every it in old fleets { is_calm(it) }
   claim if is_quiet { fleets == old fleets and Timeline.record never called }
 
@@ -77,6 +79,7 @@ fn serve(edit fleet: Fleet, hall: Hall, plant: Plant, reach: Reach, edit timelin
   claim takes_no_more_room(old fleet, fleet)
   claim moves_only_by_rebuild(old fleet, fleet, reach, timeline.now)
   claim is_charged(old fleet, fleet, reach, timeline.now)
+  claim is_grouped(fleet.replicas, reach)
 
   regrouping = fleet.find_group(hall, plant, reach, edit timeline)
   prove every rack: RackId { fleet.copies_in(rack) == (old fleet).copies_in(rack) }
@@ -85,4 +88,34 @@ fn serve(edit fleet: Fleet, hall: Hall, plant: Plant, reach: Reach, edit timelin
   proof up_when_enough(fleet.replicas, reach, fleet.plan.needs)
   fleet.log_minute(hall, missing, edit timeline)
   fleet.shift_load(hall, edit timeline)
+}
+
+// In a minute in which no group has changed, all that's left is to charge those that are down.
+fn charge_all(
+  edit fleets: List<Fleet>,
+  hall: Hall,
+  reach: ProofOnly<Reach>,
+  edit timeline: Timeline,
+) {
+  proved require fit_their_racks(hall, fleets)
+  proved require every fleet in fleets {
+    fleet.has_sound_log() and is_grouped(fleet.replicas, reach)
+  }
+
+  claim timeline.breakages() == (old timeline).breakages()
+  claim fit_their_racks(hall, fleets)
+    and fleets.map(it => it.plan) == (old fleets).map(it => it.plan)
+  claim fleets.size == (old fleets).size and every i, fleet in fleets {
+    fleet.replicas == (old fleets)[i].replicas
+      and is_charged((old fleets)[i], fleet, reach, timeline.now)
+  }
+
+  claim if every it in old fleets { is_calm(it) } {
+    fleets == old fleets and Timeline.record never called
+  }
+
+  for edit fleet in fleets {
+    proof up_when_enough(fleet.replicas, reach, fleet.plan.needs)
+    fleet.log_minute(hall, [], edit timeline)
+  }
 }
