@@ -19,8 +19,8 @@ pub table price(kind: PartKind) -> Int? {
   :switch  => none
 }
 
-spec fn price_in(hall: Hall, strike: Strike) -> Int {
-  if hall.parts.get(Int(strike.part)) is some(part) { price(part.kind) else 0 } else { 0 }
+pub spec fn price_of(hall: Hall, id: PartId) -> Int {
+  if hall.parts.get(Int(id)) is some(part) { price(part.kind) else 0 } else { 0 }
 }
 
 type Price = Int where 0 <= it <= 4
@@ -43,7 +43,7 @@ pub fn is_within(hall: Hall, failures: [Failure], budget: Int) -> Bool {
 
 // Returns a strike for each failure, or fails with a Refusal.
 pub fn buy(hall: Hall, failures: [Failure], budget: Int) -> List<Strike> {
-  claim if succeeds { result.sum(strike => price_in(hall, strike)) <= budget }
+  claim if succeeds { result.sum(strike => price_of(hall, strike.part)) <= budget }
   claim if succeeds { is_within(hall, failures, budget) }
   claim if succeeds {
     result.size == failures.size and every i, strike in result {
