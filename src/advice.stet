@@ -15,6 +15,15 @@ fn Move.applied_to(self, placements: [Placement]) -> List<Placement> {
   })
 }
 
+// Returns none if the game would refuse the placement that this move leaves.
+fn Move.deploy(self, hall: Hall, placements: [Placement]) -> List<Deployment>? {
+  claim if result is some(moved) {
+    placement.fits(hall, moved) and placement.is_stable(hall, moved)
+  }
+
+  placement.deploy(hall, @applied_to(placements)) catch _ { return none }
+}
+
 // Each copy to each other rack, legal or not, in the order in which ties are settled.
 fn all_moves(hall: Hall, placements: [Placement]) -> List<Move> {
   racks = hall.racks.map(rack => rack.name)
@@ -36,9 +45,29 @@ fn advise(
   take threats: List<List<Failure>>,
   worst: Int,
 ) -> Advice? {
+  claim if result is some(advice) {
+    advice.worst_downtime < worst
+      and all_moves(hall, placements).has(advice.move)
+      and advice.move.deploy(hall, placements) is some(moved)
+      and every it in old threats {
+        replay(hall, budget, moved, it).downtime() <= advice.worst_downtime
+      }
+  }
+
+  // After any legal move, some threat does at least as much as is promised.
+  claim every move in all_moves(hall, placements) {
+    if move.deploy(hall, placements) is some(moved) {
+      any it in old threats {
+        replay(hall, budget, moved, it).downtime() >= (result?.worst_downtime else worst)
+      }
+    }
+  }
+
   var best: Advice? = none
   for move in all_moves(hall, placements) {
-    deployments = placement.deploy(hall, move.applied_to(placements)) catch _ { continue }
+    invariant is_permutation(threats, old threats)
+
+    deployments = move.deploy(hall, placements) else continue
     to_beat = best?.worst_downtime else worst
     if worst_under(to_beat, hall, budget, deployments, edit threats) is some(worst_downtime) {
       best = Advice { move, worst_downtime }
@@ -59,9 +88,27 @@ fn worst_under(
   edit threats: List<List<Failure>>,
 ) -> Int? {
   proved require placement.fits(hall, deployments)
+  require not threats.is_empty()
+  claim is_permutation(threats, old threats)
+  claim if result is some(most) {
+    most < limit
+      and every it in old threats { replay(hall, budget, deployments, it).downtime() <= most }
+  }
+
+  claim any it in old threats {
+    replay(hall, budget, deployments, it).downtime() >= (result else limit)
+  }
 
   var most = 0
   for i in 0..threats.size {
+    invariant threats == old threats and (i == 0 or most < limit)
+    invariant every it in threats[..i] { replay(hall, budget, deployments, it).downtime() <= most }
+    invariant if i == 0 {
+      most == 0
+    } else {
+      any it in threats { replay(hall, budget, deployments, it).downtime() == most }
+    }
+
     most = max(most, replay(hall, budget, deployments, threats[i]).downtime())
     if most >= limit {
       threats[..=i].rotate_right(1)

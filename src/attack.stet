@@ -57,5 +57,9 @@ pub fn all(hall: Hall, budget: Int) -> List<Attack> {
 
 // The move that a gremlin would send.
 pub fn Attack.failures(self, hall: Hall) -> List<Failure> {
+  claim result.size == @parts.size and every i, it in result {
+    it.minute == 0 and hall.parts.get(Int(@parts[i]))?.name == it.part
+  }
+
   @parts.map(id => Failure { part: hall.parts[id].name, minute: 0 })
 }

@@ -29,6 +29,42 @@ pub data Debrief {
 
 // It's given one night and not the game, so it can't tell of another.
 pub fn of(hall: Hall, budget: Int, played: PlayedNight) -> Debrief {
+  spec placed = placement.deploy(hall, played.placements)
+
+  // No attack does more harm than the worst, and nor did the gremlin's own move.
+  claim every it in attack.all(hall, budget) {
+    replay(hall, budget, placed, it.failures(hall)).downtime() <= result.worst.report.downtime()
+  }
+
+  claim played.report.downtime() <= result.worst.report.downtime()
+
+  // The worst is what was played, or else the game would accept it and give it that report.
+  claim result.worst == Outcome { failures: played.failures, report: played.report }
+    or result.worst.report == replay(hall, budget, placed, result.worst.failures)
+
+  // The game would accept the advice, and then nothing does more than it promised, which is less.
+  claim if result.advice is some(advice) {
+    advice.worst_downtime < result.worst.report.downtime()
+      and advice.move.deploy(hall, played.placements) is some(moved)
+      and replay(hall, budget, moved, played.failures).downtime() <= advice.worst_downtime
+      and every it in attack.all(hall, budget) {
+        replay(hall, budget, moved, it.failures(hall)).downtime() <= advice.worst_downtime
+      }
+  }
+
+  // No legal move gets under what's promised, or under the worst if there's no advice. The advised
+  // move is one of them, so its promise is exact.
+  spec least = result.advice?.worst_downtime else result.worst.report.downtime()
+  claim if result.advice is some(advice) { all_moves(hall, played.placements).has(advice.move) }
+  claim every move in all_moves(hall, played.placements) {
+    if move.deploy(hall, played.placements) is some(moved) {
+      replay(hall, budget, moved, played.failures).downtime() >= least
+        or any it in attack.all(hall, budget) {
+          replay(hall, budget, moved, it.failures(hall)).downtime() >= least
+        }
+    }
+  }
+
   deployments = placement.deploy(hall, played.placements) catch _ {
     panic("it was legal when it was made")
   }
@@ -45,6 +81,9 @@ pub fn of(hall: Hall, budget: Int, played: PlayedNight) -> Debrief {
   outcomes.push(Outcome { failures: played.failures, report: played.report })
   worst = outcomes.max_by(it => it.report.downtime()) else never
   threats = outcomes.sorted_by(it => -it.report.downtime()).map(it => it.failures)
+  prove every threat in threats {
+    threat == played.failures or any it in attacks { threat == it.failures(hall) }
+  }
 
   Debrief {
     downtime: played.report.downtime(),
@@ -78,6 +117,8 @@ fn weak_points_of(service: Str, attacks: [Attack], outcomes: [Outcome]) -> List<
 // The report that the game would give for this move of the gremlin's.
 fn replay(hall: Hall, budget: Int, deployments: [Deployment], failures: [Failure]) -> Report {
   proved require placement.fits(hall, deployments)
+  claim result == night.play(hall, deployments, sabotage.buy(hall, failures, budget))
+  claim result.downtime() >= 0
 
   strikes = sabotage.buy(hall, failures, budget) catch _ { panic("the budget buys it") }
   night.play(hall, deployments, strikes)

@@ -69,6 +69,9 @@ pub fn Game.leave(edit self, member: Str) {
 pub fn Game.downtime(self) -> Int { @nights.sum(played => played.report.downtime()) }
 
 pub fn Game.played_night(self, number: NightNumber) -> PlayedNight {
+  claim fails == (number > @nights.size)
+  claim if succeeds { result == @nights[number - 1] }
+
   @nights.get(number - 1)
     else fail error.conflict("Night {number} hasn't been played.", code: "not_played")
 }
