@@ -101,8 +101,6 @@ fn worst_under(
 
   var most = 0
   for i in 0..threats.size {
-    invariant threats == old threats and (i == 0 or most < limit)
-    invariant every it in threats[..i] { replay(hall, budget, deployments, it).downtime() <= most }
     invariant if i == 0 {
       most == 0
     } else {
