@@ -52,6 +52,26 @@ Checkout's copies were in three different rooms, but two of them shared a breake
 "checkout lost its copy in east-b1."
 ```
 
+The gremlin could have done worse, as the night's debrief shows. This leaves out the worst attack's
+report, apart from its downtime:
+
+```sh
+api $game/nights/1/debrief |
+  jq -c '{night, downtime, failures}, (.worst | .report |= {downtime}), .weak_points[], .advice'
+```
+
+```
+{"night":1,"downtime":30,"failures":[{"part":"east-breaker-1","minute":60,"downtime_without":0}]}
+{"failures":[{"part":"east-chiller-1","minute":0},{"part":"west-chiller-1","minute":0}],"report":{"downtime":196}}
+{"service":"checkout","parts":["east-breaker-1"],"cost":2,"minutes":30}
+{"service":"search","parts":["east-breaker-2"],"cost":2,"minutes":40}
+{"service":"search","parts":["west-breaker-2"],"cost":2,"minutes":40}
+{"service":"photos","parts":["north-breaker-1"],"cost":2,"minutes":50}
+{"service":"photos","parts":["north-breaker-2"],"cost":2,"minutes":50}
+{"service":"photos","parts":["east-chiller-1","west-chiller-1"],"cost":2,"minutes":196}
+{"service":"photos","from":"north-a3","to":"north-b3","worst_downtime":40}
+```
+
 ## The rules
 
 A game is three nights in one of 9,999 halls. Each night starts with everything working, and lasts
@@ -115,6 +135,31 @@ copy that's cut off counts as lost, and so does a half-built one that's lost dur
 rack is counted once, by its earliest loss in that outage, both in choosing the dependencies and in
 their `lost_copies`. Its later losses stay in the chain.
 
+## Debriefs
+
+Either player may ask for a night's debrief once it has been played, even after the game is over.
+Asking saves nothing, and always gives the same answer.
+
+An *attack* is any set of parts that the night's budget can buy, even the empty set, all broken at
+minute 0. Its parts are listed in the hall's order. Attacks are ordered cheapest first, then by fewest
+parts, and then by the hall's order of their parts. Breaking more can do less harm, since it also
+takes load away. Besides the `night` and its `downtime`, a debrief has:
+
+- `failures`: the gremlin's, each with the night's `downtime_without` just that one.
+- `worst`: the first attack with the most downtime, and the `report` that it would get. If the
+  gremlin's own move did strictly more, it's that move, with the night's own report.
+- `weak_points`: for each service, every attack that takes it down while no smaller subset of its
+  parts does, with that service's `minutes`. They go by service, and then in the order of attacks.
+- `advice`: the legal move of one copy to another rack that has the least `worst_downtime`, which is
+  the most that any attack, or the gremlin's own move, would do after it. Ties go by the hall's order
+  of services, then of `from`, and then of `to`. It's null unless that's strictly better than `worst`.
+
+**Other timings aren't tried, and may do more harm.** A placement with no weak points may still fall
+to failures at different minutes.
+
+**Anyone can debrief any placement in a practice game,** with `"side":"both"` and the same `hall`. So
+your opponent can find the worst attack on your placement before they move.
+
 ## The API
 
 All but the first two rows need `Authorization: Bearer TOKEN`. A write may have an `Idempotency-Key`.
@@ -133,6 +178,7 @@ All but the first two rows need `Authorization: Bearer TOKEN`. A write may have 
 | `POST /games/:id/nights/:n/placement` | `services`, as above | Makes the builder's move |
 | `POST /games/:id/nights/:n/failures` | `failures`, as above | Makes the gremlin's move, and returns the report |
 | `GET /games/:id/nights/:n` | | Shows that night's moves and report |
+| `GET /games/:id/nights/:n/debrief` | | Shows that night's debrief, or 409 `not_played` until it has been played |
 
 A report has the whole `timeline`, and a `chain` for each outage. Each event lists the ids of its
 `causes`. An error has an `error` code and a `message`. A move gets 403 if it's the other side's, 409
@@ -176,6 +222,12 @@ tested, and a panic would refuse the gremlin's move and save nothing.
 - **Players.** No route lets anyone make another's move, take an occupied seat, or change a move once
   it's made. A game is fetched by its id only for one of its players, and neither the answer nor the
   refusal depends on anyone else's games. That each route passes the real caller is only tested.
+- **Debriefs.** The attacks that are tried are just the sets of parts that the budget buys. None of
+  them does more harm than the one called worst, and nor did the gremlin's own move. Unless it's that
+  move, the worst has the report that playing it gives. The advice passes the game's check of a
+  placement, and its `worst_downtime` is exact, and less than the worst. No legal move that was tried
+  does better, or beats the worst if there's no advice. That every move is tried, and changes just
+  that one copy, is only tested. That the game would accept each attack is checked on every call.
 
 The rules about what routes save are also checked at each change, and trust the library's store and
 sign-in. The proofs about failures and a calm night take a hall that's soundly wired, and a test
@@ -202,5 +254,9 @@ Only tested:
 - That taking an open seat needs its invitation, and that a deleted account leaves its games at once.
 - That a report isn't kept under an idempotency key, where it would outlast its game.
 - That a reply shows a night just as it's stored.
+- A debrief's weak points, its `downtime_without`, its order and its ties. Made-up nights are compared
+  with a plain debrief that plays every attack after every move.
+- That a debrief is sent as it was found, only to a player of that game, and of the night that they
+  asked for. That the largest comes within 10 seconds, and doesn't hold up a move for one.
 - That lists and replies show outsiders nothing of a game, its moves or its reports, and that a move
   survives crashes, disk faults and being sent twice.
