@@ -1,7 +1,9 @@
 # Notes
 
 ## Open questions about the spec
-None.
+- What if a service's spare has too few free slots? The ticket that added spares doesn't list that
+  among the reasons to pass one over, but rules 2 and 4 forbid rebuilding there. So the rebuild goes
+  where it would with no spare. It doesn't wait for room, and the placement isn't refused.
 
 ## What must always hold
 1. My service counts as up only while enough of its copies have power, cooling and a connection to
@@ -24,6 +26,9 @@ None.
     night, and playing them gives the minutes that it promised.
 12. No attack does more harm than the one called worst, and following the advice always lowers that.
 13. A debrief tells nothing of a night that hasn't been played, and nothing to anyone outside my game.
+14. A placement with no spares plays and debriefs just as it did before there were spares, and my
+    saved games play on.
+15. A spare applies only to the service and the night for which I named it.
 
 ## Other rules
 - A hall's number gives the same hall in every release, since a saved game has only the number.
@@ -31,6 +36,11 @@ None.
   source, and between equally empty racks. Services get free space in the hall's order.
 - The emptiest rack is the one with the most free slots. A copy's share of the work is rounded up to
   a whole watt.
+- A service prefers its spare each time that it begins a rebuild, if the spare could take the copy.
+  Naming one reserves nothing, so a service that's earlier in the hall's order may take its last
+  slots in that same minute.
+- A debrief never advises moving a copy to its own service's spare, since the game would refuse that
+  placement. It may advise moving one to another service's.
 - Lost copies are replaced before those that are cut off. One that's cut off keeps its slots and its
   idle draw until it's replaced, and serves again if its group becomes the largest.
 - A service's losses in one minute are told in the order of its placement, where a rebuilt copy has
