@@ -46,8 +46,8 @@ pub fn small_hall() -> Hall {
 }
 
 // `racks` is their names, with spaces between.
-pub fn place(service: Str, needs: Needs, racks: Str) -> Placement {
-  Placement { service, needs, racks: racks.words().map(name => Text(name)) }
+pub fn place(service: Str, needs: Needs, racks: Str, spare: Text? = none) -> Placement {
+  Placement { service, needs, racks: racks.words().map(name => Text(name)), spare }
 }
 
 // Failures at the night's first minute.
@@ -59,6 +59,19 @@ pub fn spread_out() -> List<Placement> {
     place("checkout", 2, "north-a1 north-b1 east-a1 east-b1 west-a1 west-b1"),
     place("search", 3, "north-a2 north-b2 east-a2 east-b2 west-a2 west-b2"),
     place("photos", 4, "north-a3 north-b3 east-a3 east-b3 west-a3 west-b3"),
+  ]
+}
+
+// The placement in README.md, for hall 1, with these spares.
+pub fn with_spares(
+  checkout: Text? = none,
+  search: Text? = none,
+  photos: Text? = none,
+) -> List<Placement> {
+  [
+    place("checkout", 2, "east-a1 east-b1 west-a1", checkout),
+    place("search", 2, "north-a2 east-b2 west-b2", search),
+    place("photos", 2, "north-a3 east-a3 west-a3", photos),
   ]
 }
 

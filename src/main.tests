@@ -7,8 +7,9 @@ import server/scenarios {
   Reply, TestClient, anonymous, as_user, day, kill, start, stored_rows, wait,
 }
 import server/two_worlds
-import ./fixtures { breaking, spread_out }
+import ./fixtures { breaking, spread_out, with_spares }
 import ./game { Side }
+import ./placement { Placement }
 
 with scenarios
 
@@ -316,6 +317,46 @@ test "both players get the same debrief while the game goes on around it" {
 
     expect replies.map(it => it.status()) == [200, 201, 200]
     expect replies[0].body == before.body and replies[2].body == before.body
+  })
+}
+
+fn place_on(night: Str, builder: TestClient, services: [Placement]) -> Reply {
+  builder.post("{night}/placement", json.object().put("services", services).finish())
+}
+
+test "a spare is checked, shown to both players and kept" {
+  with_server(() => {
+    (ann, bob) = (sign_up("ann"), sign_up("bob"))
+    game = start_duel(ann, bob)
+    night = "{game}/nights/1"
+    for (spare, code) in [
+      ("south-a1", "unknown_name"),
+      ("north-b", "unknown_name"),
+      ("west-a3", "listed_twice"),
+    ] {
+      refused = place_on(night, ann, with_spares(photos: spare))
+      expect refused.status() == 422 and refused.text_at("error") == code
+      expect ann.get(game).text_at("turn") == "builder"
+    }
+
+    move = first_placement
+      .replace(`"west-b2"]`, `"west-b2"], "spare":null`)
+      .replace(`"west-a3"]`, `"west-a3"], "spare":"west-b1"`)
+    placed = ann.post("{night}/placement", move)
+    expect placed.status() == 201 and bob.get(night).body == placed.body
+    expect placed.json_at("services")
+      == [
+        `[{"service":"checkout","needs":2,"racks":["east-a1","east-b1","west-a1"]},`,
+        `{"service":"search","needs":2,"racks":["north-a2","east-b2","west-b2"]},`,
+        `{"service":"photos","needs":2,"racks":["north-a3","east-a3","west-a3"],"spare":"west-b1"}]`,
+      ].join("")
+
+    kill()
+    start([])
+    expect bob.get(night).body == placed.body
+    morning = break_parts(bob, game, 1, "east-chiller-1 west-chiller-1")
+    expect morning.json_at("services") == placed.json_at("services")
+    expect ann.get(night).body == morning.body
   })
 }
 

@@ -9,12 +9,13 @@ pub const slot_allowance = 60
 
 pub type Needs = Int where 1 <= it <= 100
 
-// One service's part of the move, as the builder wrote it.
-pub data Placement { service: Text, needs: Needs, racks: List<Text> }
+// One service's part of the move, as the builder wrote it. `spare` is the rack that its rebuilds
+// prefer. Naming one takes no slots and no power, and doesn't keep other services out of it.
+pub data Placement { service: Text, needs: Needs, racks: List<Text>, spare: Text? = none }
 pub Placement is Json
 
 // The same, with its names looked up.
-pub data Deployment { service: Service, needs: Needs, racks: List<RackId> }
+pub data Deployment { service: Service, needs: Needs, racks: List<RackId>, spare: RackId? = none }
 
 // Any `needs` copies have to hold the whole service between them, and each has a slot of overhead.
 pub fn Deployment.copy_slots(self) -> Int { @service.size.ceil_div(@needs) + 1 }
@@ -96,8 +97,7 @@ fn deploy_one(hall: Hall, service: Service, placements: [Placement]) -> Deployme
 
   var racks = List<RackId>()
   for name in placement.racks {
-    rack = hall.find_rack(name)
-      else fail Refusal { reason: :unknown_name, message: "There is no rack {name}." }
+    rack = rack_named(hall, name)
     if racks.has(rack) {
       fail Refusal {
         reason: :listed_twice,
@@ -108,13 +108,24 @@ fn deploy_one(hall: Hall, service: Service, placements: [Placement]) -> Deployme
     racks.push(rack)
   }
 
+  spare = placement.spare.map(name => rack_named(hall, name))
+  if spare is some(rack) and racks.has(rack) {
+    message = "{hall.racks[rack].name} has a copy of {service.name}, so it can't be its spare."
+    fail Refusal { reason: :listed_twice, message }
+  }
+
   if racks.size < placement.needs {
     message =
       "{service.name} needs {placement.needs.with_noun("copy", "copies")}, and has {racks.size}."
     fail Refusal { reason: :too_few_copies, message }
   }
 
-  Deployment { service, needs: placement.needs, racks }
+  Deployment { service, needs: placement.needs, racks, spare }
+}
+
+fn rack_named(hall: Hall, name: Str) -> RackId {
+  hall.find_rack(name)
+    else fail Refusal { reason: :unknown_name, message: "There is no rack {name}." }
 }
 
 fn check_space(hall: Hall, deployments: [Deployment]) {

@@ -1,4 +1,5 @@
 import ./architect
+import ./night
 import ./fixtures { place, small_hall, spread_out }
 
 test "a copy is smaller when more of them are needed" {
@@ -18,6 +19,42 @@ test "every service is placed once, in different racks that exist" {
   expect deploy(hall, [place("shop", 1, "a c a")]) fails Refusal { reason: :listed_twice, .. }
   expect deploy(hall, [place("shop", 3, "a c")]) fails Refusal { reason: :too_few_copies, .. }
   expect deploy(hall, [place("shop", 1, "")]) fails Refusal { reason: :too_few_copies, .. }
+}
+
+test "a spare is a rack of the hall that has none of the service's copies" {
+  hall = small_hall()
+  expect deploy(hall, [place("shop", 1, "a c")])[0].spare is none
+  expect deploy(hall, [place("shop", 1, "a c", spare: "d")])[0].spare == RackId(3)
+  for spare in ["z", "left", "b1", "D", ""] {
+    expect deploy(hall, [place("shop", 1, "a c", spare)]) fails Refusal {
+      reason: :unknown_name,
+      ..,
+    }
+  }
+
+  expect deploy(hall, [place("shop", 1, "a c", spare: "c")]) fails Refusal {
+    reason: :listed_twice,
+    message: "c has a copy of shop, so it can't be its spare.",
+  }
+}
+
+test "a spare needs no room in its rack, and draws no power" {
+  // A copy wouldn't fit in e, and one in b would overload b1.
+  for spare in ["e", "b"] {
+    expect deploy(small_hall(), [place("shop", 1, "a", spare)]).size == 1
+  }
+}
+
+test "spares use none of the allowance, and do nothing on a calm night" {
+  hall = architect.invent(1)
+  deployments = deploy(hall, [
+    place("checkout", 1, "north-b3 north-a3 west-a2 east-a3", spare: "north-a2"),
+    place("search", 2, "west-b2 west-a3 east-b1 east-a2 east-b3", spare: "north-b1"),
+    place("photos", 2, "east-a1 west-b1 east-b2 north-a1", spare: "west-a1"),
+  ])
+
+  expect deployments.sum(it => it.racks.size * it.copy_slots()) == 60
+  expect night.play(hall, deployments, []).events.is_empty()
 }
 
 test "services share a rack's slots" {
