@@ -88,3 +88,12 @@ pub fn any_placements(hall: Hall, edit rng: Rng) -> List<Placement> {
     return placements
   }
 }
+
+// Gives most of the services a spare. They often name the same rack, or one that another fills.
+pub fn name_any_spares(edit placements: List<Placement>, hall: Hall, edit rng: Rng) {
+  racks = rng.sample(hall.racks, 3).map(rack => rack.name)
+  for edit it in placements {
+    spare = racks[rng.below(racks.size)]
+    if rng.chance(0.9) and not it.racks.has(spare) { it.spare = spare }
+  }
+}

@@ -356,7 +356,24 @@ test "a spare is checked, shown to both players and kept" {
     expect bob.get(night).body == placed.body
     morning = break_parts(bob, game, 1, "east-chiller-1 west-chiller-1")
     expect morning.json_at("services") == placed.json_at("services")
-    expect ann.get(night).body == morning.body
+    expect morning.int_at("report.downtime") == 0 and ann.get(night).body == morning.body
+  })
+}
+
+test "a spare is only for the night on which it was named" {
+  with_server(() => {
+    (ann, bob) = (sign_up("ann"), sign_up("bob"))
+    game = start_duel(ann, bob)
+    chillers = "east-chiller-1 west-chiller-1"
+    expect place_on("{game}/nights/1", ann, with_spares(photos: "west-b1")).status() == 201
+    first = break_parts(bob, game, 1, chillers)
+    expect first.contains("rebuild from north-a3 to west-b1")
+
+    expect place_on("{game}/nights/2", ann, with_spares()).status() == 201
+    second = break_parts(bob, game, 2, chillers)
+    expect second.contains("rebuild from north-a3 to north-a1") and not second.contains("spare")
+    expect second.int_at("report.downtime") == 196
+    expect bob.get("{game}/nights/1").body == first.body
   })
 }
 

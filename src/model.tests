@@ -11,6 +11,7 @@ pub data ModelService {
   slots: Int,
   work: Int,
   racks: List<Text>,
+  spare: Text?,
   serving: List<Text> = [],
   rebuild: Work? = none,
 }
@@ -109,6 +110,11 @@ fn World.next_rebuild(self, service: ModelService) -> Work? {
     if not service.racks.has(name) and @free(name) > most { (to, most) = (name, @free(name)) }
   }
 
+  if service.spare is some(spare) {
+    is_useless = not @runs(spare) or not @neighbors(from).has(spare) or service.racks.has(spare)
+    if not is_useless and @free(spare) >= service.slots { to = spare }
+  }
+
   Work { from, to: try to, replaces, minutes_left: 10 * service.slots }
 }
 
@@ -146,9 +152,9 @@ pub fn minutes_down(
 ) -> List<List<Int>> {
   var world = World { hall, services: [] }, down = List.filled(placements.size, List<Int>())
   for i, service in hall.services {
-    Placement { needs, racks, .. } = placements[i]
+    Placement { needs, racks, spare, .. } = placements[i]
     slots = (service.size + needs - 1) / needs + 1
-    world.services.push(ModelService { needs, slots, work: service.work, racks })
+    world.services.push(ModelService { needs, slots, work: service.work, racks, spare })
   }
 
   var is_settled = false

@@ -2,7 +2,7 @@ import random { Rng }
 import ./architect
 import ./model
 import ./timeline { Event, EventId, EventKind }
-import ./fixtures { any_placements, breaking, place, small_hall }
+import ./fixtures { any_placements, breaking, name_any_spares, place, small_hall, with_spares }
 import ./fleet { Outage }
 import ./hall { PartId, RackId, Service }
 import ./placement { Needs, Placement }
@@ -314,10 +314,13 @@ fn expect_fair_blame(hall: Hall, morning: Report, origins: Map<EventId, EventId>
 
 data Moves { hall: Hall, placements: List<Placement>, failures: List<Failure> }
 
-fn any_moves(seed: Int) -> Moves {
+fn any_moves(seed: Int, has_spares: Bool) -> Moves {
   var rng = random.new(seed)
   hall = architect.invent(rng.between(1, 9999))
-  Moves { hall, placements: any_placements(hall, edit rng), failures: any_failures(hall, edit rng) }
+  var placements = any_placements(hall, edit rng)
+  failures = any_failures(hall, edit rng)
+  if has_spares { name_any_spares(edit placements, hall, edit rng) }
+  Moves { hall, placements, failures }
 }
 
 // Plays a made-up night, and checks it against the model.
@@ -349,14 +352,15 @@ fn check_night(moves: Moves) -> Report {
 }
 
 test "a night agrees with the model, and explains its outages" (seed: Int) {
-  _ = check_night(any_moves(seed))
+  _ = check_night(any_moves(seed, has_spares: each(false, true)))
 }
 
 test "so do enough nights to have every kind of event" {
   set_time_limit(120s)
+  has_spares = each(false, true)
   var seen = Set<Text>()
   for seed in 0..500 {
-    seen.extend(check_night(any_moves(seed)).events.map(event => event.kind.name))
+    seen.extend(check_night(any_moves(seed, has_spares)).events.map(event => event.kind.name))
   }
 
   expect seen.size == EventKind.all.size
@@ -365,8 +369,9 @@ test "so do enough nights to have every kind of event" {
 // Chance seldom strikes just as a rebuild ends, so this aims at its new rack and its old one.
 test "so do nights with a failure in the minute that a rebuild ends" {
   set_time_limit(120s)
+  has_spares = each(false, true)
   for seed in 0..100 {
-    Moves { hall, placements, failures } = any_moves(seed)
+    Moves { hall, placements, failures } = any_moves(seed, has_spares)
     end = night_in(hall, placements, failures).events.first_where(it => it.kind is :rebuilt)
       else continue
     for rack in hall.racks.filter(it => end.text.contains(it.name)) {
@@ -383,9 +388,10 @@ fn Report.regroupings(self) -> List<Event> { @events.filter(it => it.kind is :re
 // Few nights have a regrouping, so this looks through more of them than the model has time for.
 test "so do many nights on which a service regroups" {
   set_time_limit(120s)
+  has_spares = each(false, true)
   var count = 0
   for seed in 500..3000 {
-    moves = any_moves(seed)
+    moves = any_moves(seed, has_spares)
     if not night_in(moves.hall, moves.placements, moves.failures).regroupings().is_empty() {
       count += check_night(moves).regroupings().size
     }
@@ -416,6 +422,100 @@ test "a copy that has been cut off twice brings only the later time into a regro
     "50 search regrouped on north-b1. [34, 43]",
     "127 search regrouped on west-b1. [45, 50, 51]",
   ]
+}
+
+// Plays a night in hall 1, and checks it against the model.
+fn hall_1_night(placements: [Placement], failures: [Failure]) -> Report {
+  check_night(Moves { hall: architect.invent(1), placements, failures })
+}
+
+fn Report.told(self, kind: EventKind) -> List<Text> {
+  @events.filter(it => it.kind == kind).map(it => "{it.minute} {it.text}")
+}
+
+fn Report.spans(self) -> List<Text> { @outages().map(it => "{it.service} {it.from}-{it.until}") }
+
+const east_breaker: List<Failure> = [Failure { part: "east-breaker-1", minute: 60 }]
+
+test "a service rebuilds to its spare, and the others to the emptiest rack" {
+  morning = hall_1_night(with_spares(photos: "west-b1"), breaking("east-chiller-1 west-chiller-1"))
+  expect morning.told(:rebuild_started)[..2] == [
+    "0 checkout began a 30-minute rebuild from east-b1 to north-b1.",
+    "0 photos began a 50-minute rebuild from north-a3 to west-b1.",
+  ]
+
+  expect morning.told(:overheated).is_empty() and morning.downtime() == 0
+}
+
+test "a poor spare makes a night worse, and is passed over once it has a copy" {
+  morning = hall_1_night(with_spares(checkout: "north-a3"), east_breaker)
+  expect morning.told(:rebuild_started)[..2] == [
+    "60 checkout began a 30-minute rebuild from west-a1 to north-a3.",
+    "90 checkout began a 30-minute rebuild from north-a3 to north-b1.",
+  ]
+
+  expect morning.events.any(
+    it => it.kind is :tripped and it.subject == "north-breaker-2" and it.minute == 145
+  )
+  expect morning.spans() == ["checkout 60-90", "checkout 145-175", "photos 145-195"]
+  expect morning.downtime() == 110 and hall_1_night(with_spares(), east_breaker).downtime() == 30
+}
+
+test "a spare whose switch or room has stopped changes nothing" {
+  unplugged = hall_1_night(with_spares(checkout: "north-b2"), east_breaker)
+  expect unplugged == hall_1_night(with_spares(), east_breaker) and unplugged.downtime() == 30
+
+  chillers = breaking("east-chiller-1 west-chiller-1")
+  shut = hall_1_night(with_spares(photos: "east-a2"), chillers)
+  expect shut == hall_1_night(with_spares(), chillers) and shut.downtime() == 196
+}
+
+test "nor does a spare that runs on another island" {
+  // Without s2, b is the only free rack that a can reach.
+  morning = night_in(small_hall(), [place("shop", 2, "a c", spare: "d")], breaking("hub"))
+  expect morning == shop_night(2, "a c", breaking("hub")) and morning.downtime() == 30
+}
+
+test "a spare is used only if it has room for the copy" {
+  var hall = small_hall()
+  for (slots, target) in [(3, "e"), (2, "a")] {
+    hall.racks[RackId(4)].slots = slots
+    morning = night_in(hall, [place("shop", 2, "c d", spare: "e")], breaking("b3"))
+    expect morning.told(:rebuild_started)
+      == ["0 shop began a 30-minute rebuild from c to {target}."]
+  }
+}
+
+test "a spare's last slots go to the service that the hall lists first, whoever named it" {
+  var hall = small_hall()
+  hall.services = ["shop", "mail"].map(name => Service { name, size: 6, work: 0 })
+  spare: Text? = each(some("b"), none)
+  placements = [place("mail", 2, "c e", spare: "b"), place("shop", 2, "a d", spare)]
+  morning = night_in(hall, placements, breaking("b3 b4"))
+  expect morning.told(:rebuild_started) == ["0 shop began a 40-minute rebuild from a to b."]
+}
+
+test "a half-built copy in a spare is lost like any other" {
+  failures = east_breaker + [Failure { part: "north-breaker-3", minute: 70 }]
+  morning = hall_1_night(with_spares(checkout: "east-b3"), failures)
+  expect morning.told(:rebuild_started)[..2] == [
+    "60 checkout began a 30-minute rebuild from west-a1 to east-b3.",
+    "70 checkout began a 30-minute rebuild from west-a1 to north-b1.",
+  ]
+
+  expect morning.told(:rebuild_abandoned) == ["70 checkout lost its half-built copy in east-b3."]
+  expect morning.spans() == ["checkout 60-100"]
+  expect morning.explanations[0].dependencies == [
+    Dependency { name: "east-breaker-1", racks: ["east-a1", "east-b1"] },
+    Dependency { name: "north-breaker-3", racks: ["east-b3"] },
+  ]
+}
+
+test "a spare isn't reserved, so another service may rebuild there, or name it too" {
+  plain = hall_1_night(with_spares(), east_breaker)
+  expect plain.told(:rebuild_started)[0].ends_with("to north-b1.") and plain.downtime() == 30
+  expect hall_1_night(with_spares(search: "north-b1"), east_breaker) == plain
+  expect hall_1_night(with_spares(checkout: "north-b1", search: "north-b1"), east_breaker) == plain
 }
 
 // The proof that a calm night is uneventful takes this as given.

@@ -22,8 +22,8 @@ pub fn free_slots(hall: Hall, fleets: [Fleet], rack: RackId) -> Int {
   hall.racks[rack].slots - fleets.sum(fleet => fleet.slots_in(rack))
 }
 
-// The emptiest rack that the source can reach, and that has room and no copy of the service yet.
-// Like a real scheduler, it knows nothing of what racks share.
+// Of the racks that the source can reach, and that have room and no copy of the service yet, this
+// is its spare, or else the emptiest. Like a real scheduler, it knows nothing of what racks share.
 fn choose_target(
   hall: Hall,
   fleets: [Fleet],
@@ -37,6 +37,7 @@ fn choose_target(
       and free_slots(hall, fleets, rack) >= fleet.plan.copy_slots()
   })
 
+  if fleet.plan.spare is some(spare) and candidates.has(spare) { return spare }
   candidates.min_by(rack => (-free_slots(hall, fleets, rack), Int(rack)))
 }
 
