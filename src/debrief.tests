@@ -1,7 +1,7 @@
 import random { Rng }
 import ./architect
 import ./debrief_model
-import ./fixtures { any_placements, breaking, place }
+import ./fixtures { any_placements, breaking, name_any_spares, place, with_spares }
 import ./game { Game, NightNumber, Player, budgets }
 
 // A practice game in which these moves have just been accepted, after calm nights up to `number`.
@@ -197,8 +197,24 @@ test "a last night with 30 copies" {
   expect found.advises("photos", "north-a1", "east-a2", 980)
 }
 
+test "a debrief plays the night with its spares" {
+  chillers = breaking("east-chiller-1 west-chiller-1")
+  found = debrief_of(1, with_spares(photos: "west-b1"), chillers)
+  expect found.downtime == 0 and found.calls_worst(breaking("north-breaker-1"), 50)
+  expect found.weak_points == debrief_of(1, with_spares(), chillers).weak_points[..5]
+  expect found.advises("photos", "north-a3", "north-b2", 40)
+}
+
+test "a copy is never advised to move to its own service's spare" {
+  expect debrief_of(1, with_spares(), []).advises("photos", "north-a3", "north-b3", 40)
+  own = debrief_of(1, with_spares(photos: "north-b3"), [])
+  expect own.advises("photos", "north-a3", "east-b3", 40)
+  others = debrief_of(1, with_spares(search: "north-b3"), [])
+  expect others.advises("photos", "north-a3", "north-b3", 40)
+}
+
 // Makes up a night. Its services are in any order, and its failures are timed to fall in rebuilds.
-fn any_night(number: NightNumber, edit rng: Rng) -> (Hall, PlayedNight) {
+fn any_night(number: NightNumber, has_spares: Bool, edit rng: Rng) -> (Hall, PlayedNight) {
   hall = architect.invent(rng.between(1, 9999))
   var placements = any_placements(hall, edit rng), failures = List<Failure>()
   rng.shuffle(edit placements)
@@ -207,24 +223,27 @@ fn any_night(number: NightNumber, edit rng: Rng) -> (Hall, PlayedNight) {
     if sabotage.is_within(hall, more, budgets[number - 1]) { failures = more }
   }
 
+  if has_spares { name_any_spares(edit placements, hall, edit rng) }
   (hall, practice(hall, number, placements, failures))
 }
 
 test "a debrief agrees with a plain one that plays every attack after every move" {
   set_time_limit(120s)
+  has_spares = each(false, true)
   (number, seed) = each((1, 0), (1, 1), (1, 2), (1, 3), (1, 4), (1, 5), (2, 6), (2, 7), (3, 8))
   var rng = random.new(seed)
-  (hall, played) = any_night(number, edit rng)
+  (hall, played) = any_night(number, has_spares, edit rng)
   budget = budgets[number - 1]
   expect of(hall, budget, played) == debrief_model.of(hall, budget, played)
 }
 
 test "a player can act on the debriefs of made-up nights" {
   set_time_limit(120s)
+  has_spares = each(false, true)
   var rng = random.new(0), advised = 0
   for round in 0..30 {
     number = 1 + round % 3
-    (hall, played) = any_night(number, edit rng)
+    (hall, played) = any_night(number, has_spares, edit rng)
     if act_on_debrief(hall, number, played).advice is not none { advised += 1 }
   }
 

@@ -12,7 +12,7 @@ data Game is Json { id: Text, nights_played: Int, downtime: Int }
 data Games is Json { games: List<Game> }
 data Rack is Json { name: Text }
 data Hall is Json { racks: List<Rack> }
-data Placement is Json { service: Text, needs: Int, racks: List<Text> }
+data Placement is Json { service: Text, needs: Int, racks: List<Text>, spare: Text? = none }
 data BuilderMove is Json { services: List<Placement> }
 data Report is Json { downtime: Int }
 data Night is Json { report: Report? }
@@ -37,6 +37,7 @@ fn start() -> exec.Child {
 }
 
 // Plays a whole game with 30 copies, the most that the allowance holds, and returns its downtime.
+// In every other hall, each service has a spare.
 fn play(api: web.Client, hall: Int) -> Int {
   id = api.post_json<Game>(
     "/games",
@@ -48,6 +49,7 @@ fn play(api: web.Client, hall: Int) -> Int {
       service: ["checkout", "search", "photos"][i],
       needs: 8,
       racks: List.filled_by(10, n => racks[(i * 10 + n) % racks.size]),
+      spare: if hall % 2 == 0 { racks[(i * 10 + 10) % racks.size] } else { none },
     }),
   }
 
@@ -61,8 +63,9 @@ fn play(api: web.Client, hall: Int) -> Int {
   downtime
 }
 
-// Thirty copies in hall 1, which have the most moves for a debrief to try.
-fn crowded_move() -> Text {
+// Thirty copies in hall 1, which have the most moves for a debrief to try. `spares` has one
+// for each service, or is empty.
+fn crowded_move(spares: [Str]) -> Text {
   services: List<(Text, Int, Text)> = [
     (
       "checkout",
@@ -82,10 +85,9 @@ fn crowded_move() -> Text {
   ]
 
   json.encode(BuilderMove {
-    services: services.map(((service, needs, racks)) => Placement {
-      service,
-      needs,
-      racks: racks.words().map(it => Text(it)),
+    services: List.filled_by(services.size, i => {
+      (service, needs, racks) = services[i]
+      Placement { service, needs, racks: racks.words().map(it => Text(it)), spare: spares.get(i) }
     }),
   })
 }
@@ -97,10 +99,10 @@ fn expect_within<E>(limit: Duration, what: Str, work: fn() fails E) {
 }
 
 // The largest debrief comes in time, and doesn't hold up a move.
-fn debrief_during_a_move(api: web.Client) {
+fn debrief_during_a_move(api: web.Client, spares: [Str], advised_rack: Str) {
   ids = List.filled_by(2, _ => api.post_json<Game>("/games", `{"side":"both","hall":1}`).id)
   for i, attack in attacks {
-    _ = api.post_json<Night>("/games/{ids[0]}/nights/{i + 1}/placement", crowded_move())
+    _ = api.post_json<Night>("/games/{ids[0]}/nights/{i + 1}/placement", crowded_move(spares))
     _ = api.post_json<Night>("/games/{ids[0]}/nights/{i + 1}/failures", attack)
   }
 
@@ -108,14 +110,14 @@ fn debrief_during_a_move(api: web.Client) {
     () => expect_within(10s, "a debrief", () => {
       advice = api.get_json<Debrief>("/games/{ids[0]}/nights/3/debrief").advice
       if advice
-          != Advice { service: "photos", from: "north-a1", to: "east-a2", worst_downtime: 980 } {
+          != Advice { service: "photos", from: "north-a1", to: advised_rack, worst_downtime: 980 } {
         panic("the advice is wrong")
       }
     }),
     () => {
       _ = tasks.sleep(50ms)
       expect_within(1s, "a move", () => {
-        _ = api.post_json<Night>("/games/{ids[1]}/nights/1/placement", crowded_move())
+        _ = api.post_json<Night>("/games/{ids[1]}/nights/1/placement", crowded_move(spares))
       })
     },
   )
@@ -138,7 +140,8 @@ fn main() {
   login = Login { name: "ann", password: "a long password" }
   token = api.post_json<Joined>("/join", json.encode(login)).token
   api.auth = web.bearer_from_secret(copy token, url)
-  debrief_during_a_move(api)
+  debrief_during_a_move(api, spares: [], advised_rack: "east-a2")
+  debrief_during_a_move(api, spares: ["east-b1", "west-a1", "east-a2"], advised_rack: "east-b1")
   downtimes = List.filled_by(max_games, i => play(api, hall: i + 1))
   expect_refusal(api, "/games", `{"side":"both"}`, 409)
 
