@@ -9,6 +9,8 @@ pub data Advice { move: Move, worst_downtime: Int }
 
 // The copy keeps its place in its service's list.
 fn Move.applied_to(self, placements: [Placement]) -> List<Placement> {
+  claim result.map(it => (it.service, it.spare)) == placements.map(it => (it.service, it.spare))
+
   placements.map(it => Placement {
     ..it,
     racks: it.racks.map(rack => if it.service == @service and rack == @from { @to } else { rack }),

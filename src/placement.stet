@@ -50,9 +50,15 @@ pub spec fn is_stable(hall: Hall, deployments: [Deployment]) -> Bool {
     and load.is_bearable(hall, deployments.flat_map(it => it.calm_load()))
 }
 
+spec fn has_spare_apart(deployment: Deployment) -> Bool {
+  every rack in deployment.racks { deployment.spare != rack }
+}
+
 spec fn is_as_written(hall: Hall, deployment: Deployment, placement: Placement) -> Bool {
   deployment.service.name == placement.service
     and deployment.needs == placement.needs
+    and (deployment.spare is none) == (placement.spare is none)
+    and (if deployment.spare is some(spare) { hall.racks.get(Int(spare))?.name == placement.spare })
     and deployment.racks.size == placement.racks.size
     and every i, rack in deployment.racks { hall.racks.get(Int(rack))?.name == placement.racks[i] }
 }
@@ -61,6 +67,10 @@ spec fn is_as_written(hall: Hall, deployment: Deployment, placement: Placement) 
 // Refusal.
 pub fn deploy(hall: Hall, placements: [Placement]) -> List<Deployment> {
   claim if succeeds { fits(hall, result) and is_stable(hall, result) }
+  claim if succeeds {
+    every it in result { has_spare_apart(it) }
+  }
+
   claim if succeeds {
     result.map(it => it.service) == hall.services and every it in result {
       any placement in placements { is_as_written(hall, it, placement) }
@@ -81,7 +91,7 @@ pub fn deploy(hall: Hall, placements: [Placement]) -> List<Deployment> {
 
 fn deploy_one(hall: Hall, service: Service, placements: [Placement]) -> Deployment {
   claim if succeeds {
-    has_no_repeats(result.racks) and result.racks.size >= result.needs
+    has_no_repeats(result.racks) and result.racks.size >= result.needs and has_spare_apart(result)
   }
 
   claim if succeeds {
@@ -108,7 +118,7 @@ fn deploy_one(hall: Hall, service: Service, placements: [Placement]) -> Deployme
     racks.push(rack)
   }
 
-  spare = placement.spare.map(name => rack_named(hall, name))
+  spare: RackId? = if placement.spare is some(name) { rack_named(hall, name) } else { none }
   if spare is some(rack) and racks.has(rack) {
     message = "{hall.racks[rack].name} has a copy of {service.name}, so it can't be its spare."
     fail Refusal { reason: :listed_twice, message }
@@ -120,10 +130,14 @@ fn deploy_one(hall: Hall, service: Service, placements: [Placement]) -> Deployme
     fail Refusal { reason: :too_few_copies, message }
   }
 
-  Deployment { service, needs: placement.needs, racks, spare }
+  deployment = Deployment { service, needs: placement.needs, racks, spare }
+  prove placements.has(placement) and is_as_written(hall, deployment, placement)
+  deployment
 }
 
 fn rack_named(hall: Hall, name: Str) -> RackId {
+  claim if succeeds { hall.racks.get(Int(result))?.name == name }
+
   hall.find_rack(name)
     else fail Refusal { reason: :unknown_name, message: "There is no rack {name}." }
 }

@@ -22,6 +22,26 @@ pub fn free_slots(hall: Hall, fleets: [Fleet], rack: RackId) -> Int {
   hall.racks[rack].slots - fleets.sum(fleet => fleet.slots_in(rack))
 }
 
+spec fn room_in(hall: Hall, fleets: [Fleet], rack: RackId) -> Int {
+  hall.racks[rack].slots
+    - fleets.sum(it => if it.copies_in(rack) > 0 { it.plan.copy_slots() } else { 0 })
+}
+
+// The rack is on the source's island, and has room for a copy and none of this service's.
+spec fn could_take_copy(
+  hall: Hall,
+  fleets: [Fleet],
+  fleet: Fleet,
+  reach: Reach,
+  source: RackId,
+  rack: RackId,
+) -> Bool {
+  Int(rack) < hall.racks.size
+    and island_of(reach, rack) == island_of(reach, source)
+    and fleet.copies_in(rack) == 0
+    and room_in(hall, fleets, rack) >= fleet.plan.copy_slots()
+}
+
 // Of the racks that the source can reach, and that have room and no copy of the service yet, this
 // is its spare, or else the emptiest. Like a real scheduler, it knows nothing of what racks share.
 fn choose_target(
@@ -31,11 +51,41 @@ fn choose_target(
   reach: Reach,
   source: RackId,
 ) -> RackId? {
+  // No spare, however poor, holds up a rebuild or sends it where it can't go.
+  claim match result {
+    some(target) => could_take_copy(hall, fleets, fleet, reach, source, target)
+    none => every rack: RackId {
+      not could_take_copy(hall, fleets, fleet, reach, source, rack)
+    }
+  }
+
+  // It's the service's own spare if that will do. Otherwise nobody's spare comes into it.
+  claim if fleet.plan.spare is some(spare)
+      and could_take_copy(hall, fleets, fleet, reach, source, spare) {
+    result == spare
+  } else if result is some(target) {
+    every rack: RackId {
+      if could_take_copy(hall, fleets, fleet, reach, source, rack) {
+        room_in(hall, fleets, rack) < room_in(hall, fleets, target)
+          or (room_in(hall, fleets, rack) == room_in(hall, fleets, target)
+            and Int(target) <= Int(rack))
+      }
+    }
+  }
+
   candidates = hall.rack_ids().filter(rack => {
     reach[rack] == reach[source]
       and fleet.slots_in(rack) == 0
       and free_slots(hall, fleets, rack) >= fleet.plan.copy_slots()
   })
+
+  prove every rack: RackId {
+    if Int(rack) < hall.racks.size { hall.rack_ids()[Int(rack)] == rack }
+  }
+
+  prove every rack: RackId {
+    candidates.has(rack) == could_take_copy(hall, fleets, fleet, reach, source, rack)
+  }
 
   if fleet.plan.spare is some(spare) and candidates.has(spare) { return spare }
   candidates.min_by(rack => (-free_slots(hall, fleets, rack), Int(rack)))
