@@ -10,7 +10,8 @@ and reports the minutes of downtime and the shared dependency behind each outage
     stet build && tmp/main
 
 It listens on 127.0.0.1:8080 and saves its games in data/. Set `HOST`, `PORT` or `DATA` to change
-that, and `HOSTS` to the names that it's reached by.
+that, and `HOSTS` to the names that it's reached by. Games that an earlier release saved play on. Once
+a placement has named a spare, a release from before spares refuses to start on that data.
 
 **Anyone who can reach it may sign up, and every game is held in memory** as well as on disk. Games
 never expire, so enough accounts can fill it. One account can hold about 10 MB of games, and a day's
@@ -82,6 +83,19 @@ copies it `needs`. A copy fills `size / needs` slots, rounded up, plus one. So n
 makes each one large, and slow to rebuild. The copies may fill **60 slots** in all. They have to fit
 their racks, and mustn't overload a breaker or a room while nothing is broken.
 
+**A service may have a `spare`,** which is one rack that its rebuilds prefer, for that night only:
+
+    {"service":"photos", "needs":2, "racks":["north-a3","east-a3","west-a3"], "spare":"west-b1"}
+
+It has to be a rack of this hall (or the move gets `unknown_name`), and not one of that service's own
+`racks` (`listed_twice`). A null is the same as none. Naming it fills no slots, uses none of the 60
+and draws no power. It isn't reserved, so other services may have copies there, rebuild there or name
+it too. Both players see it in the night's placement, where a service without one has no `spare`.
+
+**A poor spare can make a night worse.** In the first night above, west-b1 as the spare for photos
+cuts the two chillers' 196 minutes to none. But north-a3 as checkout's turns the 30 minutes that
+east-breaker-1 cost into 110, since the rebuilt copy's load helps to trip north-breaker-2.
+
 **The gremlin** has **2, 3 and then 4** to spend, and can't save any up. A chiller costs 1, a breaker
 2 and a building's feed 4. A switch can't be broken directly, and only fails by losing its power.
 Each failure happens at a `minute` from 0 (the default) to 479.
@@ -97,8 +111,9 @@ like this:
    has as many copies as it needs. Its other copies are cut off. If its group shrinks, so that
    copies which were cut off become the largest, it *regroups* on them.
 3. *Copies are rebuilt,* one at a time for each service, even one that's down, at 10 minutes a slot.
-   A rebuild reads a copy in the group, and writes to the emptiest rack that it can reach which has
-   room and no copy of that service. It's abandoned if either end is lost or cut off.
+   A rebuild reads a copy in the group, and writes to a running rack that it can reach which has room
+   and no copy of that service. That's the service's spare if it's such a rack, and otherwise the
+   emptiest. It's abandoned if either end is lost or cut off.
 4. *Load shifts.* A running copy draws 100 W a slot. While a service is up, its group shares its
    `work_watts` evenly, so survivors run hotter.
 5. *Strain builds.* Each watt over a breaker's `limit_watts` adds one to its strain, and so does each
@@ -138,7 +153,7 @@ their `lost_copies`. Its later losses stay in the chain.
 ## Debriefs
 
 Either player may ask for a night's debrief once it has been played, even after the game is over.
-Asking saves nothing, and always gives the same answer.
+Asking saves nothing, and always gives the same answer. A debrief plays the night with its spares.
 
 An *attack* is any set of parts that the night's budget can buy, even the empty set, all broken at
 minute 0. Its parts are listed in the hall's order. Attacks are ordered cheapest first, then by fewest
@@ -153,6 +168,7 @@ takes load away. Besides the `night` and its `downtime`, a debrief has:
 - `advice`: the legal move of one copy to another rack that has the least `worst_downtime`, which is
   the most that any attack, or the gremlin's own move, would do after it. Ties go by the hall's order
   of services, then of `from`, and then of `to`. It's null unless that's strictly better than `worst`.
+  It never changes a spare, so it can't move a copy to its own service's.
 
 **Other timings aren't tried, and may do more harm.** A placement with no weak points may still fall
 to failures at different minutes.
@@ -202,6 +218,12 @@ tested, and a panic would refuse the gremlin's move and save nothing.
   copies, or given two copies of one service. That rebuilds do start and finish when they should is
   only tested. The step that ends a rebuild notes the loss of a half-built copy whose rack has
   stopped or is cut off. That the outage then counts it is only tested.
+- **Spares.** An accepted placement's spares are the racks that the builder named, each for its own
+  service, and none is among that service's racks. The step that chooses a rebuild's rack takes the
+  service's own spare if that's connected to the source, and has room and no copy of it. Otherwise it
+  takes the emptiest such rack, and the first in a tie. It finds a rack whenever there is one, so a
+  useless spare never holds it up. The advice changes no spare. That the rebuild then begins in the
+  chosen rack, that a legal spare is accepted and that it's gone the next night are only tested.
 - **Regrouping.** The step that finds a service's group records a regrouping, for that service and
   minute, just when a copy that was cut off serves again. The racks that it names, its causes and its
   place among the minute's events are only tested.
@@ -237,8 +259,9 @@ Checked at run time, and not proved: a member's limit of 200 games.
 
 Only tested:
 
-- Load and heat, which rebuild is chosen and how long it takes, and ties between groups. Made-up
-  nights are compared, minute by minute, with a plain model of the rules above.
+- Load and heat, a rebuild's source, the copy that it replaces and how long it takes, and ties between
+  groups. Made-up nights, with and without spares, are compared minute by minute with a plain model of
+  the rules above.
 - That the events, their causes and an outage's losses are the true ones, and that a chain has the
   rebuild of each lost copy that the builder didn't place. For each made-up night, these are worked
   out again from the model alone, and have to match exactly.
