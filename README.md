@@ -202,8 +202,10 @@ if it's out of turn, and 422 if it breaks a rule.
 
 ## What's proved, and what's tested
 
-Proved, for every input. The proofs are about calls that return. That a night never panics is only
-tested, and a panic would refuse the gremlin's move and save nothing.
+Proved, for every input, with two limits. The proofs are about calls that return: that a night or a
+debrief never panics is only tested, and a panic would refuse the request and save nothing. And where
+a rule is proved of one *step*, it's only tested that the game gives that step the right input and
+acts on its answer.
 
 - **Downtime.** A report charges a service once for each minute in which too few of its copies had
   power, cooling and a path of working switches between them, and for no other minute. Its total is
@@ -215,41 +217,41 @@ tested, and a panic would refuse the gremlin's move and save nothing.
 - **Rebuilding.** Copies begin where the builder placed them, and one moves only when its rebuild
   ends. It lands in the planned rack, and only if that rack and the source both have power, cooling
   and a connection to each other. In no minute of the night is a rack overfilled, counting half-built
-  copies, or given two copies of one service. That rebuilds do start and finish when they should is
-  only tested. The step that ends a rebuild notes the loss of a half-built copy whose rack has
-  stopped or is cut off. That the outage then counts it is only tested.
-- **Spares.** An accepted placement's spares are the racks that the builder named, each for its own
-  service, and none is among that service's racks. The step that chooses a rebuild's rack takes the
-  service's own spare if that's connected to the source, and has room and no copy of it. Otherwise it
-  takes the emptiest such rack, and the first in a tie. It finds a rack whenever there is one, so a
-  useless spare never holds it up. The advice changes no spare. That the rebuild then begins in the
-  chosen rack, that a legal spare is accepted and that it's gone the next night are only tested.
+  copies, or given two copies of one service. The step that ends a rebuild counts a half-built copy as
+  lost if its rack has stopped or is cut off. That rebuilds do start and finish when they should is
+  only tested.
+- **Spares.** Each service's spare is the rack that the builder named for it, and isn't one of its own
+  racks. The step that chooses a rebuild's rack finds one whenever any rack is connected to the source
+  and has room and no copy of that service. Of those racks it takes the spare, or else the emptiest,
+  and the first in a tie. That a spare is gone the next night is only tested.
 - **Regrouping.** The step that finds a service's group records a regrouping, for that service and
   minute, just when a copy that was cut off serves again. The racks that it names, its causes and its
   place among the minute's events are only tested.
 - **A calm night.** If the gremlin breaks nothing, an accepted placement's night has no events and
   no outages.
 - **Chains.** An outage's chain has its recorded losses and all their recorded causes, in order, and
-  nothing else. It has at least one event with no cause. Such events are just the failures that the
-  gremlin chose, each at its minute. This rests on a check, made as each event is recorded, that it
-  was given causes and that they came earlier. That they're the true causes is only tested.
-- **Dependencies.** They list each rack in which the outage recorded a loss exactly once, and no
-  other. The helpers that choose them keep a rack's first loss, and pick the widest of the stoppages
-  that they're given, and the latest in a tie. Finding those stoppages, and putting the helpers'
-  answers in the report, are only tested.
+  nothing else. It goes back to at least one failure that the gremlin chose. The timeline has each of
+  those failures at its minute, and every other event has a cause. This rests on a check, made as each
+  event is recorded, that it was given causes and that they came earlier. That they're the true causes
+  is only tested.
+- **Dependencies.** An outage's dependencies list each rack in which it recorded a loss exactly once,
+  and no other rack. That they name the right parts and rooms is only tested.
 - **Spending.** No route saves a night that costs more than that night's own budget, or breaks
   anything but power and cooling parts, or is a fourth night. No route saves a placement unless it
-  fits its racks and the allowance, and overloads nothing. The gremlin's move plays the night from
-  that night's own moves, as they were written.
+  fits its racks and the 60 slots, and overloads nothing while nothing is broken. A night is played
+  from its own two moves, as they were written.
 - **Players.** No route lets anyone make another's move, take an occupied seat, or change a move once
   it's made. A game is fetched by its id only for one of its players, and neither the answer nor the
   refusal depends on anyone else's games. That each route passes the real caller is only tested.
-- **Debriefs.** The attacks that are tried are just the sets of parts that the budget buys. None of
-  them does more harm than the one called worst, and nor did the gremlin's own move. Unless it's that
-  move, the worst has the report that playing it gives. The advice passes the game's check of a
-  placement, and its `worst_downtime` is exact, and less than the worst. No legal move that was tried
-  does better, or beats the worst if there's no advice. That every move is tried, and changes just
-  that one copy, is only tested. That the game would accept each attack is checked on every call.
+- **The worst attack.** A debrief tries just the sets of parts that the budget buys, all broken at
+  minute 0. None of them does more harm than the one called worst, and nor did the gremlin's own move.
+  Unless it's that move, the worst has the report that playing it gives. That the game would accept
+  each attack is checked on every call.
+- **Advice.** The advised move is the best of those that were tried, and lowers the worst downtime. If
+  there's no advice, none of them lowered it. The placement that it was tried on fits its racks and the
+  60 slots, and `worst_downtime` is exact for that placement. It's only tested that every legal move is
+  tried, and on your own placement, spares included, with just that one copy moved. So it's also only
+  tested that the game would accept the advice, and give the minutes that it promised.
 
 The rules about what routes save are also checked at each change, and trust the library's store and
 sign-in. The proofs about failures and a calm night take a hall that's soundly wired, and a test
@@ -269,17 +271,20 @@ Only tested:
   each minute, and that the timeline never has a rebuild from a copy, or work shifted onto one, that
   it last said was lost or cut off.
 - That a regrouping brings nothing into an outage's dependencies.
-- That the dependency named is the widest of all the parts and rooms, and the last to stop in a tie.
+- That the dependency named is the part or room behind the most lost copies, and the last to stop in
+  a tie, and that each rack is counted by its earliest loss.
 - That a chain has every loss that its service had after the outage's first minute, and until it
   came back up.
 - A copy's size, the allowance of 60 and the budgets of 2, 3 and 4, which the proofs take as given.
-- That legal moves are accepted, whose turn it is, who wins, and that no move follows a forfeit.
+- That legal moves and spares are accepted, whose turn it is, who wins, and that no move follows a
+  forfeit.
 - That taking an open seat needs its invitation, and that a deleted account leaves its games at once.
 - That a report isn't kept under an idempotency key, where it would outlast its game.
 - That a reply shows a night just as it's stored.
 - A debrief's weak points, its `downtime_without`, its order and its ties. Made-up nights are compared
   with a plain debrief that plays every attack after every move.
-- That a debrief is sent as it was found, only to a player of that game, and of the night that they
-  asked for. That the largest comes within 10 seconds, and doesn't hold up a move for one.
+- That a debrief is of the night that was asked for, with that night's budget, and is sent as it was
+  found, only to a player of that game. That the largest comes within 10 seconds, and holds up no move
+  for as much as a second.
 - That lists and replies show outsiders nothing of a game, its moves or its reports, and that a move
   survives crashes, disk faults and being sent twice.
