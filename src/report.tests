@@ -1,7 +1,7 @@
 import ./architect
 import ./fixtures { breaking, place, small_hall }
 import ./game { budgets }
-import ./hall { Hall, PartId }
+import ./hall { Hall, HallNumber, PartId }
 import ./night
 import ./placement { Needs }
 import ./sabotage { Failure }
@@ -66,9 +66,13 @@ test "a later loss stays in the chain, even if the copy is replaced in that minu
   expect explanation.chain == [0, 1, 2, 3, 6, 7]
 }
 
-// A game's third night in hall 1. Each service has how many copies it needs, and their racks.
-fn third_night(services: [(Needs, Str)], failures: [(Str, Minute)]) -> Report {
-  hall = architect.invent(1)
+// A game's third night. Each service has how many copies it needs, and their racks.
+fn third_night(
+  services: [(Needs, Str)],
+  failures: [(Str, Minute)],
+  hall_number: HallNumber = 1,
+) -> Report {
+  hall = architect.invent(hall_number)
   placements = List.filled_by(3, i => place(hall.services[i].name, services[i].0, services[i].1))
   bought = failures.map(((part, minute)) => Failure { part, minute })
   night.play(hall, placement.deploy(hall, placements), sabotage.buy(hall, bought, budgets[2]))
@@ -292,4 +296,85 @@ test "a night on which nothing regroups has no more events for it" {
     "90 checkout began a 30-minute rebuild from north-b1 to north-a1. [4]",
     "120 checkout has a new copy in north-a1, in place of the one in east-b1. [10]",
   ]
+}
+
+// Search's copies are on west-switch-1 and east-switch-1. north-switch-2 and east-switch-2 each
+// link those, and the way round through west-switch-2 needs north-switch-2 as well.
+fn night_in_hall_1816(failures: [(Str, Minute)]) -> Report {
+  third_night(
+    [
+      (3, "east-b3 north-b2 north-b1 east-b2"),
+      (2, "west-a2 east-a2"),
+      (3, "north-a1 east-a2 north-b3"),
+    ],
+    failures,
+    hall_number: 1816,
+  )
+}
+
+test "a stopped switch that only leads to another isn't an outage's dependency" {
+  morning = night_in_hall_1816([("east-feed", 0)])
+  expect morning.events[7..=9].map(it => it.subject)
+    == ["north-switch-2", "east-switch-2", "west-switch-2"]
+  morning.expect_event(16, "search lost touch with its copy in west-a2.", [7, 8])
+
+  search = morning.outage("search", 0, 40)
+  expect search.blame() == ["east-switch-2: west-a2"] and search.chain == [0, 1, 2, 7, 8, 16]
+}
+
+test "the switches that do part a copy from its group are causes, or else just its own" {
+  morning = night_in_hall_1816([("north-breaker-1", 0), ("east-breaker-2", 0)])
+  morning.expect_event(11, "search lost touch with its copy in west-a2.", [4, 5])
+  morning.expect_event(6, "checkout lost touch with its copy in east-b3.", [5])
+  expect morning.explanations.map(it => "{it.blame().join(", ")} {it.chain}") == [
+    "east-switch-2: east-b2 east-b3, north-switch-2: north-b1 north-b2 [0, 1, 4, 5, 6, 7, 8, 9]",
+    "east-switch-2: west-a2 [0, 1, 4, 5, 11]",
+    "north-breaker-1: north-a1 north-b3 [0, 4, 13, 14]",
+  ]
+}
+
+test "a chain doesn't begin with a failure whose switch cut nothing off" {
+  morning = third_night(
+    [(3, "west-a1 east-a3 east-b1"), (2, "west-b1 east-b2"), (2, "west-a3 east-a1 north-b1")],
+    [("north-breaker-2", 40), ("east-breaker-2", 61)],
+    hall_number: 7126,
+  )
+
+  morning.expect_event(18, "checkout lost touch with its copy in west-a1.", [5, 17])
+  checkout = morning.outage("checkout", 161, 480)
+  expect checkout.blame() == ["north-switch-2: north-b2 west-a1"]
+  expect checkout.chain == [3, 5, 6, 8, 10, 11, 12, 14, 15, 17, 18, 19]
+}
+
+test "a half-built copy is cut off by the same switches as a whole one" {
+  morning = third_night(
+    [(2, "north-a2 north-b2"), (2, "west-b1 north-b1 east-b1"), (2, "west-a1 north-a3 north-a1")],
+    [("east-breaker-1", 10), ("west-breaker-2", 60)],
+    hall_number: 5166,
+  )
+
+  morning.expect_event(22, "search lost its half-built copy in west-b2.", [2, 16, 19])
+  expect morning.explanations.map(it => "{it.blame().join(", ")} {it.chain}") == [
+    "west-breaker-2: east-b1 west-b1 [3, 5, 6, 7]",
+    "west-switch-2: east-b1 north-b1 west-b2 [0, 2, 3, 5, 7, 9, 10, 15, 16, 17, 19, 21, 22]",
+    "west-switch-2: north-a1 north-a3 west-a1 west-a2 [3, 5, 7, 9, 10, 12, 15, 17, 19, 24, 25, 26]",
+  ]
+}
+
+test "a copy that a regrouping leaves behind is cut off by what parts it from the new group" {
+  morning = third_night(
+    [
+      (2, "west-b3 east-b1"),
+      (2, "west-a1 east-a2 north-b3 west-a2"),
+      (2, "north-a2 east-a3 north-a3"),
+    ],
+    [("west-feed", 0)],
+    hall_number: 3515,
+  )
+
+  morning.expect_event(26, "photos regrouped on north-a2.", [14, 25])
+  morning.expect_event(27, "photos lost touch with its copy in east-a3.", [6, 7, 26])
+  photos = morning.outage("photos", 80, 130)
+  expect photos.blame() == ["west-switch-2: east-a3 north-a3"]
+  expect photos.chain == [0, 2, 3, 6, 7, 14, 15, 19, 25, 26, 27]
 }
