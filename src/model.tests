@@ -32,6 +32,8 @@ pub fn World.runs(self, name: Str) -> Bool {
   not @dead.has(@hall.parts[rack.breaker].name) and not @dead.has(@hall.rooms[rack.room].name)
 }
 
+pub fn World.switch_of(self, rack: Str) -> Text { @hall.parts[@rack(rack).switch].name }
+
 // The working switches that this one can reach, itself included.
 pub fn World.island(self, first: Text) -> Set<Text> {
   var seen = Set.of([first]), size = 0
@@ -47,9 +49,15 @@ pub fn World.island(self, first: Text) -> Set<Text> {
   seen
 }
 
+// Whether this switch could reach the service's group, if nothing had stopped but `dead`.
+pub fn World.would_reach(self, switch: Text, service: ModelService, dead: [Text]) -> Bool {
+  island = World { ..self, dead: Set.of(dead) }.island(switch)
+  not dead.has(switch) and service.serving.any(rack => island.has(@switch_of(rack)))
+}
+
 // The running racks that this one can talk to, itself included.
 pub fn World.neighbors(self, name: Str) -> List<Text> {
-  first = @hall.parts[@rack(name).switch].name
+  first = @switch_of(name)
   if not @runs(name) or @dead.has(first) { return [] }
   seen = @island(first)
   @hall.racks

@@ -1,6 +1,6 @@
 import random { Rng }
 import ./architect
-import ./model
+import ./model { World }
 import ./timeline { Event, EventId, EventKind }
 import ./fixtures { any_placements, breaking, name_any_spares, place, small_hall, with_spares }
 import ./fleet { Outage }
@@ -312,6 +312,31 @@ fn expect_fair_blame(hall: Hall, morning: Report, origins: Map<EventId, EventId>
   }
 }
 
+// The switches that an event says cut a copy off would do that alone, and wouldn't without any one
+// of them. `world` is as it was in the event's minute.
+fn expect_switches_to_blame(world: World, morning: Report, event: Event) {
+  hall = world.hall
+  is_loss = event.kind is :copy_cut_off or event.text.contains("half-built")
+  if not is_loss or not world.runs(event.rack_after(" copy in ")) { return }
+
+  own = world.switch_of(event.rack_after(" copy in "))
+  service = world.services[hall.services.find_where(it => it.name == event.subject) else never]
+  blamed = event.causes
+    .map(id => morning.events[id].subject)
+    .filter(name => hall.parts.any(it => it.name == name and it.kind is :switch))
+  expect blamed.all(name => world.dead.has(name))
+
+  // With no group to be parted from, a copy can only have lost its own switch.
+  if service.serving.is_empty() {
+    expect blamed == [own]
+  } else {
+    expect not world.would_reach(own, service, dead: blamed)
+    for spared in blamed {
+      expect world.would_reach(own, service, dead: blamed.filter(it => it != spared))
+    }
+  }
+}
+
 data Moves { hall: Hall, placements: List<Placement>, failures: List<Failure> }
 
 fn any_moves(seed: Int, has_spares: Bool) -> Moves {
@@ -332,6 +357,9 @@ fn check_night(moves: Moves) -> Report {
   var seen = Witness(placements, failures), readers = placements.map(it => Reader(it))
   expected = model.minutes_down(hall, placements, failures, (minute, world) => {
     seen.watch(minute, world)
+    for event in morning.events {
+      if event.minute == minute { expect_switches_to_blame(world, morning, event) }
+    }
 
     // A player can tell which copies each service is running on.
     for i, edit reader in readers {
@@ -380,6 +408,22 @@ test "so do nights with a failure in the minute that a rebuild ends" {
         _ = check_night(Moves { hall, placements, failures: failures + [aimed] })
       }
     }
+  }
+}
+
+// Chance seldom stops enough switches for one to be beside the point, so this aims at their power.
+test "so do nights on which the network falls apart" {
+  set_time_limit(120s)
+  has_spares = each(false, true)
+  for seed in 0..200 {
+    moves = any_moves(seed, has_spares)
+    var rng = random.new(seed), supplies = List<Text>()
+    for switch in rng.sample(moves.hall.parts.filter(it => it.kind is :switch), 3) {
+      supplies.push_unique(moves.hall.parts[switch.powered_by else never].name)
+    }
+
+    failures = supplies.map(part => Failure { part, minute: 10 * rng.below(4) })
+    _ = check_night(Moves { ..moves, failures })
   }
 }
 

@@ -42,19 +42,22 @@ fn Notebook.stop(edit self, kind: EventKind, name: Str, causes: [Label]) {
   if not @stopped_by.has(name) { @stopped_by[name] = event }
 }
 
-// What took a rack away: its breaker, its room, its switch, or else the switches around its island.
-fn Notebook.why_gone(self, world: World, name: Str) -> List<Label> {
+// What took a rack away from the service: its breaker, its room, its switch, or else the stopped
+// switches around its island from which links lead to the group without passing through another.
+fn Notebook.why_gone(self, world: World, service: ModelService, name: Str) -> List<Label> {
   hall = world.hall
   rack = world.rack(name)
-  switch = hall.parts[rack.switch].name
-  for own in [hall.parts[rack.breaker].name, hall.rooms[rack.room].name, switch] {
+  for own in [hall.parts[rack.breaker].name, hall.rooms[rack.room].name, world.switch_of(name)] {
     if @stopped_by.get(own) is some(event) { return [event] }
   }
 
-  island = world.island(switch)
+  island = world.island(world.switch_of(name))
   links = hall.links.map(link => Set.of([hall.parts[link.a].name, hall.parts[link.b].name]))
   ends = links.filter(link => link.has_any(island)).flat_map(link => link.keys())
-  ends.filter_map(end => copy @stopped_by.get(end))
+  around = ends.filter(end => world.dead.has(end))
+  around
+    .filter(switch => world.would_reach(switch, service, dead: around.filter(it => it != switch)))
+    .map(switch => @stopped_by[switch])
 }
 
 // What has been seen of one service. The maps are by rack.
@@ -87,7 +90,7 @@ fn Story.watch_copies(
       _ = @taken_by.swap_remove(rack)
     } else if not world.runs(rack) or not @taken_by.has(rack) {
       kind: EventKind = if world.runs(rack) { :copy_cut_off } else { :copy_lost }
-      @taken_by[rack] = book.note(kind, @name, [rack], book.why_gone(world, rack) + @origin(rack))
+      @taken_by[rack] = book.note(kind, @name, [rack], book.why_gone(world, service, rack) + @origin(rack))
     }
   }
 
@@ -98,7 +101,7 @@ fn Story.watch_copies(
   stopped = old_group.filter(rack => world.neighbors(rack).is_empty())
   left_behind = old_group.filter(rack => not stopped.has(rack))
   new_barriers = left_behind
-    .flat_map(rack => book.why_gone(world, rack))
+    .flat_map(rack => book.why_gone(world, service, rack))
     .filter(switch => switch.starts_with("{book.minute} "))
   causes = cut_off_by + stopped.map(rack => @taken_by[rack]) + new_barriers
   regrouping = book.note(:regrouped, @name, service.serving, causes)
@@ -125,7 +128,7 @@ fn Story.watch_rebuild_end(
 
   // It's lost as a whole copy would be: its rack can't talk at all, or not to those that serve.
   if not Set.of(world.neighbors(work.to)).has_all(Set.of(service.serving + [work.to])) {
-    var causes = book.why_gone(world, work.to) + [start]
+    var causes = book.why_gone(world, service, work.to) + [start]
     if regrouping is some(event) and world.neighbors(work.to).has(work.to) { causes.push(event) }
     return (work.to, book.note(:rebuild_abandoned, @name, [work.to], causes))
   }
