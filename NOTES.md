@@ -26,9 +26,13 @@
     night, and playing them gives the minutes that it promised.
 12. No attack does more harm than the one called worst, and following the advice always lowers that.
 13. A debrief tells nothing of a night that hasn't been played, and nothing to anyone outside my game.
-14. A placement with no spares plays and debriefs just as it did before there were spares, and my
-    saved games play on.
+14. A placement with no spares plays and debriefs just as it did before there were spares, apart from
+    which switches are blamed for cutting a copy off, and my saved games play on.
 15. A spare applies only to the service and the night for which I named it.
+16. If I'm told that some switches cut a copy off, then those alone would part it from its service's
+    group, and they wouldn't if any one of them were left out.
+17. Every night has the same events and downtime as in earlier releases, and my saved reports don't
+    change.
 
 ## Other rules
 - A hall's number gives the same hall in every release, since a saved game has only the number.

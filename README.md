@@ -133,13 +133,24 @@ its events begin like this:
 The regrouping is also a cause of losing a half-built copy in that minute, if its rack still has
 power, cooling and a working switch. It's a cause of nothing else.
 
+**When a copy is cut off,** whole or half-built, and its own switch has stopped, no other switch is
+a cause. If its own switch works:
+
+- Take the stopped switches that are linked to its switch, or to a working one that it can still reach.
+- One of those is a cause just if links lead on from it to the service's group without passing through
+  another of them. The other switches on that way may be working or stopped.
+- The group is the one that the service has in that minute, after any regrouping.
+
+So those switches alone would part the copy from its group, and they wouldn't if any one were left out.
+
 Each outage has a *chain*: the events in which it lost its copies, and all that led to them. Wherever
 a chain loses a copy that was rebuilt or half-built that night, it also has that rebuild, back to the
 gremlin's failure. A copy that survives brings in nothing, unless the chain has a regrouping on it.
 A failure needn't be in a chain if it only narrowed where a rebuild could go, changed when one began,
 took load away or decided which group was the largest. The last kind is there if it's behind a
-regrouping that the chain has, but one that only shrank the old group in an earlier minute isn't a
-cause of that. So a chain's failures alone may not bring about the same outage.
+regrouping that the chain has. But one that only shrank the old group in an earlier minute isn't a
+cause of that, and nor is a switch that only split it, without parting any of it from the new group.
+So a chain's failures alone may not bring about the same outage.
 
 A chain may also omit a regrouping. It can then lose touch with a copy, and go on to show a rebuild
 from it, or work shifted onto it. To follow a service's copies, read the timeline.

@@ -1,7 +1,7 @@
 // One service's copies during a night.
 import ./hall { Hall, RackId }
 import ./load { Draw }
-import ./network { Reach, island_of }
+import ./network { Island, Reach, island_of }
 import ./placement { Deployment }
 import ./plant { Plant }
 import ./timeline { EventId, Timeline }
@@ -24,13 +24,14 @@ fn Replica.origin(self) -> List<EventId> {
   if @rebuilt_by is some(event) { [event] } else { [] }
 }
 
-// Marks a copy that isn't in its service's group as lost or cut off, and tells of it if that's
-// news. `regrouping` is the event that has just left it behind, if one has.
+// Marks a copy that isn't in its service's group, on the island `main`, as lost or cut off, and
+// tells of it if that's news. `regrouping` is the event that has just left it behind, if one has.
 fn Replica.drop_out(
   edit self,
   service: Str,
   hall: Hall,
   plant: Plant,
+  main: Island?,
   regrouping: EventId?,
   edit timeline: Timeline,
 ) {
@@ -40,7 +41,7 @@ fn Replica.drop_out(
     @status = :lost(timeline.record(:copy_lost, service, text, [cause] + @origin()))
   } else if @status is :connected {
     text = "{service} lost touch with its copy in {rack.name}."
-    var causes = network.barriers(hall, plant, rack.switch) + @origin()
+    var causes = network.barriers(hall, plant, rack.switch, main) + @origin()
     if regrouping is some(cause) { causes.push(cause) }
     @status = :cut_off(timeline.record(:copy_cut_off, service, text, causes))
   }
@@ -89,6 +90,12 @@ pub fn Fleet.connected_count(self) -> Int { @replicas.count(it => it.status is :
 
 pub fn Fleet.is_up(self) -> Bool { @connected_count() >= @plan.needs }
 
+// Where its group is, or none if no copy is connected.
+pub fn Fleet.island(self, reach: Reach) -> Island? {
+  serving = try @replicas.first_where(it => it.status is :connected)
+  reach[serving.rack]
+}
+
 // Whether a copy in this rack would be neither lost nor cut off.
 pub fn Fleet.is_in_touch_with(self, reach: Reach, rack: RackId) -> Bool {
   reach[rack] is not none
@@ -136,7 +143,7 @@ pub spec fn is_grouped(replicas: [Replica], reach: Reach) -> Bool {
     }
 }
 
-pub spec fn copies_on(replicas: [Replica], reach: Reach, island: network.Island) -> Int {
+pub spec fn copies_on(replicas: [Replica], reach: Reach, island: Island) -> Int {
   replicas.count(it => island_of(reach, it.rack) == island)
 }
 
@@ -201,7 +208,7 @@ pub fn Fleet.find_group(
   regrouping: EventId? = if returning.is_empty() {
     none
   } else {
-    @tell_regrouping(returning, hall, plant, reach, edit timeline)
+    @tell_regrouping(returning, main, hall, plant, reach, edit timeline)
   }
 
   service = @plan.service.name
@@ -216,11 +223,11 @@ pub fn Fleet.find_group(
     if main is not none and reach[replica.rack] == main {
       replica.status = :connected
     } else {
-      replica.drop_out(service, hall, plant, regrouping, edit timeline)
+      replica.drop_out(service, hall, plant, main, regrouping, edit timeline)
     }
   }
 
-  prove every island: network.Island {
+  prove every island: Island {
     copies_on(@replicas, reach, island) == copies_on(old @replicas, reach, island)
   }
 
@@ -232,10 +239,11 @@ pub fn Fleet.find_group(
 }
 
 // Tells of the copies that have lost their power, cooling or switch, and then that the service has
-// gone back to those in `group`. The rest of the old group is still to be cut off.
+// gone back to those in `group`, on `main`. The rest of the old group is still to be cut off.
 fn Fleet.tell_regrouping(
   edit self,
   group: [Replica],
+  main: Island?,
   hall: Hall,
   plant: Plant,
   reach: Reach,
@@ -246,10 +254,10 @@ fn Fleet.tell_regrouping(
   for edit replica in @replicas {
     was_serving = replica.status is :connected
     if reach[replica.rack] is none {
-      replica.drop_out(service, hall, plant, none, edit timeline)
+      replica.drop_out(service, hall, plant, main, none, edit timeline)
       if was_serving and replica.status.cause() is some(loss) { causes.push(loss) }
     } else if was_serving {
-      for barrier in network.barriers(hall, plant, hall.racks[replica.rack].switch) {
+      for barrier in network.barriers(hall, plant, hall.racks[replica.rack].switch, main) {
         if timeline.events[barrier].minute == timeline.now { causes.push_unique(barrier) }
       }
     }

@@ -80,7 +80,7 @@ pub spec fn is_whole(reach: Reach) -> Bool {
 pub fn survey(hall: Hall, plant: Plant) -> Reach {
   claim is_surveyed(hall, plant, result)
 
-  islands = find_islands(hall, plant)
+  islands = find_islands(hall, it => plant.works(it))
   reach = Reach.filled_by(hall.racks, rack => {
     if plant.runs(rack) and plant.works(rack.switch) { islands[rack.switch] } else { none }
   })
@@ -91,17 +91,19 @@ pub fn survey(hall: Hall, plant: Plant) -> Reach {
 }
 
 // Each link pulls its two ends to the lower of their islands, until they all agree.
-fn find_islands(hall: Hall, plant: Plant) -> SideTable<PartId, Island> {
+fn find_islands(hall: Hall, works: fn(PartId) -> Bool) -> SideTable<PartId, Island> {
   var islands = SideTable<PartId, Island> { items: List.filled_by(hall.parts.size, i => PartId(i)) }
   loop {
     invariant every side: Set<PartId> {
-      if is_sealed(hall, plant, side) {
+      if every link in hall.links {
+        if works(link.a) and works(link.b) { side.has(link.a) == side.has(link.b) }
+      } {
         every i, island in islands.items { side.has(island) == side.has(PartId(i)) }
       }
     }
 
     link = hall.links.first_where(it => {
-      plant.works(it.a) and plant.works(it.b) and islands[it.a] != islands[it.b]
+      works(it.a) and works(it.b) and islands[it.a] != islands[it.b]
     }) else return islands
 
     lower = min(islands[link.a], islands[link.b])
@@ -110,17 +112,26 @@ fn find_islands(hall: Hall, plant: Plant) -> SideTable<PartId, Island> {
   }
 }
 
-// The events that stopped the switch, or else the switches around its island.
-pub fn barriers(hall: Hall, plant: Plant, switch: PartId) -> List<EventId> {
-  if not plant.works(switch) { return plant.stoppages([switch]) }
-  islands = find_islands(hall, plant)
-  var neighbors = List<PartId>()
+// The stopped switches that are linked to this working one, or to another that it can reach.
+fn border(hall: Hall, switch: PartId, works: fn(PartId) -> Bool) -> List<PartId> {
+  islands = find_islands(hall, works)
+  var found = List<PartId>()
   for link in hall.links {
-    if islands[link.a] == islands[switch] { neighbors.push_unique(link.b) }
-    if islands[link.b] == islands[switch] { neighbors.push_unique(link.a) }
+    if islands[link.a] == islands[switch] and not works(link.b) { found.push_unique(link.b) }
+    if islands[link.b] == islands[switch] and not works(link.a) { found.push_unique(link.a) }
   }
 
-  plant.stoppages(neighbors)
+  found
+}
+
+// The events that cut a switch off from a service's group. Unless it has stopped itself, they
+// stopped the switches around its island that the group would reach if only those had stopped.
+pub fn barriers(hall: Hall, plant: Plant, switch: PartId, group: Island?) -> List<EventId> {
+  if not plant.works(switch) { return plant.stoppages([switch]) }
+  island = group else panic("a copy whose switch works can only be cut off from other copies")
+  around = border(hall, switch, it => plant.works(it))
+  facing = border(hall, island, it => not around.has(it))
+  plant.stoppages(around.filter(it => facing.has(it)))
 }
 
 // The island that has the most of these racks. In a tie, it's the one with the hall's earliest

@@ -205,7 +205,7 @@ pub fn advance(
     text = "{fleet.name()} lost its half-built copy in {target.name}."
     var causes: List<EventId> = match plant.rack_stoppage(target) {
       some(cause) => [cause]
-      none => network.barriers(hall, plant, target.switch)
+      none => network.barriers(hall, plant, target.switch, fleet.island(reach))
     }
 
     causes.push(started_by)

@@ -268,8 +268,8 @@ test "losing a copy that was already cut off isn't a cause of a regrouping" {
     expect event.minute == 20 and event.subject == "search" and event.text.ends_with(" {rack}.")
   }
 
-  morning.expect_event(36, "search regrouped on east-b2.", [20, 30, 31, 33, 34, 35])
-  morning.expect_event(37, "search lost touch with its copy in west-b1.", [2, 12, 30, 36])
+  morning.expect_event(36, "search regrouped on east-b2.", [20, 31, 33, 34, 35])
+  morning.expect_event(37, "search lost touch with its copy in west-b1.", [2, 12, 36])
 }
 
 test "a night on which nothing regroups has no more events for it" {

@@ -90,7 +90,8 @@ fn Story.watch_copies(
       _ = @taken_by.swap_remove(rack)
     } else if not world.runs(rack) or not @taken_by.has(rack) {
       kind: EventKind = if world.runs(rack) { :copy_cut_off } else { :copy_lost }
-      @taken_by[rack] = book.note(kind, @name, [rack], book.why_gone(world, service, rack) + @origin(rack))
+      @taken_by[rack] =
+        book.note(kind, @name, [rack], book.why_gone(world, service, rack) + @origin(rack))
     }
   }
 
