@@ -238,6 +238,9 @@ acts on its answer.
 - **Regrouping.** The step that finds a service's group records a regrouping, for that service and
   minute, just when a copy that was cut off serves again. The racks that it names, its causes and its
   place among the minute's events are only tested.
+- **Cut-offs.** The step that finds what parts a copy's working switch from a group's gives only
+  stopped switches. Those alone would part the two, and they wouldn't if any one were left out. That
+  they're the ones nearest the copy, and that the group is the service's own, is only tested.
 - **A calm night.** If the gremlin breaks nothing, an accepted placement's night has no events and
   no outages.
 - **Chains.** An outage's chain has its recorded losses and all their recorded causes, in order, and
@@ -281,6 +284,8 @@ Only tested:
 - That the placement and the timeline's texts tell which copies a service is running on at the end of
   each minute, and that the timeline never has a rebuild from a copy, or work shifted onto one, that
   it last said was lost or cut off.
+- That the switches among a cut-off's causes would alone part the copy from its service's group, and
+  that none could be left out. Some of the made-up nights aim at the switches' power.
 - That a regrouping brings nothing into an outage's dependencies.
 - That the dependency named is the part or room behind the most lost copies, and the last to stop in
   a tie, and that each rack is counted by its earliest loss.
