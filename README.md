@@ -10,8 +10,9 @@ and reports the minutes of downtime and the shared dependency behind each outage
     stet build && tmp/main
 
 It listens on 127.0.0.1:8080 and saves its games in data/. Set `HOST`, `PORT` or `DATA` to change
-that, and `HOSTS` to the names that it's reached by. Games that an earlier release saved play on. Once
-a placement has named a spare, a release from before spares refuses to start on that data.
+that, and `HOSTS` to the names that it's reached by. Games that an earlier release saved play on, and
+keep their reports, which may blame a switch that cut nothing off. Once a placement has named a spare,
+a release from before spares refuses to start on that data.
 
 **Anyone who can reach it may sign up, and every game is held in memory** as well as on disk. Games
 never expire, so enough accounts can fill it. One account can hold about 10 MB of games, and a day's
@@ -164,7 +165,8 @@ their `lost_copies`. Its later losses stay in the chain.
 ## Debriefs
 
 Either player may ask for a night's debrief once it has been played, even after the game is over.
-Asking saves nothing, and always gives the same answer. A debrief plays the night with its spares.
+Asking saves nothing, and one release always gives the same answer. A debrief plays the night with its
+spares.
 
 An *attack* is any set of parts that the night's budget can buy, even the empty set, all broken at
 minute 0. Its parts are listed in the hall's order. Attacks are ordered cheapest first, then by fewest
@@ -173,7 +175,9 @@ takes load away. Besides the `night` and its `downtime`, a debrief has:
 
 - `failures`: the gremlin's, each with the night's `downtime_without` just that one.
 - `worst`: the first attack with the most downtime, and the `report` that it would get. If the
-  gremlin's own move did strictly more, it's that move, with the night's own report.
+  gremlin's own move did strictly more, it's that move, with the night's own report. Otherwise the
+  report is what playing it would give now, even if the gremlin played just that attack. So it may
+  blame fewer switches than a report that an earlier release saved.
 - `weak_points`: for each service, every attack that takes it down while no smaller subset of its
   parts does, with that service's `minutes`. They go by service, and then in the order of attacks.
 - `advice`: the legal move of one copy to another rack that has the least `worst_downtime`, which is

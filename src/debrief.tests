@@ -260,3 +260,18 @@ test "the gremlin's own move isn't the worst if it only ties with an attack" {
   found = debrief_of(1, placements, [Failure { part: "east-breaker-1", minute: 9 }])
   expect found.downtime == 40 and found.calls_worst(breaking("north-breaker-1"), 40)
 }
+
+test "a report that an earlier release saved is the worst's only if its move did strictly more" {
+  hall = architect.invent(1)
+  timed: List<Failure> = [
+    Failure { part: "east-breaker-2" },
+    Failure { part: "east-chiller-2", minute: 40 },
+  ]
+  worst = of(hall, 3, practice(hall, 2, with_spares(), [])).worst
+  for failures in [breaking("east-breaker-1"), worst.failures, timed] {
+    var saved = practice(hall, 2, with_spares(), failures)
+    saved.report.events[0].text = "This is how it was told then."
+    expect of(hall, 3, saved).worst
+      == if failures == timed { Outcome { failures, report: saved.report } } else { worst }
+  }
+}

@@ -1,5 +1,5 @@
 // The proofs stop at the Report, so this checks that a player is sent all of it, as it is.
-import ./fixtures { breaking, spread_out }
+import ./fixtures { breaking, place, spread_out }
 import ./game { PlayedNight, Player }
 
 fn expect_event(sent: json.Node, report: Report, id: EventId) {
@@ -46,4 +46,28 @@ test "each night shows its own budget, moves and report" {
     expect morning.at("outages").items().count() == report.explanations.size
     for i, it in report.explanations { expect_outage(morning.at("outages").item(i), report, it) }
   }
+}
+
+test "a night that an earlier release saved still blames the switch that it blamed then" {
+  ann = Player { id: "ann", name: "Ann" }
+  var game = Game { builder: :taken(ann), gremlin: :taken(ann), hall_number: 1816 }
+  for night in 1..=3 {
+    game.place("ann", night, [
+      place("checkout", 3, "east-b3 north-b2 north-b1 east-b2"),
+      place("search", 2, "west-a2 east-a2"),
+      place("photos", 3, "north-a1 east-a2 north-b3"),
+    ])
+    game.sabotage("ann", night, breaking(if night == 3 { "east-feed" } else { "" }))
+  }
+
+  edit saved = game.nights[2].report
+  saved.events[16].causes = [8, 9, 7]
+  saved.explanations[1].dependencies[0].name = "west-switch-2"
+  saved.explanations[1].chain = [0, 1, 2, 3, 7, 8, 9, 16]
+
+  search = (of(game, 3)?.report else panic("it was played")).outages[1]
+  expect search.shared_dependencies
+    == [DependencyView { name: "west-switch-2", lost_copies: ["west-a2"] }]
+  expect search.chain.map(it => it.id) == [0, 1, 2, 3, 7, 8, 9, 16]
+  expect search.chain[7].causes == [8, 9, 7]
 }
