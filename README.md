@@ -147,11 +147,16 @@ So those switches alone would part the copy from its group, and they wouldn't if
 Each outage has a *chain*: the events in which it lost its copies, and all that led to them. Wherever
 a chain loses a copy that was rebuilt or half-built that night, it also has that rebuild, back to the
 gremlin's failure. A copy that survives brings in nothing, unless the chain has a regrouping on it.
-A failure needn't be in a chain if it only narrowed where a rebuild could go, changed when one began,
-took load away or decided which group was the largest. The last kind is there if it's behind a
-regrouping that the chain has. But one that only shrank the old group in an earlier minute isn't a
-cause of that, and nor is a switch that only split it, without parting any of it from the new group.
-So a chain's failures alone may not bring about the same outage.
+
+**A chain's failures alone may not bring about the same outage,** or any. A failure may be missing
+from it if it only:
+
+- Changed where a rebuild went, or whether or when one began, for any service. It might keep another
+  service from rebuilding, and so leave free the rack that this one rebuilds to.
+- Took load away.
+- Decided which group was the largest. Such a failure is there if it's behind a regrouping that the
+  chain has. But one that only shrank the old group in an earlier minute isn't a cause of that, and
+  nor is a switch that only split it, without parting any of it from the new group.
 
 A chain may also omit a regrouping. It can then lose touch with a copy, and go on to show a rebuild
 from it, or work shifted onto it. To follow a service's copies, read the timeline.

@@ -562,6 +562,14 @@ test "a spare isn't reserved, so another service may rebuild there, or name it t
   expect hall_1_night(with_spares(checkout: "north-b1", search: "north-b1"), east_breaker) == plain
 }
 
+test "a chain leaves out a failure that only kept another service from rebuilding" {
+  morning = hall_1_night(with_spares(), breaking("east-breaker-1 west-breaker-1"))
+  expect morning.spans() == ["checkout 0-480", "photos 100-480"]
+  chain = morning.explanations[1].chain.map(id => morning.events[id])
+  expect chain.filter(it => it.kind is :broken).map(it => it.subject) == ["west-breaker-1"]
+  expect hall_1_night(with_spares(), breaking("west-breaker-1")).downtime() == 0
+}
+
 // The proof that a calm night is uneventful takes this as given.
 test "every hall is well built" {
   for number in 1..=9999 { expect is_well_built(architect.invent(number)) }
