@@ -25,6 +25,9 @@ Signing up may get 503. Nothing that was accepted is lost, and players can still
 games, leave them and delete their accounts. A refused move can be sent again once that has made
 room, or the server has been restarted with a higher limit.
 
+**A debrief can be refused too** while memory is that low, with 503 and the error `unavailable`, even
+though its night can still be read. Asking again works once there's room.
+
 ## A first night
 
 This uses curl and jq. It plays both sides, in hall 1.
@@ -170,8 +173,9 @@ their `lost_copies`. Its later losses stay in the chain.
 ## Debriefs
 
 Either player may ask for a night's debrief once it has been played, even after the game is over.
-Asking saves nothing, and one release always gives the same answer. A debrief plays the night with its
-spares.
+Asking saves nothing, and one release always gives the same debrief. If the server is low on memory it
+may refuse with 503 `unavailable`, and asking again works once there's room. A debrief plays the night
+with its spares.
 
 An *attack* is any set of parts that the night's budget can buy, even the empty set, all broken at
 minute 0. Its parts are listed in the hall's order. Attacks are ordered cheapest first, then by fewest
