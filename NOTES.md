@@ -1,9 +1,7 @@
 # Notes
 
 ## Open questions about the spec
-- What if a service's spare has too few free slots? The ticket that added spares doesn't list that
-  among the reasons to pass one over, but rules 2 and 4 forbid rebuilding there. So the rebuild goes
-  where it would with no spare. It doesn't wait for room, and the placement isn't refused.
+None.
 
 ## What must always hold
 1. My service counts as up only while enough of its copies have power, cooling and a connection to

@@ -96,6 +96,9 @@ It has to be a rack of this hall (or the move gets `unknown_name`), and not one 
 and draws no power. It isn't reserved, so other services may have copies there, rebuild there or name
 it too. Both players see it in the night's placement, where a service without one has no `spare`.
 
+A spare with too few free slots for a copy is accepted. It's passed over, with no event, and the
+rebuild goes where it would with no spare.
+
 **A poor spare can make a night worse.** In the first night above, west-b1 as the spare for photos
 cuts the two chillers' 196 minutes to none. But north-a3 as checkout's turns the 30 minutes that
 east-breaker-1 cost into 110, since the rebuilt copy's load helps to trip north-breaker-2.
@@ -192,7 +195,7 @@ takes load away. Besides the `night` and its `downtime`, a debrief has:
 - `advice`: the legal move of one copy to another rack that has the least `worst_downtime`, which is
   the most that any attack, or the gremlin's own move, would do after it. Ties go by the hall's order
   of services, then of `from`, and then of `to`. It's null unless that's strictly better than `worst`.
-  It never changes a spare, so it can't move a copy to its own service's.
+  It never changes or drops a spare, so it can't move a copy to its own service's.
 
 **Other timings aren't tried, and may do more harm.** A placement with no weak points may still fall
 to failures at different minutes.

@@ -530,6 +530,13 @@ test "a spare is used only if it has room for the copy" {
   }
 }
 
+test "a spare that's too small is accepted, and passed over with no event" {
+  // north-a2 has 4 slots free, and a copy of photos fills 5.
+  chillers = breaking("east-chiller-1 west-chiller-1")
+  cramped = hall_1_night(with_spares(photos: "north-a2"), chillers)
+  expect cramped == hall_1_night(with_spares(), chillers) and cramped.downtime() == 196
+}
+
 test "a spare's last slots go to the service that the hall lists first, whoever named it" {
   var hall = small_hall()
   hall.services = ["shop", "mail"].map(name => Service { name, size: 6, work: 0 })
