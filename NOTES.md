@@ -29,8 +29,8 @@ None.
 15. A spare applies only to the service and the night for which I named it.
 16. If I'm told that some switches cut a copy off, then those alone would part it from its service's
     group, and they wouldn't if any one of them were left out.
-17. Every night has the same events and downtime as in earlier releases, and my saved reports don't
-    change.
+17. Which switches are blamed makes no difference to a night's events or its downtime, and my saved
+    reports don't change.
 
 ## Other rules
 - A hall's number gives the same hall in every release, since a saved game has only the number.
