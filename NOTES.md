@@ -7,30 +7,26 @@ None.
 1. My service counts as up only while enough of its copies have power, cooling and a connection to
    each other, and I'm charged for exactly the minutes when they don't.
 2. A copy is never rebuilt without a surviving copy to read from and free space to put it in.
-3. Every outage is explained by a chain that leads back to failures the gremlin chose. If they break
-   nothing, nothing goes down.
+3. Every outage is explained by a chain that leads back to failures the gremlin chose. If a chain
+   loses a copy that I didn't place, it also tells me of the rebuild that put it there, back to the
+   gremlin's failure. If the gremlin breaks nothing, nothing goes down.
 4. Nobody overspends: the gremlin keeps to each night's own budget, and the builder to the space. No
    rack is overfilled at any time in the night.
-5. Nobody makes my move for me, and nobody outside my game sees it.
+5. Nobody makes my move for me, and nobody outside my game sees it or its debriefs. A debrief tells
+   nothing of a night that hasn't been played.
 6. Once a move is accepted, it's never lost, changed or played twice.
-7. If a chain tells me that a copy was lost, and I didn't place that copy, the chain also tells me of
-   the rebuild that put it there, back to the gremlin's failure.
+7. My saved games play on in every later release, and my saved reports never change, whatever that
+   release would say of their nights.
 8. Each rack in which an outage lost a copy is listed exactly once among its shared dependencies.
 9. From my placement and the timeline alone, I can tell which copies a service is running on at the
-   end of any minute.
-10. No timeline shows a rebuild from a copy, or work shifted onto one, that it last told me was lost
-    or cut off.
-11. I can act on a debrief. The game would accept its worst attack and its advised placement for that
-    night, and playing them gives the minutes that it promised.
-12. No attack does more harm than the one called worst, and following the advice always lowers that.
-13. A debrief tells nothing of a night that hasn't been played, and nothing to anyone outside my game.
-14. A placement with no spares plays and debriefs just as it did before there were spares, apart from
-    which switches are blamed for cutting a copy off, and my saved games play on.
-15. A spare applies only to the service and the night for which I named it.
-16. If I'm told that some switches cut a copy off, then those alone would part it from its service's
+   end of any minute. The timeline never shows a rebuild from a copy, or work shifted onto one, that
+   it last told me was lost or cut off.
+10. I can act on a debrief. The game would accept its worst attack and its advised placement for that
+    night, and playing them gives the minutes that it promised. No attack does more harm than the one
+    called worst, and following the advice always lowers that.
+11. A spare applies only to the service and the night for which I named it.
+12. If I'm told that some switches cut a copy off, then those alone would part it from its service's
     group, and they wouldn't if any one of them were left out.
-17. Which switches are blamed makes no difference to a night's events or its downtime, and my saved
-    reports don't change.
 
 ## Other rules
 - A hall's number gives the same hall in every release, since a saved game has only the number.
@@ -38,11 +34,6 @@ None.
   source, and between equally empty racks. Services get free space in the hall's order.
 - The emptiest rack is the one with the most free slots. A copy's share of the work is rounded up to
   a whole watt.
-- A service prefers its spare each time that it begins a rebuild, if the spare could take the copy.
-  Naming one reserves nothing, so a service that's earlier in the hall's order may take its last
-  slots in that same minute.
-- A debrief never advises moving a copy to its own service's spare, since the game would refuse that
-  placement. It may advise moving one to another service's.
 - Lost copies are replaced before those that are cut off. One that's cut off keeps its slots and its
   idle draw until it's replaced, and serves again if its group becomes the largest.
 - A service's losses in one minute are told in the order of its placement, where a rebuilt copy has
@@ -57,10 +48,9 @@ None.
 - A copy that's lost in an outage's first minute, and replaced in that same minute, isn't one of the
   outage's lost copies, since the service never did without it.
 - When a service comes back up, the causes given are the rebuilds of the copies that now serve it.
-- A night keeps the report that it was given when it was played, whatever a later release would say.
 - A debrief takes 10 seconds at most on an idle server. Meanwhile other requests, including moves in
   that game, are still answered within a second.
-- The builder may place before the gremlin has joined. A move can't be changed, and has no deadline.
+- The builder may place before the gremlin has joined. A move has no deadline.
 - A gremlin's move that's repeated under its `Idempotency-Key` gets the same report, or 404 once they
   have left the game. A repeat of `POST /games` gets 409, since its reply may have an invitation.
 - An invitation works once, and not for its maker. A game is deleted when its last player leaves.
