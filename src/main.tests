@@ -54,6 +54,33 @@ test "a game is played in the hall that was asked for, or else in any" {
   })
 }
 
+// Starts a game in hall 1 in which the player has both seats, and returns its path.
+fn start_practice(player: TestClient) -> Text {
+  "/games/{player.post("/games", `{"side":"both","hall":1}`).text_at("id")}"
+}
+
+test "a hall shows its parts, links, rooms and services" {
+  with_server(() => {
+    ann = sign_up("ann")
+    hall = ann.get("{start_practice(ann)}/hall")
+    expect hall.int_at("parts.size") == 24 and hall.int_at("links.size") == 7
+    expect hall.json_at("links.0") == `["north-switch-1","north-switch-2"]`
+    expect hall.json_at("rooms.0")
+      == `{"name":"north-a","chillers":["north-chiller-1","east-chiller-1"]}`
+    expect hall.json_at("services.2") == `{"name":"photos","size":8,"work_watts":2400}`
+
+    parts = List.filled_by(24, i => hall.json_at("parts.{i}"))
+    for part in [
+      `{"name":"east-feed","kind":"feed","price":4}`,
+      `{"name":"east-breaker-1","kind":"breaker","powered_by":"east-feed","price":2,"limit_watts":3000}`,
+      `{"name":"east-chiller-1","kind":"chiller","powered_by":"east-breaker-1","price":1,"cooling_watts":3000}`,
+      `{"name":"north-switch-2","kind":"switch","powered_by":"east-breaker-1"}`,
+    ] {
+      expect parts.has(part)
+    }
+  })
+}
+
 fn accept(guest: TestClient, game: Reply) -> Reply {
   body = json.object().put("invitation", game.text_at("invitation")).finish()
   guest.post("/invitations/accept", body)
@@ -100,6 +127,39 @@ test "games are listed newest first, in pages" {
 
     second = ann.get("/games?from={first.text_at("next").percent_encode()}")
     expect second.text_at("games.0.id") == ids[0] and second.json_at("next") == "null"
+  })
+}
+
+test "a page has from 1 to 200 games" {
+  with_server(() => {
+    ann = sign_up("ann")
+    _ = start_practice(ann)
+    for (limit, status) in [(0, 400), (1, 200), (200, 200), (201, 400)] {
+      expect ann.get("/games?limit={limit}").status() == status
+    }
+  })
+}
+
+test "a new game that's sent twice under one idempotency key is made once" {
+  with_server(() => {
+    ann = sign_up("ann")
+    careful_ann = ann.with_header("idempotency-key", "make")
+    expect careful_ann.post("/games", `{"side":"builder","hall":1}`).status() == 201
+    again = careful_ann.post("/games", `{"side":"builder","hall":1}`)
+    expect again.status() == 409 and again.text_at("error") == "already_done"
+    expect ann.get("/games").int_at("games.size") == 1
+  })
+}
+
+test "logging out ends a token, and logging in again finds the member's games" {
+  with_server(() => {
+    ann = sign_up("ann")
+    game = start_practice(ann)
+    expect ann.post("/logout", "").status() == 204
+    expect ann.get("/games").status() == 401
+
+    listed = log_in("ann").get("/games")
+    expect listed.int_at("games.size") == 1 and "/games/{listed.text_at("games.0.id")}" == game
   })
 }
 
@@ -250,7 +310,7 @@ test "a night's players get its debrief once it has been played, and nobody else
 
 // Plays the first night in a practice game, and returns the night's path.
 fn practice(player: TestClient, placement: Str, failures: Str) -> Text {
-  night = "/games/{player.post("/games", `{"side":"both","hall":1}`).text_at("id")}/nights/1"
+  night = "{start_practice(player)}/nights/1"
   expect player.post("{night}/placement", placement).status() == 201
   expect player.post("{night}/failures", failures).status() == 201
   night
@@ -322,6 +382,95 @@ test "both players get the same debrief while the game goes on around it" {
 
 fn place_on(night: Str, builder: TestClient, services: [Placement]) -> Reply {
   builder.post("{night}/placement", json.object().put("services", services).finish())
+}
+
+test "the gremlin wins by playing, and a night can still be debriefed afterward" {
+  with_server(() => {
+    (ann, bob) = (sign_up("ann"), sign_up("bob"))
+    game = start_duel(ann, bob)
+    timed = `[{"part":"east-breaker-2","minute":0},{"part":"east-chiller-2","minute":40}]`
+    for i, (failures, downtime) in [
+      (`[{"part":"east-chiller-1"},{"part":"west-chiller-1"}]`, 196),
+      (timed, 736),
+      (`[{"part":"east-breaker-1"},{"part":"west-breaker-1"}]`, 1596),
+    ] {
+      night = "{game}/nights/{i + 1}"
+      expect place_on(night, ann, with_spares()).status() == 201
+      expect ann.get(game).json_at("winner") == "null"
+      expect bob.post("{night}/failures", `{"failures":` + failures + "}").status() == 201
+      expect ann.get(game).int_at("downtime") == downtime
+    }
+
+    ended = ann.get(game)
+    expect ended.text_at("winner") == "gremlin" and ended.json_at("turn") == "null"
+
+    debrief = ann.get("{game}/nights/2/debrief")
+    expect debrief.int_at("downtime") == 540
+    expect debrief.json_at("failures")
+      == `[{"part":"east-breaker-2","minute":0,"downtime_without":0},`
+        + `{"part":"east-chiller-2","minute":40,"downtime_without":40}]`
+    expect debrief.json_at("worst.failures") == timed
+    expect debrief.json_at("worst.report") == ann.get("{game}/nights/2").json_at("report")
+
+    count = debrief.int_at("weak_points.size")
+    weak = List.filled_by(count, i => debrief.text_at("weak_points.{i}.service"))
+    expect ["checkout", "search", "photos"].map(name => weak.count(it => it == name)) == [4, 7, 8]
+    expect debrief.json_at("advice")
+      == `{"service":"photos","from":"north-a3","to":"north-b3","worst_downtime":90}`
+  })
+}
+
+test "the builder may place before the gremlin has joined" {
+  with_server(() => {
+    (ann, bob) = (sign_up("ann"), sign_up("bob"))
+    made = ann.post("/games", `{"side":"builder","hall":1}`)
+    game = "/games/{made.text_at("id")}"
+    expect place_on("{game}/nights/1", ann, with_spares()).status() == 201
+    expect ann.get(game).text_at("turn") == "gremlin"
+
+    expect accept(bob, made).status() == 200
+    expect bob.get("{game}/nights/1").json_at("services") == json.encode(with_spares())
+    expect bob.post("{game}/nights/1/failures", first_failures).int_at("report.downtime") == 30
+  })
+}
+
+test "a night shows its services in the builder's order, which makes no difference to its report" {
+  with_server(() => {
+    ann = sign_up("ann")
+    backward = with_spares().reversed()
+    night = ann.get(practice(ann, json.object().put("services", backward).finish(), first_failures))
+    expect night.json_at("services") == json.encode(backward)
+    expect night.json_at("report")
+      == ann.get(practice(ann, first_placement, first_failures)).json_at("report")
+  })
+}
+
+test "breaking a part that has already stopped costs its price, and does nothing" {
+  with_server(() => {
+    ann = sign_up("ann")
+    game = start_practice(ann)
+    move =
+      `{"failures":[{"part":"east-breaker-1","minute":60},{"part":"east-chiller-1","minute":70}]}`
+    expect place_on("{game}/nights/1", ann, with_spares()).status() == 201
+    dear = ann.post("{game}/nights/1/failures", move)
+    expect dear.status() == 422
+    expect dear.body == `{"error":"over_budget","message":"That costs 3, and you have 2."}`
+    expect break_parts(ann, game, 1, "").status() == 201
+
+    expect place_on("{game}/nights/2", ann, with_spares()).status() == 201
+    morning = ann.post("{game}/nights/2/failures", move)
+    expect morning.status() == 201 and morning.int_at("report.downtime") == 30
+    expect morning.text_at("report.timeline.7.text")
+      == "The gremlin broke east-chiller-1, which had already stopped."
+    expect morning.json_at("report.timeline.7.causes") == "[]"
+    expect morning.int_at("report.outages.size") == 1
+    count = morning.int_at("report.outages.0.chain.size")
+    expect List.filled_by(count, i => morning.int_at("report.outages.0.chain.{i}.id")) == [0, 3, 4]
+
+    expect ann.get("{game}/nights/2/debrief").json_at("failures")
+      == `[{"part":"east-breaker-1","minute":60,"downtime_without":0},`
+        + `{"part":"east-chiller-1","minute":70,"downtime_without":30}]`
+  })
 }
 
 test "a spare is checked, shown to both players and kept" {
@@ -396,7 +545,7 @@ test "whatever fails, an acknowledged night is kept, and a retry doesn't play an
 test "a report isn't kept for a retry once its game is gone" {
   with_server(() => {
     ann = sign_up("ann")
-    game = "/games/{ann.post("/games", `{"side":"both","hall":1}`).text_at("id")}"
+    game = start_practice(ann)
     expect place(ann, game, 1).status() == 201
     careful_ann = ann.with_header("idempotency-key", "night-1")
     expect break_parts(careful_ann, game, 1, "north-breaker-1").status() == 201
