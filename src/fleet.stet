@@ -1,4 +1,5 @@
 // One service's copies during a night.
+import ./blame
 import ./hall { Hall, RackId }
 import ./load { Draw }
 import ./network { Island, Reach, island_of }
@@ -19,30 +20,35 @@ pub fn Status.cause(self) -> EventId? {
 
 pub data Replica { rack: RackId, status: Status = :connected, rebuilt_by: EventId? = none }
 
-// The event that put a copy in its rack, or nothing if the builder did.
-fn Replica.origin(self) -> List<EventId> {
-  if @rebuilt_by is some(event) { [event] } else { [] }
+// Where a service's group is in one minute.
+pub data Grouping {
+  // The island that the group is on, or none if no copy is connected.
+  main_island: Island?,
+  // The event in which the service went back to copies that were cut off, if it has just done that.
+  regrouping: EventId? = none,
 }
 
-// Marks a copy that isn't in its service's group, on the island `main`, as lost or cut off, and
-// tells of it if that's news. `regrouping` is the event that has just left it behind, if one has.
+// Marks a copy that isn't in its service's group as lost or cut off, and tells of it if that's
+// news.
 fn Replica.drop_out(
   edit self,
   service: Str,
   hall: Hall,
   plant: Plant,
-  main: Island?,
-  regrouping: EventId?,
+  grouping: Grouping,
   edit timeline: Timeline,
 ) {
   rack = hall.racks[@rack]
-  if plant.rack_stoppage(rack) is some(cause) and @status is not :lost(_) {
+  is_lost = not plant.runs(rack)
+  is_news = @status is :connected or (is_lost and @status is :cut_off(_))
+  if not is_news { return }
+
+  causes = blame.why_gone(hall, plant, rack, @rebuilt_by, grouping)
+  if is_lost {
     text = "{service} lost its copy in {rack.name}."
-    @status = :lost(timeline.record(:copy_lost, service, text, [cause] + @origin()))
-  } else if @status is :connected {
+    @status = :lost(timeline.record(:copy_lost, service, text, causes))
+  } else {
     text = "{service} lost touch with its copy in {rack.name}."
-    var causes = network.barriers(hall, plant, rack.switch, main) + @origin()
-    if regrouping is some(cause) { causes.push(cause) }
     @status = :cut_off(timeline.record(:copy_cut_off, service, text, causes))
   }
 }
@@ -88,13 +94,12 @@ pub fn Fleet.name(self) -> Str { @plan.service.name }
 
 pub fn Fleet.connected_count(self) -> Int { @replicas.count(it => it.status is :connected) }
 
-pub fn Fleet.is_up(self) -> Bool { @connected_count() >= @plan.needs }
-
-// Where its group is, or none if no copy is connected.
-pub fn Fleet.island(self, reach: Reach) -> Island? {
-  serving = try @replicas.first_where(it => it.status is :connected)
-  reach[serving.rack]
+// The racks of its group, in the order of its placement.
+fn Fleet.serving_racks(self) -> List<RackId> {
+  @replicas.filter(it => it.status is :connected).map(it => it.rack)
 }
+
+pub fn Fleet.is_up(self) -> Bool { @connected_count() >= @plan.needs }
 
 // Whether a copy in this rack would be neither lost nor cut off.
 pub fn Fleet.is_in_touch_with(self, reach: Reach, rack: RackId) -> Bool {
@@ -161,25 +166,24 @@ pub proof fn up_when_enough(replicas: [Replica], reach: Reach, needs: Int) {
     == has_enough(replicas, reach, needs)
 }
 
-// Brings each copy's status up to date with the equipment. If the service regroups, on copies that
-// were cut off, this returns the event that says so.
+// Brings each copy's status up to date with the equipment.
 pub fn Fleet.find_group(
   edit self,
   hall: Hall,
   plant: Plant,
   reach: Reach,
   edit timeline: Timeline,
-) -> EventId? {
+) -> Grouping {
   claim is_grouped(@replicas, reach)
   claim timeline.breakages() == (old timeline).breakages()
 
   // A regrouping is recorded just when a copy that was cut off serves again.
-  claim (result is not none) == any i, replica in @replicas {
+  claim (result.regrouping is not none) == any i, replica in @replicas {
     replica.status is :connected and (old @replicas)[i].status is :cut_off(_)
   }
 
-  claim if result is none { Timeline.record(kind: :regrouped) never called }
-  claim if result is some(id) {
+  claim if result.regrouping is none { Timeline.record(kind: :regrouped) never called }
+  claim if result.regrouping is some(id) {
     timeline.events.get(id) is some(event)
       and event.kind is :regrouped
       and event.subject == @plan.service.name
@@ -194,36 +198,39 @@ pub fn Fleet.find_group(
     self == old self and Timeline.record never called
   }
 
-  main = network.main_island(reach, @replicas.map(it => it.rack))
+  main_island = network.main_island(reach, @replicas.map(it => it.rack))
   prove every a in @replicas {
     if island_of(reach, a.rack) is some(island) {
-      main is some(largest)
+      main_island is some(largest)
         and copies_on(@replicas, reach, island) <= copies_on(@replicas, reach, largest)
     }
   }
 
   // Islands only ever split, so if any copy comes back, those that do are the whole group.
-  returning =
-    @replicas.filter(it => it.status is :cut_off(_) and main is not none and reach[it.rack] == main)
-  regrouping: EventId? = if returning.is_empty() {
-    none
-  } else {
-    @tell_regrouping(returning, main, hall, plant, reach, edit timeline)
+  returning = @replicas.filter(
+    it => it.status is :cut_off(_) and main_island is not none and reach[it.rack] == main_island
+  )
+  var grouping = Grouping { main_island }
+  if not returning.is_empty() {
+    old_group = @serving_racks()
+    @drop_stopped_copies(hall, plant, reach, grouping, edit timeline)
+    grouping.regrouping =
+      @tell_regrouping(old_group, returning, main_island, hall, plant, edit timeline)
   }
 
   service = @plan.service.name
   for done, edit replica in @replicas {
     invariant every i in 0..done {
       (@replicas[i].status is :connected)
-        == (main is not none and island_of(reach, @replicas[i].rack) == main)
+        == (main_island is not none and island_of(reach, @replicas[i].rack) == main_island)
     }
 
     invariant every i, it in @replicas { it.rack == (old @replicas)[i].rack }
 
-    if main is not none and reach[replica.rack] == main {
+    if main_island is not none and reach[replica.rack] == main_island {
       replica.status = :connected
     } else {
-      replica.drop_out(service, hall, plant, main, regrouping, edit timeline)
+      replica.drop_out(service, hall, plant, grouping, edit timeline)
     }
   }
 
@@ -231,45 +238,59 @@ pub fn Fleet.find_group(
     copies_on(@replicas, reach, island) == copies_on(old @replicas, reach, island)
   }
 
-  prove if main is some(island) {
+  prove if main_island is some(island) {
     copies_on(@replicas, reach, island) == @replicas.count(it => it.status is :connected)
   }
 
-  regrouping
+  grouping
 }
 
-// Tells of the copies that have lost their power, cooling or switch, and then that the service has
-// gone back to those in `group`, on `main`. The rest of the old group is still to be cut off.
-fn Fleet.tell_regrouping(
+// Drops the copies that have lost their power, cooling or switch. A timeline tells of those before
+// a regrouping, and of the copies that it leaves behind after it.
+fn Fleet.drop_stopped_copies(
   edit self,
-  group: [Replica],
-  main: Island?,
   hall: Hall,
   plant: Plant,
   reach: Reach,
+  grouping: Grouping,
+  edit timeline: Timeline,
+) {
+  service = @plan.service.name
+  for edit replica in @replicas {
+    if reach[replica.rack] is none {
+      replica.drop_out(service, hall, plant, grouping, edit timeline)
+    }
+  }
+}
+
+// Tells that the service has left `old_group` for the `returning` copies, on `main_island`.
+fn Fleet.tell_regrouping(
+  self,
+  old_group: [RackId],
+  returning: [Replica],
+  main_island: Island?,
+  hall: Hall,
+  plant: Plant,
   edit timeline: Timeline,
 ) -> EventId {
-  service = @plan.service.name
-  var causes = group.filter_map(it => it.status.cause())
-  for edit replica in @replicas {
-    was_serving = replica.status is :connected
-    if reach[replica.rack] is none {
-      replica.drop_out(service, hall, plant, main, none, edit timeline)
-      if was_serving and replica.status.cause() is some(loss) { causes.push(loss) }
-    } else if was_serving {
-      for barrier in network.barriers(hall, plant, hall.racks[replica.rack].switch, main) {
+  var causes = returning.filter_map(it => it.status.cause())
+  for rack in old_group {
+    if @replica_in(rack).status.cause() is some(loss) {
+      causes.push(loss)
+    } else {
+      for barrier in network.barriers(hall, plant, hall.racks[rack].switch, main_island) {
         if timeline.events[barrier].minute == timeline.now { causes.push_unique(barrier) }
       }
     }
   }
 
-  names = group.sorted_by(it => Int(it.rack)).map(it => hall.racks[it.rack].name).join(", ")
-  timeline.record(:regrouped, service, "{service} regrouped on {names}.", causes)
+  names = returning.sorted_by(it => Int(it.rack)).map(it => hall.racks[it.rack].name).join(", ")
+  timeline.record(:regrouped, @name(), "{@name()} regrouped on {names}.", causes)
 }
 
 // Notes which copies are covering for missing ones. A service that's down has no work to shift.
 pub fn Fleet.shift_load(edit self, hall: Hall, edit timeline: Timeline) {
-  racks = @replicas.filter(it => it.status is :connected).map(it => it.rack)
+  racks = @serving_racks()
   if not @is_up() or racks.size == @replicas.size {
     @shift = none
   } else if @shift?.racks != racks {

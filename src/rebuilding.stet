@@ -1,5 +1,6 @@
 // Replacing the copies that a service has lost. Each service rebuilds one at a time.
-import ./fleet { Fleet, Job, Loss, Rebuild, Replica, is_grouped }
+import ./blame
+import ./fleet { Fleet, Grouping, Job, Loss, Rebuild, Replica, is_grouped }
 import ./hall { Hall, RackId }
 import ./network { Reach, island_of }
 import ./plant { Plant }
@@ -159,13 +160,12 @@ spec fn is_out_of_touch(fleet: Fleet, reach: Reach, rack: RackId) -> Bool {
 }
 
 // Abandons the service's rebuild if either end of it is gone, or finishes it if its time has come.
-// `regrouping` is the event in which it has just regrouped, if it has.
 pub fn advance(
   edit fleet: Fleet,
   hall: Hall,
   plant: Plant,
   reach: Reach,
-  regrouping: EventId?,
+  grouping: Grouping,
   edit timeline: Timeline,
 ) {
   // A copy appears only at the end of a rebuild whose source is still there, and can still reach
@@ -199,29 +199,49 @@ pub fn advance(
     fleet.rebuild is none and fleet.setback?.rack == hall.racks[work.job.target].name
   }
 
-  Rebuild { job, ends, started_by } = fleet.rebuild else return
-  target = hall.racks[job.target]
-  if not fleet.is_in_touch_with(reach, job.target) {
-    text = "{fleet.name()} lost its half-built copy in {target.name}."
-    var causes: List<EventId> = match plant.rack_stoppage(target) {
-      some(cause) => [cause]
-      none => network.barriers(hall, plant, target.switch, fleet.island(reach))
-    }
-
-    causes.push(started_by)
-    if reach[job.target] is not none and regrouping is some(cause) { causes.push(cause) }
-    event = timeline.record(:rebuild_abandoned, fleet.name(), text, causes)
-    fleet.setback = Loss { rack: target.name, event }
-    fleet.rebuild = none
-  } else if fleet.replica_in(job.source).status.cause() is some(cause) {
-    text = "{fleet.name()} lost the source of its rebuild in {target.name}."
-    _ = timeline.record(:rebuild_abandoned, fleet.name(), text, [cause])
-    fleet.rebuild = none
-  } else if timeline.now == ends {
-    text =
-      "{fleet.name()} has a new copy in {target.name}, in place of the one in {job.replaces.name}."
-    event = timeline.record(:rebuilt, fleet.name(), text, [started_by])
-    fleet.replica_in(job.replaces) = Replica { rack: job.target, rebuilt_by: event }
-    fleet.rebuild = none
+  rebuild = fleet.rebuild else return
+  if not fleet.is_in_touch_with(reach, rebuild.job.target) {
+    fleet.setback = tell_target_lost(fleet.name(), rebuild, hall, plant, grouping, edit timeline)
+  } else if fleet.replica_in(rebuild.job.source).status.cause() is some(cause) {
+    tell_source_lost(fleet.name(), rebuild, hall, cause, edit timeline)
+  } else if timeline.now == rebuild.ends {
+    finish(edit fleet, rebuild, hall, edit timeline)
+  } else {
+    return
   }
+
+  fleet.rebuild = none
+}
+
+fn tell_target_lost(
+  service: Str,
+  rebuild: Rebuild,
+  hall: Hall,
+  plant: Plant,
+  grouping: Grouping,
+  edit timeline: Timeline,
+) -> Loss {
+  target = hall.racks[rebuild.job.target]
+  text = "{service} lost its half-built copy in {target.name}."
+  causes = blame.why_gone(hall, plant, target, rebuild.started_by, grouping)
+  Loss { rack: target.name, event: timeline.record(:rebuild_abandoned, service, text, causes) }
+}
+
+// Nothing has happened to the target's rack, so it isn't one of the service's losses.
+fn tell_source_lost(
+  service: Str,
+  rebuild: Rebuild,
+  hall: Hall,
+  cause: EventId,
+  edit timeline: Timeline,
+) {
+  text = "{service} lost the source of its rebuild in {hall.racks[rebuild.job.target].name}."
+  _ = timeline.record(:rebuild_abandoned, service, text, [cause])
+}
+
+fn finish(edit fleet: Fleet, rebuild: Rebuild, hall: Hall, edit timeline: Timeline) {
+  Job { target, replaces, .. } = rebuild.job
+  text = "{fleet.name()} has a new copy in {target.name}, in place of the one in {replaces.name}."
+  event = timeline.record(:rebuilt, fleet.name(), text, [rebuild.started_by])
+  fleet.replica_in(replaces) = Replica { rack: target, rebuilt_by: event }
 }

@@ -81,10 +81,10 @@ fn serve(edit fleet: Fleet, hall: Hall, plant: Plant, reach: Reach, edit timelin
   claim is_charged(old fleet, fleet, reach, timeline.now)
   claim is_grouped(fleet.replicas, reach)
 
-  regrouping = fleet.find_group(hall, plant, reach, edit timeline)
+  grouping = fleet.find_group(hall, plant, reach, edit timeline)
   prove every rack: RackId { fleet.copies_in(rack) == (old fleet).copies_in(rack) }
   missing = fleet.losses(hall)
-  rebuilding.advance(edit fleet, hall, plant, reach, regrouping, edit timeline)
+  rebuilding.advance(edit fleet, hall, plant, reach, grouping, edit timeline)
   proof up_when_enough(fleet.replicas, reach, fleet.plan.needs)
   fleet.log_minute(hall, missing, edit timeline)
   fleet.shift_load(hall, edit timeline)
