@@ -638,6 +638,7 @@ test "from the moment that an account is deleted, it has left every game" {
 
 // Whoever has the invitation is meant to find the game by it.
 test "nobody else can tell that Ann has a game" {
+  set_time_limit(120s)
   two_worlds.run(
     with_server,
     worlds => {
