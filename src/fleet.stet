@@ -3,6 +3,7 @@ import ./blame
 import ./hall { Hall, RackId }
 import ./load { Draw }
 import ./network { Island, Reach, island_of }
+import ./outage_log { Loss, Outage }
 import ./placement { Deployment }
 import ./plant { Plant }
 import ./timeline { EventId, Timeline }
@@ -58,12 +59,6 @@ fn Replica.drop_out(
 pub data Job { source: RackId, target: RackId, replaces: RackId }
 pub data Rebuild { job: Job, ends: Int, started_by: EventId }
 
-// A copy that a service had to do without, and the event that took it.
-pub data Loss { rack: Text, event: EventId }
-
-// The service was down from the minute `from`, and up again at `until`, unless that's the morning.
-pub data Outage { service: Text, from: Int, until: Int, losses: List<Loss> }
-
 // These racks are doing the work of missing copies as well as their own.
 pub data Shift { racks: List<RackId>, event: EventId }
 
@@ -72,8 +67,6 @@ pub data Fleet {
   replicas: List<Replica>,
   shift: Shift? = none,
   rebuild: Rebuild? = none,
-  // A half-built copy that was lost in the current minute.
-  setback: Loss? = none,
   outages: List<Outage> = [],
 }
 
@@ -325,62 +318,16 @@ fn Fleet.draw_of(self, replica: Replica) -> Draw {
   draw
 }
 
-pub spec fn total_minutes(outages: [Outage]) -> Int { outages.sum(it => it.until - it.from) }
+pub spec fn Fleet.has_sound_log(self) -> Bool { outage_log.is_sound(@outages, @plan.service.name) }
 
-// How many of these outages charge the service for this minute.
-pub spec fn times_charged(outages: [Outage], service: Text, minute: Int) -> Int {
-  outages.count(it => it.service == service and it.from <= minute < it.until)
-}
-
-// Its outages are all in its own name, and none ends before it begins.
-pub spec fn Fleet.has_sound_log(self) -> Bool {
-  every outage in @outages {
-    outage.service == @plan.service.name and outage.from <= outage.until
-  }
-}
-
-// Counts the current minute as downtime, unless the service is up. `missing` is its losses as they
-// were before this minute's rebuild ended.
-pub fn Fleet.log_minute(edit self, hall: Hall, missing: [Loss], edit timeline: Timeline) {
-  proved require @has_sound_log()
-  spec is_up = (old @replicas).count(it => it.status is :connected) >= old @plan.needs
-  claim total_minutes(@outages) == total_minutes(old @outages) + if is_up { 0 } else { 1 }
-  claim every service: Text {
-    every minute: Int {
-      times_charged(@outages, service, minute)
-        == times_charged(old @outages, service, minute)
-          + if not is_up and service == @plan.service.name and minute == timeline.now {
-            1
-          } else {
-            0
-          }
-    }
-  }
-
-  claim @has_sound_log()
-
-  now = timeline.now
-  was_down = @outages.last()?.until == now
-  setback = @setback.take()
-  if @is_up() {
-    if was_down {
-      rebuilds = @replicas.filter(it => it.status is :connected).filter_map(it => it.rebuilt_by)
-      _ = timeline.record(:service_up, @name(), "{@name()} came back up.", rebuilds)
-    }
-
-    return
-  }
-
-  // A copy that has just been replaced is no part of an outage that's only now beginning.
-  losses = if was_down { copy missing } else { @losses(hall) }
-  if not was_down {
+// Tells that the service has gone down or come back up, if it has done either since the last
+// minute.
+pub fn Fleet.tell_health(self, was_down: Bool, hall: Hall, edit timeline: Timeline) {
+  if was_down and @is_up() {
+    rebuilds = @replicas.filter(it => it.status is :connected).filter_map(it => it.rebuilt_by)
+    _ = timeline.record(:service_up, @name(), "{@name()} came back up.", rebuilds)
+  } else if not was_down and not @is_up() {
     text = "{@name()} went down, with {@connected_count()} of the {@plan.needs} that it needs."
-    _ = timeline.record(:service_down, @name(), text, losses.map(it => it.event))
-    @outages.push(Outage { service: @name(), from: now, until: now, losses: [] })
+    _ = timeline.record(:service_down, @name(), text, @losses(hall).map(it => it.event))
   }
-
-  edit outage = @outages[@outages.size - 1]
-  outage.until = now + 1
-  for loss in losses { outage.losses.push_unique(loss) }
-  if setback is some(loss) { outage.losses.push(loss) }
 }

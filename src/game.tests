@@ -1,5 +1,5 @@
 import ./fixtures { breaking, spread_out }
-import ./fleet { Outage }
+import ./outage_log { Outage }
 import ./refusal { Refusal }
 import ./report { Explanation }
 

@@ -1,12 +1,11 @@
 // Plays out a night, a minute at a time.
 part night_rules, serving
 
-import ./fleet {
-  Fleet, Outage, has_enough, is_grouped, times_charged, total_minutes, up_when_enough,
-}
+import ./fleet { Fleet, has_enough, is_grouped, up_when_enough }
 import ./hall { Hall, PartId, RackId }
 import ./load { Draw }
 import ./network { Reach, island_of }
+import ./outage_log { Outage, times_charged, total_minutes }
 import ./placement { Deployment }
 import ./plant { Plant, has_power, is_tripping, is_working, rooms_follow_the_rules }
 import ./rebuilding { fit_their_racks }
@@ -212,7 +211,7 @@ fn Night.carry_on(edit self, hall: Hall) {
   }
 
   spec reach = @past[@past.size - 1].reach
-  charge_all(edit @fleets, hall, proof_only(reach), edit @timeline)
+  charge_all(edit @fleets, hall, proof_only(reach), @timeline.now)
   proof charges_add_up(old @fleets, @fleets, reach, @timeline.now)
   @plant.bear_again()
   proof network.survey_ignores_strain(hall, old @plant, @plant, reach)

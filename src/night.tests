@@ -3,7 +3,7 @@ import ./architect
 import ./model { World }
 import ./timeline { Event, EventId, EventKind }
 import ./fixtures { any_placements, breaking, name_any_spares, place, small_hall, with_spares }
-import ./fleet { Outage }
+import ./outage_log { Outage }
 import ./hall { PartId, RackId, Service }
 import ./placement { Needs, Placement }
 import ./reader { Reader }

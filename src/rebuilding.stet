@@ -1,8 +1,9 @@
 // Replacing the copies that a service has lost. Each service rebuilds one at a time.
 import ./blame
-import ./fleet { Fleet, Grouping, Job, Loss, Rebuild, Replica, is_grouped }
+import ./fleet { Fleet, Grouping, Job, Rebuild, Replica, is_grouped }
 import ./hall { Hall, RackId }
 import ./network { Reach, island_of }
+import ./outage_log { Loss }
 import ./plant { Plant }
 import ./timeline { EventId, Timeline }
 
@@ -160,6 +161,7 @@ spec fn is_out_of_touch(fleet: Fleet, reach: Reach, rack: RackId) -> Bool {
 }
 
 // Abandons the service's rebuild if either end of it is gone, or finishes it if its time has come.
+// Returns the half-built copy, if that was lost.
 pub fn advance(
   edit fleet: Fleet,
   hall: Hall,
@@ -167,7 +169,7 @@ pub fn advance(
   reach: Reach,
   grouping: Grouping,
   edit timeline: Timeline,
-) {
+) -> Loss? {
   // A copy appears only at the end of a rebuild whose source is still there, and can still reach
   // it.
   claim if fleet.replicas != old fleet.replicas {
@@ -196,21 +198,24 @@ pub fn advance(
   // A half-built copy is lost just as a whole one would be, whatever became of its source.
   claim if (old fleet.rebuild) is some(work)
       and is_out_of_touch(old fleet, reach, work.job.target) {
-    fleet.rebuild is none and fleet.setback?.rack == hall.racks[work.job.target].name
+    fleet.rebuild is none and result?.rack == hall.racks[work.job.target].name
   }
 
-  rebuild = fleet.rebuild else return
+  rebuild = try fleet.rebuild
   if not fleet.is_in_touch_with(reach, rebuild.job.target) {
-    fleet.setback = tell_target_lost(fleet.name(), rebuild, hall, plant, grouping, edit timeline)
-  } else if fleet.replica_in(rebuild.job.source).status.cause() is some(cause) {
+    fleet.rebuild = none
+    return tell_target_lost(fleet.name(), rebuild, hall, plant, grouping, edit timeline)
+  }
+
+  if fleet.replica_in(rebuild.job.source).status.cause() is some(cause) {
+    fleet.rebuild = none
     tell_source_lost(fleet.name(), rebuild, hall, cause, edit timeline)
   } else if timeline.now == rebuild.ends {
+    fleet.rebuild = none
     finish(edit fleet, rebuild, hall, edit timeline)
-  } else {
-    return
   }
 
-  fleet.rebuild = none
+  none
 }
 
 fn tell_target_lost(

@@ -1,5 +1,5 @@
 // The morning's report, which traces each outage back to the gremlin's failures.
-import ./fleet { Loss, Outage, total_minutes }
+import ./outage_log { Loss, Outage, total_minutes }
 import ./timeline {
   Event, EventId, EventKind, Timeline, chain_leads_back, is_chain, is_in_order, leads_on,
 }

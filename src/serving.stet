@@ -83,39 +83,41 @@ fn serve(edit fleet: Fleet, hall: Hall, plant: Plant, reach: Reach, edit timelin
 
   grouping = fleet.find_group(hall, plant, reach, edit timeline)
   prove every rack: RackId { fleet.copies_in(rack) == (old fleet).copies_in(rack) }
-  missing = fleet.losses(hall)
-  rebuilding.advance(edit fleet, hall, plant, reach, grouping, edit timeline)
+  before_rebuild = fleet.losses(hall)
+  half_built = rebuilding.advance(edit fleet, hall, plant, reach, grouping, edit timeline)
   proof up_when_enough(fleet.replicas, reach, fleet.plan.needs)
-  fleet.log_minute(hall, missing, edit timeline)
+
+  was_down = outage_log.was_down(fleet.outages, timeline.now)
+  fleet.tell_health(was_down, hall, edit timeline)
+  if not fleet.is_up() {
+    // A copy that has just been replaced is no part of an outage that's only now beginning.
+    var losses = if was_down { before_rebuild } else { fleet.losses(hall) }
+    if half_built is some(loss) { losses.push(loss) }
+    outage_log.charge(edit fleet.outages, fleet.plan.service.name, timeline.now, losses)
+  }
+
   fleet.shift_load(hall, edit timeline)
 }
 
 // In a minute in which no group has changed, all that's left is to charge those that are down.
-fn charge_all(
-  edit fleets: List<Fleet>,
-  hall: Hall,
-  reach: ProofOnly<Reach>,
-  edit timeline: Timeline,
-) {
+fn charge_all(edit fleets: List<Fleet>, hall: Hall, reach: ProofOnly<Reach>, now: Minute) {
   proved require fit_their_racks(hall, fleets)
   proved require every fleet in fleets {
     fleet.has_sound_log() and is_grouped(fleet.replicas, reach)
   }
 
-  claim timeline.breakages() == (old timeline).breakages()
   claim fit_their_racks(hall, fleets)
     and fleets.map(it => it.plan) == (old fleets).map(it => it.plan)
   claim fleets.size == (old fleets).size and every i, fleet in fleets {
-    fleet.replicas == (old fleets)[i].replicas
-      and is_charged((old fleets)[i], fleet, reach, timeline.now)
+    fleet.replicas == (old fleets)[i].replicas and is_charged((old fleets)[i], fleet, reach, now)
   }
 
-  claim if every it in old fleets { is_calm(it) } {
-    fleets == old fleets and Timeline.record never called
-  }
+  claim if every it in old fleets { is_calm(it) } { fleets == old fleets }
 
   for edit fleet in fleets {
     proof up_when_enough(fleet.replicas, reach, fleet.plan.needs)
-    fleet.log_minute(hall, [], edit timeline)
+    if not fleet.is_up() {
+      outage_log.charge(edit fleet.outages, fleet.plan.service.name, now, [])
+    }
   }
 }
