@@ -180,7 +180,7 @@ fn Fleet.tell_regrouping(
     if @replica_in(rack).status.cause() is some(loss) {
       causes.push(loss)
     } else {
-      for barrier in network.barriers(hall, plant, hall.racks[rack].switch, main_island) {
+      for barrier in blame.barriers(hall, plant, hall.racks[rack].switch, main_island) {
         if timeline.events[barrier].minute == timeline.now { causes.push_unique(barrier) }
       }
     }

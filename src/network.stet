@@ -1,7 +1,6 @@
 // Which racks can reach each other.
-import ./hall { Hall, PartId, RackId, RoomId }
+import ./hall { Hall, PartId, RackId }
 import ./plant { Plant, is_cooled, is_working }
-import ./timeline { EventId }
 
 // A set of working switches that are linked together, known by the first of them.
 pub type Island = PartId
@@ -10,10 +9,15 @@ pub type Island = PartId
 pub type Reach = SideTable<RackId, Island?>
 
 // `side` marks some of the parts. It's sealed if no link between working switches crosses its edge.
-spec fn is_sealed(hall: Hall, works: fn(PartId) -> Bool, side: Set<PartId>) -> Bool {
+pub spec fn is_sealed(hall: Hall, works: fn(PartId) -> Bool, side: Set<PartId>) -> Bool {
   every link in hall.links {
     if works(link.a) and works(link.b) { side.has(link.a) == side.has(link.b) }
   }
+}
+
+// No path of working switches joins these two.
+pub spec fn are_parted(hall: Hall, works: fn(PartId) -> Bool, a: PartId, b: PartId) -> Bool {
+  any side: Set<PartId> { is_sealed(hall, works, side) and side.has(a) != side.has(b) }
 }
 
 // Just the racks that have power, cooling and a working switch have an island.
@@ -78,7 +82,7 @@ pub spec fn is_whole(reach: Reach) -> Bool {
 pub fn survey(hall: Hall, plant: Plant) -> Reach {
   claim is_surveyed(hall, plant, result)
 
-  islands = find_islands(hall, plant)
+  islands = find_islands(hall, it => plant.works(it))
   reach = Reach.filled_by(hall.racks, rack => {
     if plant.runs(rack) and plant.works(rack.switch) { islands[rack.switch] } else { none }
   })
@@ -88,18 +92,23 @@ pub fn survey(hall: Hall, plant: Plant) -> Reach {
   reach
 }
 
-// Each link pulls its two ends to the lower of their islands, until they all agree.
-fn find_islands(hall: Hall, plant: Plant) -> SideTable<PartId, Island> {
+// Each switch's island, given which of them work. One that doesn't is on its own. Each link pulls
+// its two ends to the lower of their islands, until they all agree.
+fn find_islands(hall: Hall, works: fn(PartId) -> Bool) -> SideTable<PartId, Island> {
   var islands = SideTable<PartId, Island> { items: List.filled_by(hall.parts.size, i => PartId(i)) }
   loop {
     invariant every side: Set<PartId> {
-      if is_sealed(hall, it => is_working(plant, it), side) {
+      if is_sealed(hall, works, side) {
         every i, island in islands.items { side.has(island) == side.has(PartId(i)) }
       }
     }
 
+    invariant every i, island in islands.items {
+      island == PartId(i) or (works(PartId(i)) and works(island))
+    }
+
     link = hall.links.first_where(it => {
-      plant.works(it.a) and plant.works(it.b) and islands[it.a] != islands[it.b]
+      works(it.a) and works(it.b) and islands[it.a] != islands[it.b]
     }) else return islands
 
     lower = min(islands[link.a], islands[link.b])
@@ -108,111 +117,33 @@ fn find_islands(hall: Hall, plant: Plant) -> SideTable<PartId, Island> {
   }
 }
 
-// No path of working switches joins these two.
-spec fn are_parted(hall: Hall, works: fn(PartId) -> Bool, a: PartId, b: PartId) -> Bool {
-  any side: Set<PartId> { is_sealed(hall, works, side) and side.has(a) != side.has(b) }
-}
-
-// These alone would part the two switches, and they wouldn't if any one of them were left out.
-spec fn is_minimal_cut(hall: Hall, cut: [PartId], a: PartId, b: PartId) -> Bool {
-  are_parted(hall, it => not cut.has(it), a, b) and every spared in cut {
-    not are_parted(hall, it => it == spared or not cut.has(it), a, b)
-  }
-}
-
-// This switch, and the working ones that it can reach.
-fn island_around(hall: Hall, switch: PartId, works: fn(PartId) -> Bool) -> Set<PartId> {
-  var found = Set.of([switch])
-  loop {
-    invariant found.has(switch)
-    invariant every it: PartId {
-      if found.has(it) { it == switch or works(it) }
-    }
-
-    invariant every side: Set<PartId> {
-      if is_sealed(hall, works, side) {
-        every it: PartId {
-          if found.has(it) { side.has(it) == side.has(switch) }
-        }
-      }
-    }
-
-    link = hall.links.first_where(it => {
-      works(it.a) and works(it.b) and found.has(it.a) != found.has(it.b)
-    }) else return found
-
-    found.extend([link.a, link.b])
-  }
-}
-
-// The switches outside an island that are linked to it.
-fn border(hall: Hall, island: Set<PartId>) -> List<PartId> {
+// This switch and the others on its island, given which of them work.
+pub fn switches_reached(hall: Hall, switch: PartId, works: fn(PartId) -> Bool) -> Set<PartId> {
+  claim result.has(switch) and is_sealed(hall, works, result)
   claim every it: PartId {
-    result.has(it)
-      == (not island.has(it) and any link in hall.links {
-        (link.a == it and island.has(link.b)) or (link.b == it and island.has(link.a))
-      })
+    if result.has(it) { it == switch or works(it) }
   }
 
-  var found = List<PartId>()
-  for link in hall.links {
-    if island.has(link.a) != island.has(link.b) {
-      found.push_unique(if island.has(link.a) { link.b } else { link.a })
-    }
-  }
-
-  found
-}
-
-// Of the stopped switches around this one's island, those that the group would reach if no others
-// had stopped.
-fn cut_between(hall: Hall, plant: Plant, switch: PartId, group: Island) -> List<PartId> {
-  spec is_cut_off = is_working(plant, switch)
-    and is_working(plant, group)
-    and are_parted(hall, it => is_working(plant, it), switch, group)
-  claim if is_cut_off {
-    is_minimal_cut(hall, result, switch, group) and every it in result { not is_working(plant, it) }
-  }
-
-  near = island_around(hall, switch, it => plant.works(it))
-  around = border(hall, near)
-  far = island_around(hall, group, it => not around.has(it))
-  facing = border(hall, far)
-  cut = around.filter(it => facing.has(it))
-
-  prove if is_cut_off {
-    every it in around { not is_working(plant, it) }
-  }
-
-  // The cut walls in `far`, which has the group and not the switch.
-  prove if is_cut_off { not near.has(group) }
-  prove is_sealed(hall, it => not around.has(it), near)
-  prove if is_cut_off { not far.has(switch) }
-  prove if is_cut_off { is_sealed(hall, it => not cut.has(it), far) }
-  prove if is_cut_off { are_parted(hall, it => not cut.has(it), switch, group) }
-
-  // Each of its switches is linked to both `near` and `far`, so it would join them.
-  prove every spared in cut {
-    every side: Set<PartId> {
-      if is_cut_off and is_sealed(hall, it => it == spared or not cut.has(it), side) {
-        side.has(switch) == side.has(group)
+  claim every side: Set<PartId> {
+    if is_sealed(hall, works, side) {
+      every it: PartId {
+        if result.has(it) { side.has(it) == side.has(switch) }
       }
     }
-  } by {
-    prove is_sealed(hall, it => is_working(plant, it), side)
-    prove is_sealed(hall, it => not around.has(it), side)
-    prove side.has(spared) == side.has(switch)
-    prove side.has(spared) == side.has(group)
   }
 
-  cut
-}
+  islands = find_islands(hall, works)
+  own = islands[switch]
+  var reached = Set<PartId>()
+  for i, island in islands.items {
+    invariant every it: PartId {
+      reached.has(it) == (Int(it) < i and islands.items[Int(it)] == own)
+    }
 
-// The events that cut a switch off from a service's group, which is its own stoppage if it has one.
-pub fn barriers(hall: Hall, plant: Plant, switch: PartId, group: Island?) -> List<EventId> {
-  if not plant.works(switch) { return plant.stoppages([switch]) }
-  island = group else panic("a copy whose switch works can only be cut off from other copies")
-  plant.stoppages(cut_between(hall, plant, switch, island))
+    if island == own { reached.add(PartId(i)) }
+  }
+
+  reached
 }
 
 // The island that has the most of these racks. In a tie, it's the one with the hall's earliest
