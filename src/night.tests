@@ -6,7 +6,7 @@ import ./fixtures { any_placements, breaking, name_any_spares, place, small_hall
 import ./outage_log { Outage }
 import ./hall { PartId, RackId, Service }
 import ./placement { Needs, Placement }
-import ./reader { Reader }
+import ./reader { Reader, news_in }
 import ./report { Dependency, Explanation }
 import ./sabotage { Failure }
 import ./witness { Witness }
@@ -211,23 +211,15 @@ fn expect_explained(morning: Report, failures: [Failure]) {
   }
 }
 
-// The rack that's named after these words in the event's text.
-fn Event.rack_after(self, words: Str) -> Text {
-  rest = @text.cut_text(words).1 else panic("the text has those words")
-  rest.cut('.').0.cut(',').0
-}
-
 // Follows the copies through the timeline's texts, as a player would. For each event that loses a
 // copy, whole or half-built, it returns the event that put that copy there, unless the builder did.
-fn Report.origins(self, placements: [Placement]) -> Map<EventId, EventId> {
+fn Report.origins(self, hall: Hall, placements: [Placement]) -> Map<EventId, EventId> {
   var arrivals = Map<(Text, Text), EventId>(), origins = Map<EventId, EventId>()
   for id, event in @events {
-    if event.kind is :rebuild_started {
-      arrivals[(event.subject, event.rack_after(" to "))] = id
-    } else if event.kind is :rebuilt {
-      arrivals[(event.subject, event.rack_after(" copy in "))] = id
-    } else if event.text.contains(" copy in ") {
-      rack = event.rack_after(" copy in ")
+    news = news_in(hall, event)
+    if news is :rebuild_began(_, rack) | :rebuilt(rack) {
+      arrivals[(event.subject, rack)] = id
+    } else if news.lost_rack() is some(rack) {
       match arrivals.get((event.subject, rack)) {
         some(origin) => origins[id] = origin
         none => expect placements.any(it => it.service == event.subject and it.racks.has(rack))
@@ -251,13 +243,11 @@ fn expect_origins_told(morning: Report, origins: Map<EventId, EventId>) {
 }
 
 // Every loss that the timeline gives a service while it's already down is in that outage's chain.
-fn expect_losses_told(morning: Report) {
+fn expect_losses_told(hall: Hall, morning: Report) {
   for Explanation { outage, chain, .. } in morning.explanations {
     for id, event in morning.events {
-      is_loss = event.kind is :copy_lost | :copy_cut_off or event.text.contains("half-built")
-      if is_loss and event.subject == outage.service and outage.from < event.minute < outage.until {
-        expect chain.has(id)
-      }
+      is_during = event.subject == outage.service and outage.from < event.minute < outage.until
+      if is_during and news_in(hall, event).lost_rack() is not none { expect chain.has(id) }
     }
   }
 }
@@ -316,10 +306,10 @@ fn expect_fair_blame(hall: Hall, morning: Report, origins: Map<EventId, EventId>
 // of them. `world` is as it was in the event's minute.
 fn expect_switches_to_blame(world: World, morning: Report, event: Event) {
   hall = world.hall
-  is_loss = event.kind is :copy_cut_off or event.text.contains("half-built")
-  if not is_loss or not world.runs(event.rack_after(" copy in ")) { return }
+  rack = news_in(hall, event).lost_rack() else return
+  if not world.runs(rack) { return }
 
-  own = world.switch_of(event.rack_after(" copy in "))
+  own = world.switch_of(rack)
   service = world.services[hall.services.find_where(it => it.name == event.subject) else never]
   blamed = event.causes
     .map(id => morning.events[id].subject)
@@ -372,8 +362,8 @@ fn check_night(moves: Moves) -> Report {
   expect morning.downtime() == expected.sum(minutes => minutes.size)
   seen.expect_true(hall, morning)
   expect_explained(morning, failures)
-  expect_losses_told(morning)
-  origins = morning.origins(placements)
+  expect_losses_told(hall, morning)
+  origins = morning.origins(hall, placements)
   expect_fair_blame(hall, morning, origins)
   expect_origins_told(morning, origins)
   morning
@@ -402,7 +392,7 @@ test "so do nights with a failure in the minute that a rebuild ends" {
     Moves { hall, placements, failures } = any_moves(seed, has_spares)
     end = night_in(hall, placements, failures).events.first_where(it => it.kind is :rebuilt)
       else continue
-    for rack in hall.racks.filter(it => end.text.contains(it.name)) {
+    for rack in hall.racks.filter(it => reader.racks_named(hall, end).has(it.name)) {
       aimed = Failure { part: hall.parts[rack.breaker].name, minute: end.minute }
       if not failures.any(it => it.part == aimed.part) {
         _ = check_night(Moves { hall, placements, failures: failures + [aimed] })
