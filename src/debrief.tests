@@ -1,8 +1,9 @@
 import random { Rng }
 import ./architect
 import ./debrief_model
-import ./fixtures { any_placements, breaking, name_any_spares, place, with_spares }
+import ./fixtures { breaking, place, with_spares }
 import ./game { Game, NightNumber, Player, budgets }
+import ./made_up { any_placements, name_any_spares }
 
 // A practice game in which these moves have just been accepted, after calm nights up to `number`.
 fn practice(

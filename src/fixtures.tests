@@ -1,9 +1,12 @@
-// A hall that's small enough to work through by hand.
-import random { Rng }
+// The halls and moves that tests share, and the way that they play a night.
 import ./hall { Hall, Link, Part, PartId, Rack, Room, RoomId, Service }
+import ./night
 import ./placement { Needs, Placement }
+import ./report { Report }
 import ./sabotage { Failure }
 
+// A hall that's small enough to work through by hand.
+//
 // Rack  Room   Breaker  Switch   Slots
 // a     left   b1       s1       6
 // b     left   b1       s1       6
@@ -75,25 +78,6 @@ pub fn with_spares(
   ]
 }
 
-// A legal placement, made up at random.
-pub fn any_placements(hall: Hall, edit rng: Rng) -> List<Placement> {
-  loop {
-    placements = hall.services.map(service => {
-      needs = rng.between(1, 6)
-      racks = rng.sample(hall.racks, rng.between(needs, needs + 4)).map(rack => rack.name)
-      Placement { service: service.name, needs, racks }
-    })
-
-    _ = placement.deploy(hall, placements) catch _ { continue }
-    return placements
-  }
-}
-
-// Gives most of the services a spare. They often name the same rack, or one that another fills.
-pub fn name_any_spares(edit placements: List<Placement>, hall: Hall, edit rng: Rng) {
-  racks = rng.sample(hall.racks, 3).map(rack => rack.name)
-  for edit it in placements {
-    spare = racks[rng.below(racks.size)]
-    if rng.chance(0.9) and not it.racks.has(spare) { it.spare = spare }
-  }
+pub fn night_in(hall: Hall, placements: [Placement], failures: [Failure]) -> Report {
+  night.play(hall, placement.deploy(hall, placements), sabotage.buy(hall, failures, 99))
 }

@@ -1,19 +1,13 @@
-import random { Rng }
+// Nights that were worked out by hand.
 import ./architect
-import ./model { World }
-import ./timeline { Event, EventId, EventKind }
-import ./fixtures { any_placements, breaking, name_any_spares, place, small_hall, with_spares }
-import ./outage_log { Outage }
+import ./audit { check_night }
+import ./fixtures { breaking, night_in, place, small_hall, with_spares }
 import ./hall { PartId, RackId, Service }
+import ./outage_log { Outage }
 import ./placement { Needs, Placement }
-import ./reader { Reader, news_in }
-import ./report { Dependency, Explanation }
+import ./report { Dependency }
 import ./sabotage { Failure }
-import ./witness { Witness }
-
-fn night_in(hall: Hall, placements: [Placement], failures: [Failure]) -> Report {
-  play(hall, placement.deploy(hall, placements), sabotage.buy(hall, failures, 99))
-}
+import ./timeline { EventKind }
 
 fn shop_night(needs: Needs, racks: Str, failures: [Failure]) -> Report {
   night_in(small_hall(), [place("shop", needs, racks)], failures)
@@ -176,282 +170,25 @@ test "a rebuilt copy's load can trip a breaker, and is blamed for it" {
   expect morning.story()[6] == "40 b1 tripped, after carrying more than its 2500 W. [4]"
 }
 
-// More than any budget buys, at minutes that often fall in a rebuild or on its last minute.
-fn any_failures(hall: Hall, edit rng: Rng) -> List<Failure> {
-  parts = rng.sample(hall.parts.filter(part => part.kind is not :switch), rng.between(1, 4))
-  parts.map(part => Failure {
-    part: part.name,
-    minute: if rng.chance(0.8) { 10 * rng.below(6) } else { rng.below(480) },
-  })
-}
-
-fn Report.minutes_down(self, service: Str) -> List<Int> {
-  outages = @outages().filter(it => it.service == service)
-  outages.flat_map(it => List.filled_by(it.until - it.from, i => it.from + i))
-}
-
-fn expect_explained(morning: Report, failures: [Failure]) {
-  for Explanation { outage, dependencies, chain } in morning.explanations {
-    expect not outage.losses.is_empty() and outage.losses.all(loss => chain.has(loss.event))
-    for id in chain {
-      event = morning.events[id]
-      expect event.causes.all(
-        cause => chain.has(cause) and morning.events[cause].minute <= event.minute
-      )
-      if event.causes.is_empty() {
-        expect failures.has(Failure { part: event.subject, minute: event.minute })
-      }
-    }
-
-    expect dependencies.flat_map(it => it.racks).sorted()
-      == Set.of(outage.losses.map(it => it.rack)).keys().sorted()
-    for it in dependencies {
-      expect chain.any(id => morning.events[id].subject == it.name)
-    }
-  }
-}
-
-// Follows the copies through the timeline's texts, as a player would. For each event that loses a
-// copy, whole or half-built, it returns the event that put that copy there, unless the builder did.
-fn Report.origins(self, hall: Hall, placements: [Placement]) -> Map<EventId, EventId> {
-  var arrivals = Map<(Text, Text), EventId>(), origins = Map<EventId, EventId>()
-  for id, event in @events {
-    news = news_in(hall, event)
-    if news is :rebuild_began(_, rack) | :rebuilt(rack) {
-      arrivals[(event.subject, rack)] = id
-    } else if news.lost_rack() is some(rack) {
-      match arrivals.get((event.subject, rack)) {
-        some(origin) => origins[id] = origin
-        none => expect placements.any(it => it.service == event.subject and it.racks.has(rack))
-      }
-    }
-  }
-
-  origins
-}
-
-// A chain accounts for each copy that it says was lost, and has only what led to the outage's.
-fn expect_origins_told(morning: Report, origins: Map<EventId, EventId>) {
-  for id, origin in origins { expect morning.events[id].causes.has(origin) }
-  for Explanation { outage, chain, .. } in morning.explanations {
-    for id in chain {
-      if origins.get(id) is some(origin) { expect chain.has(origin) }
-      expect outage.losses.any(loss => loss.event == id)
-        or chain.any(effect => morning.events[effect].causes.has(id))
-    }
-  }
-}
-
-// Every loss that the timeline gives a service while it's already down is in that outage's chain.
-fn expect_losses_told(hall: Hall, morning: Report) {
-  for Explanation { outage, chain, .. } in morning.explanations {
-    for id, event in morning.events {
-      is_during = event.subject == outage.service and outage.from < event.minute < outage.until
-      if is_during and news_in(hall, event).lost_rack() is not none { expect chain.has(id) }
-    }
-  }
-}
-
-// All that's behind an event, apart from a regrouping and what only put a lost copy in its rack.
-fn Report.behind(self, id: EventId, origins: Map<EventId, EventId>) -> List<EventId> {
-  var found: List<EventId> = [id], next = 0
-  while next < found.size {
-    for cause in @events[found[next]].causes {
-      if origins.get(found[next]) != cause and @events[cause].kind is not :regrouped {
-        found.push_unique(cause)
-      }
-    }
-
-    next += 1
-  }
-
-  found
-}
-
-// `trails` has the events behind each loss. A part or a room stopped at its first event.
-fn expect_widest(hall: Hall, morning: Report, name: Text, trails: [List<EventId>]) {
-  equipment = hall.parts.map(it => it.name) + hall.rooms.map(it => it.name)
-  chosen = morning.events.find_where(it => it.subject == name) else panic("it never stopped")
-  width = trails.count(trail => trail.has(chosen))
-  expect equipment.has(name) and width > 0
-
-  for other in equipment {
-    rival = morning.events.find_where(it => it.subject == other) else continue
-
-    // Of two that tie, the later wins. It's the nearer to the copies, if one led to the other.
-    expect (trails.count(trail => trail.has(rival)), rival) <= (width, chosen)
-  }
-}
-
-// Each dependency lists the copies that depended on it where they were, unless an earlier one does.
-// Only a rack's earliest loss counts. Each is the widest of those left, and the latest in a tie.
-fn expect_fair_blame(hall: Hall, morning: Report, origins: Map<EventId, EventId>) {
-  for Explanation { outage, dependencies, .. } in morning.explanations {
-    var left = outage.losses.filter(loss => {
-      outage.losses.all(other => other.rack != loss.rack or other.event >= loss.event)
-    })
-
-    for Dependency { name, racks } in dependencies {
-      blamed = left.filter(
-        loss => morning.behind(loss.event, origins).any(id => morning.events[id].subject == name)
-      )
-      expect racks.sorted() == blamed.map(loss => loss.rack).sorted()
-      expect_widest(hall, morning, name, left.map(loss => morning.behind(loss.event, origins)))
-      left.retain(loss => not blamed.has(loss))
-    }
-  }
-}
-
-// The switches that an event says cut a copy off would do that alone, and wouldn't without any one
-// of them. `world` is as it was in the event's minute.
-fn expect_switches_to_blame(world: World, morning: Report, event: Event) {
-  hall = world.hall
-  rack = news_in(hall, event).lost_rack() else return
-  if not world.runs(rack) { return }
-
-  own = world.switch_of(rack)
-  service = world.services[hall.services.find_where(it => it.name == event.subject) else never]
-  blamed = event.causes
-    .map(id => morning.events[id].subject)
-    .filter(name => hall.parts.any(it => it.name == name and it.kind is :switch))
-  expect blamed.all(name => world.dead.has(name))
-
-  // With no group to be parted from, a copy can only have lost its own switch.
-  if service.serving.is_empty() {
-    expect blamed == [own]
-  } else {
-    expect not world.would_reach(own, service, dead: blamed)
-    for spared in blamed {
-      expect world.would_reach(own, service, dead: blamed.filter(it => it != spared))
-    }
-  }
-}
-
-data Moves { hall: Hall, placements: List<Placement>, failures: List<Failure> }
-
-fn any_moves(seed: Int, has_spares: Bool) -> Moves {
-  var rng = random.new(seed)
-  hall = architect.invent(rng.between(1, 9999))
-  var placements = any_placements(hall, edit rng)
-  failures = any_failures(hall, edit rng)
-  if has_spares { name_any_spares(edit placements, hall, edit rng) }
-  Moves { hall, placements, failures }
-}
-
-// Plays a made-up night, and checks it against the model.
-fn check_night(moves: Moves) -> Report {
-  Moves { hall, placements, failures } = moves
-  expect night_in(hall, placements, []).events.is_empty()
-
-  morning = night_in(hall, placements, failures)
-  var seen = Witness(placements, failures), readers = placements.map(it => Reader(it))
-  expected = model.minutes_down(hall, placements, failures, (minute, world) => {
-    seen.watch(minute, world)
-    for event in morning.events {
-      if event.minute == minute { expect_switches_to_blame(world, morning, event) }
-    }
-
-    // A player can tell which copies each service is running on.
-    for i, edit reader in readers {
-      reader.read_through(hall, morning.events, minute)
-      expect reader.group == Set.of(world.services[i].serving)
-    }
-  })
-
-  expect hall.services.map(service => morning.minutes_down(service.name)) == expected
-  expect morning.downtime() == expected.sum(minutes => minutes.size)
-  seen.expect_true(hall, morning)
-  expect_explained(morning, failures)
-  expect_losses_told(hall, morning)
-  origins = morning.origins(hall, placements)
-  expect_fair_blame(hall, morning, origins)
-  expect_origins_told(morning, origins)
-  morning
-}
-
-test "a night agrees with the model, and explains its outages" (seed: Int) {
-  _ = check_night(any_moves(seed, has_spares: each(false, true)))
-}
-
-test "so do enough nights to have every kind of event" {
-  set_time_limit(120s)
-  has_spares = each(false, true)
-  var seen = Set<Text>()
-  for seed in 0..500 {
-    seen.extend(check_night(any_moves(seed, has_spares)).events.map(event => event.kind.name))
-  }
-
-  expect seen.size == EventKind.all.size
-}
-
-// Chance seldom strikes just as a rebuild ends, so this aims at its new rack and its old one.
-test "so do nights with a failure in the minute that a rebuild ends" {
-  set_time_limit(120s)
-  has_spares = each(false, true)
-  for seed in 0..100 {
-    Moves { hall, placements, failures } = any_moves(seed, has_spares)
-    end = night_in(hall, placements, failures).events.first_where(it => it.kind is :rebuilt)
-      else continue
-    for rack in hall.racks.filter(it => reader.racks_named(hall, end).has(it.name)) {
-      aimed = Failure { part: hall.parts[rack.breaker].name, minute: end.minute }
-      if not failures.any(it => it.part == aimed.part) {
-        _ = check_night(Moves { hall, placements, failures: failures + [aimed] })
-      }
-    }
-  }
-}
-
-// Chance seldom stops enough switches for one to be beside the point, so this aims at their power.
-test "so do nights on which the network falls apart" {
-  set_time_limit(120s)
-  has_spares = each(false, true)
-  for seed in 0..200 {
-    moves = any_moves(seed, has_spares)
-    var rng = random.new(seed), supplies = List<Text>()
-    for switch in rng.sample(moves.hall.parts.filter(it => it.kind is :switch), 3) {
-      supplies.push_unique(moves.hall.parts[switch.powered_by else never].name)
-    }
-
-    failures = supplies.map(part => Failure { part, minute: 10 * rng.below(4) })
-    _ = check_night(Moves { ..moves, failures })
-  }
-}
-
-fn Report.regroupings(self) -> List<Event> { @events.filter(it => it.kind is :regrouped) }
-
-// Few nights have a regrouping, so this looks through more of them than the model has time for.
-test "so do many nights on which a service regroups" {
-  set_time_limit(120s)
-  has_spares = each(false, true)
-  var count = 0
-  for seed in 500..3000 {
-    moves = any_moves(seed, has_spares)
-    if not night_in(moves.hall, moves.placements, moves.failures).regroupings().is_empty() {
-      count += check_night(moves).regroupings().size
-    }
-  }
-
-  expect count >= 50
-}
-
 test "a copy that has been cut off twice brings only the later time into a regrouping" {
-  morning = check_night(Moves {
-    hall: architect.invent(5154),
-    placements: [
+  morning = check_night(
+    architect.invent(5154),
+    [
       place("checkout", 3, "north-a2 west-b1 west-a1 west-a2"),
       place("search", 7, "west-a3 north-b1 west-b2 east-b1 east-b2 west-b1 east-a3"),
       place("photos", 2, "east-a3 north-a3 east-a1 north-b1 north-b2 east-b1"),
     ],
-    failures: [
+    [
       Failure { part: "north-breaker-1", minute: 20 },
       Failure { part: "east-breaker-2", minute: 30 },
       Failure { part: "east-chiller-1", minute: 40 },
       Failure { part: "west-breaker-3", minute: 50 },
     ],
-  })
+  )
 
   // Events 22 and 45 both lose touch with west-b1.
-  expect morning.regroupings().map(it => "{it.minute} {it.text} {it.causes}") == [
+  regroupings = morning.events.filter(it => it.kind is :regrouped)
+  expect regroupings.map(it => "{it.minute} {it.text} {it.causes}") == [
     "40 search regrouped on west-b1, west-b2. [21, 22, 32]",
     "50 search regrouped on north-b1. [34, 43]",
     "127 search regrouped on west-b1. [45, 50, 51]",
@@ -460,7 +197,7 @@ test "a copy that has been cut off twice brings only the later time into a regro
 
 // Plays a night in hall 1, and checks it against the model.
 fn hall_1_night(placements: [Placement], failures: [Failure]) -> Report {
-  check_night(Moves { hall: architect.invent(1), placements, failures })
+  check_night(architect.invent(1), placements, failures)
 }
 
 fn Report.told(self, kind: EventKind) -> List<Text> {
@@ -504,7 +241,7 @@ test "a spare whose switch or room has stopped changes nothing" {
   expect shut == hall_1_night(with_spares(), chillers) and shut.downtime() == 196
 }
 
-test "nor does a spare that runs on another island" {
+test "a spare that runs on another island changes nothing" {
   // Without s2, b is the only free rack that a can reach.
   morning = night_in(small_hall(), [place("shop", 2, "a c", spare: "d")], breaking("hub"))
   expect morning == shop_night(2, "a c", breaking("hub")) and morning.downtime() == 30
