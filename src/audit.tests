@@ -1,6 +1,6 @@
 // Checks any night against the model, the witness and the reader, and checks that its report
 // explains its outages.
-import ./fixtures { night_in }
+import ./fixtures { ample_budget, night_in }
 import ./hall { Hall }
 import ./model { World }
 import ./placement { Placement }
@@ -14,7 +14,7 @@ import ./witness { Witness }
 pub fn check_night(hall: Hall, placements: [Placement], failures: [Failure]) -> Report {
   expect night_in(hall, placements, []).events.is_empty()
 
-  morning = night_in(hall, placements, failures)
+  morning = night_in(hall, placements, failures, ample_budget)
   var seen = Witness(placements, failures), readers = placements.map(it => Reader(it))
   expected = model.minutes_down(hall, placements, failures, (minute, world) => {
     seen.watch(minute, world)

@@ -1,7 +1,7 @@
 import random { Rng }
 import ./architect
 import ./debrief_model
-import ./fixtures { breaking, place, with_spares }
+import ./fixtures { breaking, first_placement, place, sturdy_placement }
 import ./game { Game, NightNumber, Player, budgets }
 import ./made_up { any_placements, name_any_spares }
 
@@ -68,31 +68,22 @@ fn Debrief.advises(self, service: Str, from: Str, to: Str, worst_downtime: Int) 
 }
 
 test "if no attack does any harm, the worst is to break nothing" {
-  found = debrief_of(
-    1,
-    [
-      place("checkout", 1, "north-b3 north-a3 west-a2 east-a3"),
-      place("search", 2, "west-b2 west-a3 east-b1 east-a2 east-b3"),
-      place("photos", 2, "east-a1 west-b1 east-b2"),
-    ],
-    [Failure { part: "west-breaker-2", minute: 5 }],
-  )
-
+  found = debrief_of(1, sturdy_placement(), breaking("west-breaker-2", at: 5))
   expect found.calls_worst([], 0) and found.worst.report.events.is_empty()
   expect found.weak_points.is_empty() and found.advice is none
 }
 
-test "of attacks that tie, the first is the worst" {
-  found = debrief_of(
-    1,
-    [
-      place("checkout", 2, "north-b1 east-a1 west-b3 north-a3"),
-      place("search", 2, "east-b1 north-b2 north-b1"),
-      place("photos", 2, "north-a2 west-a1 north-a1 west-a3"),
-    ],
-    [],
-  )
+// In hall 1, several attacks on this cost 40 minutes, and none costs more on the first night.
+fn tied_placement() -> List<Placement> {
+  [
+    place("checkout", 2, "north-b1 east-a1 west-b3 north-a3"),
+    place("search", 2, "east-b1 north-b2 north-b1"),
+    place("photos", 2, "north-a2 west-a1 north-a1 west-a3"),
+  ]
+}
 
+test "of attacks that tie, the first is the worst" {
+  found = debrief_of(1, tied_placement(), [])
   expect found.failures.is_empty()
   expect found.calls_worst(breaking("north-breaker-1"), 40)
   expect found.weak_point_counts() == [1, 3, 0]
@@ -107,7 +98,7 @@ test "of attacks that tie, the first is the worst" {
 }
 
 test "the gremlin's timing can do more than any attack" {
-  failures = [Failure { part: "east-chiller-2", minute: 40 }, Failure { part: "north-breaker-1" }]
+  failures = breaking("east-chiller-2", at: 40) + breaking("north-breaker-1")
   found = debrief_of(
     2,
     [
@@ -152,7 +143,7 @@ test "the last night's budget buys four chillers" {
       place("search", 3, "east-a1 west-a1 north-b1 east-b1"),
       place("photos", 3, "north-a1 east-a3 north-b1 east-b2"),
     ],
-    [Failure { part: "east-feed", minute: 100 }],
+    breaking("east-feed", at: 100),
   )
 
   expect found.downtime == 433
@@ -200,17 +191,17 @@ test "a last night with 30 copies" {
 
 test "a debrief plays the night with its spares" {
   chillers = breaking("east-chiller-1 west-chiller-1")
-  found = debrief_of(1, with_spares(photos: "west-b1"), chillers)
+  found = debrief_of(1, first_placement(photos_spare: "west-b1"), chillers)
   expect found.downtime == 0 and found.calls_worst(breaking("north-breaker-1"), 50)
-  expect found.weak_points == debrief_of(1, with_spares(), chillers).weak_points[..5]
+  expect found.weak_points == debrief_of(1, first_placement(), chillers).weak_points[..5]
   expect found.advises("photos", "north-a3", "north-b2", 40)
 }
 
 test "a copy is never advised to move to its own service's spare" {
-  expect debrief_of(1, with_spares(), []).advises("photos", "north-a3", "north-b3", 40)
-  own = debrief_of(1, with_spares(photos: "north-b3"), [])
+  expect debrief_of(1, first_placement(), []).advises("photos", "north-a3", "north-b3", 40)
+  own = debrief_of(1, first_placement(photos_spare: "north-b3"), [])
   expect own.advises("photos", "north-a3", "east-b3", 40)
-  others = debrief_of(1, with_spares(search: "north-b3"), [])
+  others = debrief_of(1, first_placement(search_spare: "north-b3"), [])
   expect others.advises("photos", "north-a3", "north-b3", 40)
 }
 
@@ -252,25 +243,16 @@ test "a player can act on the debriefs of made-up nights" {
 }
 
 test "the gremlin's own move isn't the worst if it only ties with an attack" {
-  placements = [
-    place("checkout", 2, "north-b1 east-a1 west-b3 north-a3"),
-    place("search", 2, "east-b1 north-b2 north-b1"),
-    place("photos", 2, "north-a2 west-a1 north-a1 west-a3"),
-  ]
-
-  found = debrief_of(1, placements, [Failure { part: "east-breaker-1", minute: 9 }])
+  found = debrief_of(1, tied_placement(), breaking("east-breaker-1", at: 9))
   expect found.downtime == 40 and found.calls_worst(breaking("north-breaker-1"), 40)
 }
 
 test "a report that an earlier release saved is the worst's only if its move did strictly more" {
   hall = architect.invent(1)
-  timed: List<Failure> = [
-    Failure { part: "east-breaker-2" },
-    Failure { part: "east-chiller-2", minute: 40 },
-  ]
-  worst = of(hall, 3, practice(hall, 2, with_spares(), [])).worst
+  timed = breaking("east-breaker-2") + breaking("east-chiller-2", at: 40)
+  worst = of(hall, 3, practice(hall, 2, first_placement(), [])).worst
   for failures in [breaking("east-breaker-1"), worst.failures, timed] {
-    var saved = practice(hall, 2, with_spares(), failures)
+    var saved = practice(hall, 2, first_placement(), failures)
     saved.report.events[0].text = "This is how it was told then."
     expect of(hall, 3, saved).worst
       == if failures == timed { Outcome { failures, report: saved.report } } else { worst }

@@ -1,9 +1,11 @@
 // The halls and moves that tests share, and the way that they play a night.
+import ./game { budgets }
 import ./hall { Hall, Link, Part, PartId, Rack, Room, RoomId, Service }
 import ./night
 import ./placement { Needs, Placement }
 import ./report { Report }
 import ./sabotage { Failure }
+import ./timeline { Minute }
 
 // A hall that's small enough to work through by hand.
 //
@@ -53,8 +55,10 @@ pub fn place(service: Str, needs: Needs, racks: Str, spare: Text? = none) -> Pla
   Placement { service, needs, racks: racks.words().map(name => Text(name)), spare }
 }
 
-// Failures at the night's first minute.
-pub fn breaking(parts: Str) -> List<Failure> { parts.words().map(part => Failure { part }) }
+// Failures at one minute. `parts` is their names, with spaces between.
+pub fn breaking(parts: Str, at: Minute = 0) -> List<Failure> {
+  parts.words().map(part => Failure { part, minute: at })
+}
 
 // A placement for an invented hall. Each copy has a rack to itself, and they fill 54 slots.
 pub fn spread_out() -> List<Placement> {
@@ -65,19 +69,52 @@ pub fn spread_out() -> List<Placement> {
   ]
 }
 
-// The placement in README.md, for hall 1, with these spares.
-pub fn with_spares(
-  checkout: Text? = none,
-  search: Text? = none,
-  photos: Text? = none,
+// The first placement in README.md, for hall 1.
+pub fn first_placement(
+  checkout_spare: Text? = none,
+  search_spare: Text? = none,
+  photos_spare: Text? = none,
 ) -> List<Placement> {
   [
-    place("checkout", 2, "east-a1 east-b1 west-a1", checkout),
-    place("search", 2, "north-a2 east-b2 west-b2", search),
-    place("photos", 2, "north-a3 east-a3 west-a3", photos),
+    place("checkout", 2, "east-a1 east-b1 west-a1", checkout_spare),
+    place("search", 2, "north-a2 east-b2 west-b2", search_spare),
+    place("photos", 2, "north-a3 east-a3 west-a3", photos_spare),
   ]
 }
 
-pub fn night_in(hall: Hall, placements: [Placement], failures: [Failure]) -> Report {
-  night.play(hall, placement.deploy(hall, placements), sabotage.buy(hall, failures, 99))
+// For hall 1. No attack that the first night's budget buys takes a service down.
+pub fn sturdy_placement() -> List<Placement> {
+  [
+    place("checkout", 1, "north-b3 north-a3 west-a2 east-a3"),
+    place("search", 2, "west-b2 west-a3 east-b1 east-a2 east-b3"),
+    place("photos", 2, "east-a1 west-b1 east-b2"),
+  ]
+}
+
+// Search's copies are on west-switch-1 and east-switch-1. north-switch-2 and east-switch-2 each
+// link those, and the way round through west-switch-2 needs north-switch-2 as well.
+pub fn hall_1816_placement() -> List<Placement> {
+  [
+    place("checkout", 3, "east-b3 north-b2 north-b1 east-b2"),
+    place("search", 2, "west-a2 east-a2"),
+    place("photos", 3, "north-a1 east-a2 north-b3"),
+  ]
+}
+
+// A budget for failures that were made up without regard to their price.
+pub const ample_budget = 99
+
+// Plays a night. Its budget is that of a game's last night, unless another is given.
+pub fn night_in(
+  hall: Hall,
+  placements: [Placement],
+  failures: [Failure],
+  budget: Int = budgets[2],
+) -> Report {
+  night.play(hall, placement.deploy(hall, placements), sabotage.buy(hall, failures, budget))
+}
+
+// A night in the small hall.
+pub fn shop_night(needs: Needs, racks: Str, failures: [Failure]) -> Report {
+  night_in(small_hall(), [place("shop", needs, racks)], failures)
 }

@@ -2,7 +2,7 @@
 import random { Rng }
 import ./architect
 import ./audit { check_night }
-import ./fixtures { night_in }
+import ./fixtures { ample_budget, night_in }
 import ./hall { Hall }
 import ./placement { Placement }
 import ./reader
@@ -53,6 +53,8 @@ fn any_moves(seed: Int, has_spares: Bool) -> Moves {
   Moves { hall, placements, failures }
 }
 
+fn Moves.play(self) -> Report { night_in(@hall, @placements, @failures, ample_budget) }
+
 fn Moves.audit(self) -> Report { check_night(@hall, @placements, @failures) }
 
 test "a made-up night agrees with the model, and explains its outages" (seed: Int) {
@@ -75,9 +77,9 @@ test "nights with a failure in the minute that a rebuild ends agree with the mod
   set_time_limit(120s)
   has_spares = each(false, true)
   for seed in 0..100 {
-    Moves { hall, placements, failures } = any_moves(seed, has_spares)
-    end = night_in(hall, placements, failures).events.first_where(it => it.kind is :rebuilt)
-      else continue
+    moves = any_moves(seed, has_spares)
+    Moves { hall, placements, failures } = moves
+    end = moves.play().events.first_where(it => it.kind is :rebuilt) else continue
     for rack in hall.racks.filter(it => reader.racks_named(hall, end).has(it.name)) {
       aimed = Failure { part: hall.parts[rack.breaker].name, minute: end.minute }
       if not failures.any(it => it.part == aimed.part) {
@@ -112,9 +114,7 @@ test "nights on which a service regroups agree with the model" {
   var count = 0
   for seed in 500..3000 {
     moves = any_moves(seed, has_spares)
-    if not night_in(moves.hall, moves.placements, moves.failures).regroupings().is_empty() {
-      count += moves.audit().regroupings().size
-    }
+    if not moves.play().regroupings().is_empty() { count += moves.audit().regroupings().size }
   }
 
   expect count >= 50

@@ -7,7 +7,7 @@ import server/scenarios {
   Reply, TestClient, anonymous, as_user, day, kill, start, stored_rows, wait,
 }
 import server/two_worlds
-import ./fixtures { breaking, spread_out, with_spares }
+import ./fixtures { breaking, first_placement, spread_out, sturdy_placement }
 import ./game { Side }
 import ./placement { Placement }
 
@@ -254,14 +254,14 @@ test "when a move is sent twice at once, it's played once" {
 }
 
 // The first night in README.md.
-const first_placement = """
+const first_placement_json = """
   \{"services":[
     \{"service":"checkout", "needs":2, "racks":["east-a1","east-b1","west-a1"]},
     \{"service":"search",   "needs":2, "racks":["north-a2","east-b2","west-b2"]},
     \{"service":"photos",   "needs":2, "racks":["north-a3","east-a3","west-a3"]}]}
   """
 
-const first_failures = `{"failures":[{"part":"east-breaker-1","minute":60}]}`
+const first_failures_json = `{"failures":[{"part":"east-breaker-1","minute":60}]}`
 
 fn expect_not_played(player: TestClient, game: Str, night: Int) {
   reply = player.get("{game}/nights/{night}/debrief")
@@ -281,8 +281,8 @@ test "a night's players get its debrief once it has been played, and nobody else
     (ann, bob, eve) = (sign_up("ann"), sign_up("bob"), sign_up("eve"))
     game = start_duel(ann, bob)
     for (player, move, body) in [
-      (ann, "placement", first_placement),
-      (bob, "failures", first_failures),
+      (ann, "placement", first_placement_json),
+      (bob, "failures", first_failures_json),
     ] {
       for asker in [ann, bob] { expect_not_played(asker, game, 1) }
       expect_no_debriefs(eve, game)
@@ -320,9 +320,9 @@ test "the first night's debrief" {
   with_server(() => {
     ann = sign_up("ann")
     worst = `[{"part":"east-chiller-1","minute":0},{"part":"west-chiller-1","minute":0}]`
-    played = ann.get(practice(ann, first_placement, `{"failures":` + worst + "}"))
+    played = ann.get(practice(ann, first_placement_json, `{"failures":` + worst + "}"))
     expect played.int_at("report.downtime") == 196
-    expect ann.get("{practice(ann, first_placement, first_failures)}/debrief").body
+    expect ann.get("{practice(ann, first_placement_json, first_failures_json)}/debrief").body
       == [
         `{"night":1,"downtime":30,`,
         `"failures":[{"part":"east-breaker-1","minute":60,"downtime_without":0}],`,
@@ -345,13 +345,8 @@ test "the first night's debrief" {
 test "a debrief's advice is null if no move helps" {
   with_server(() => {
     ann = sign_up("ann")
-    services = [
-      fixtures.place("checkout", 1, "north-b3 north-a3 west-a2 east-a3"),
-      fixtures.place("search", 2, "west-b2 west-a3 east-b1 east-a2 east-b3"),
-      fixtures.place("photos", 2, "east-a1 west-b1 east-b2"),
-    ]
-
-    night = practice(ann, json.object().put("services", services).finish(), `{"failures":[]}`)
+    night =
+      practice(ann, json.object().put("services", sturdy_placement()).finish(), `{"failures":[]}`)
     expect ann.get("{night}/debrief").body
       == `{"night":1,"downtime":0,"failures":[],"worst":{"failures":[],`
         + `"report":{"downtime":0,"outages":[],"timeline":[]}},"weak_points":[],"advice":null}`
@@ -363,8 +358,8 @@ test "both players get the same debrief while the game goes on around it" {
   with_server(() => {
     (ann, bob) = (sign_up("ann"), sign_up("bob"))
     game = start_duel(ann, bob)
-    expect ann.post("{game}/nights/1/placement", first_placement).status() == 201
-    expect bob.post("{game}/nights/1/failures", first_failures).status() == 201
+    expect ann.post("{game}/nights/1/placement", first_placement_json).status() == 201
+    expect bob.post("{game}/nights/1/failures", first_failures_json).status() == 201
     expect place(ann, game, 2).status() == 201
 
     path = "{game}/nights/1/debrief"
@@ -395,7 +390,7 @@ test "the gremlin wins by playing, and a night can still be debriefed afterward"
       (`[{"part":"east-breaker-1"},{"part":"west-breaker-1"}]`, 1596),
     ] {
       night = "{game}/nights/{i + 1}"
-      expect place_on(night, ann, with_spares()).status() == 201
+      expect place_on(night, ann, first_placement()).status() == 201
       expect ann.get(game).json_at("winner") == "null"
       expect bob.post("{night}/failures", `{"failures":` + failures + "}").status() == 201
       expect ann.get(game).int_at("downtime") == downtime
@@ -425,23 +420,24 @@ test "the builder may place before the gremlin has joined" {
     (ann, bob) = (sign_up("ann"), sign_up("bob"))
     made = ann.post("/games", `{"side":"builder","hall":1}`)
     game = "/games/{made.text_at("id")}"
-    expect place_on("{game}/nights/1", ann, with_spares()).status() == 201
+    expect place_on("{game}/nights/1", ann, first_placement()).status() == 201
     expect ann.get(game).text_at("turn") == "gremlin"
 
     expect accept(bob, made).status() == 200
-    expect bob.get("{game}/nights/1").json_at("services") == json.encode(with_spares())
-    expect bob.post("{game}/nights/1/failures", first_failures).int_at("report.downtime") == 30
+    expect bob.get("{game}/nights/1").json_at("services") == json.encode(first_placement())
+    expect bob.post("{game}/nights/1/failures", first_failures_json).int_at("report.downtime") == 30
   })
 }
 
 test "a night shows its services in the builder's order, which makes no difference to its report" {
   with_server(() => {
     ann = sign_up("ann")
-    backward = with_spares().reversed()
-    night = ann.get(practice(ann, json.object().put("services", backward).finish(), first_failures))
+    backward = first_placement().reversed()
+    night =
+      ann.get(practice(ann, json.object().put("services", backward).finish(), first_failures_json))
     expect night.json_at("services") == json.encode(backward)
     expect night.json_at("report")
-      == ann.get(practice(ann, first_placement, first_failures)).json_at("report")
+      == ann.get(practice(ann, first_placement_json, first_failures_json)).json_at("report")
   })
 }
 
@@ -451,13 +447,13 @@ test "breaking a part that has already stopped costs its price, and does nothing
     game = start_practice(ann)
     move =
       `{"failures":[{"part":"east-breaker-1","minute":60},{"part":"east-chiller-1","minute":70}]}`
-    expect place_on("{game}/nights/1", ann, with_spares()).status() == 201
+    expect place_on("{game}/nights/1", ann, first_placement()).status() == 201
     dear = ann.post("{game}/nights/1/failures", move)
     expect dear.status() == 422
     expect dear.body == `{"error":"over_budget","message":"That costs 3, and you have 2."}`
     expect break_parts(ann, game, 1, "").status() == 201
 
-    expect place_on("{game}/nights/2", ann, with_spares()).status() == 201
+    expect place_on("{game}/nights/2", ann, first_placement()).status() == 201
     morning = ann.post("{game}/nights/2/failures", move)
     expect morning.status() == 201 and morning.int_at("report.downtime") == 30
     expect morning.text_at("report.timeline.7.text")
@@ -483,12 +479,12 @@ test "a spare is checked, shown to both players and kept" {
       ("north-b", "unknown_name"),
       ("west-a3", "listed_twice"),
     ] {
-      refused = place_on(night, ann, with_spares(photos: spare))
+      refused = place_on(night, ann, first_placement(photos_spare: spare))
       expect refused.status() == 422 and refused.text_at("error") == code
       expect ann.get(game).text_at("turn") == "builder"
     }
 
-    move = first_placement
+    move = first_placement_json
       .replace(`"west-b2"]`, `"west-b2"], "spare":null`)
       .replace(`"west-a3"]`, `"west-a3"], "spare":"west-b1"`)
     placed = ann.post("{night}/placement", move)
@@ -514,11 +510,12 @@ test "a spare is only for the night on which it was named" {
     (ann, bob) = (sign_up("ann"), sign_up("bob"))
     game = start_duel(ann, bob)
     chillers = "east-chiller-1 west-chiller-1"
-    expect place_on("{game}/nights/1", ann, with_spares(photos: "west-b1")).status() == 201
+    expect place_on("{game}/nights/1", ann, first_placement(photos_spare: "west-b1")).status()
+      == 201
     first = break_parts(bob, game, 1, chillers)
     expect first.contains("rebuild from north-a3 to west-b1")
 
-    expect place_on("{game}/nights/2", ann, with_spares()).status() == 201
+    expect place_on("{game}/nights/2", ann, first_placement()).status() == 201
     second = break_parts(bob, game, 2, chillers)
     expect second.contains("rebuild from north-a3 to north-a1") and not second.contains("spare")
     expect second.int_at("report.downtime") == 196
@@ -667,7 +664,7 @@ test "nobody else can tell that a move was made, or what came of it" {
 
     // The outsiders try every word and number that Ann is sent, so her debrief has to be short.
     if side is :gremlin {
-      expect ann.post("{game}/nights/1/placement", first_placement).status() == 201
+      expect ann.post("{game}/nights/1/placement", first_placement_json).status() == 201
     }
 
     _ = worlds.secretly(owner: ann, outsiders: [cy, anonymous()], () => match side {

@@ -1,17 +1,13 @@
 // Nights that were worked out by hand.
 import ./architect
 import ./audit { check_night }
-import ./fixtures { breaking, night_in, place, small_hall, with_spares }
+import ./fixtures { breaking, first_placement, night_in, place, shop_night, small_hall }
 import ./hall { PartId, RackId, Service }
 import ./outage_log { Outage }
-import ./placement { Needs, Placement }
+import ./placement { Placement }
 import ./report { Dependency }
 import ./sabotage { Failure }
 import ./timeline { EventKind }
-
-fn shop_night(needs: Needs, racks: Str, failures: [Failure]) -> Report {
-  night_in(small_hall(), [place("shop", needs, racks)], failures)
-}
 
 fn Report.story(self) -> List<Text> { @events.map(it => "{it.minute} {it.text} {it.causes}") }
 
@@ -26,7 +22,7 @@ test "a service outlives the loss of a spare copy" {
 }
 
 test "copies that share a breaker go down together, from the minute that it breaks" {
-  morning = shop_night(2, "a b", [Failure { part: "b1", minute: 100 }])
+  morning = shop_night(2, "a b", breaking("b1", at: 100))
   expect morning.downtime() == 380
   expect morning.story() == [
     "100 The gremlin broke b1. []",
@@ -37,7 +33,7 @@ test "copies that share a breaker go down together, from the minute that it brea
 }
 
 test "a failure in the night's last minute costs one minute" {
-  expect shop_night(2, "a b", [Failure { part: "b1", minute: 479 }]).downtime() == 1
+  expect shop_night(2, "a b", breaking("b1", at: 479)).downtime() == 1
 }
 
 test "copies that run but can't reach each other don't count together" {
@@ -62,9 +58,7 @@ test "a copy whose switch is dead doesn't count, even if it's the only one neede
 }
 
 test "a copy that was cut off takes over when the main island dies" {
-  expect shop_night(1, "a d", [Failure { part: "hub" }, Failure { part: "b1", minute: 5 }])
-      .downtime()
-    == 0
+  expect shop_night(1, "a d", breaking("hub") + breaking("b1", at: 5)).downtime() == 0
 }
 
 test "unless a service regroups, its copies are lost and cut off in the builder's order" {
@@ -109,7 +103,7 @@ test "a room with too little cooling overheats" {
 
 test "a room cools down again once its load has gone" {
   // The room would overheat at minute 10, but the service stops working just before that.
-  morning = shop_night(2, "a c", [Failure { part: "c1" }, Failure { part: "b1", minute: 9 }])
+  morning = shop_night(2, "a c", breaking("c1") + breaking("b1", at: 9))
   expect not morning.events.any(event => event.kind is :overheated)
 }
 
@@ -127,7 +121,7 @@ test "a lost copy is rebuilt from a survivor, which brings the service back" {
 }
 
 test "a rebuilt copy that has since been lost isn't why its service came back" {
-  morning = shop_night(2, "a c d", [Failure { part: "b3" }, Failure { part: "b1", minute: 40 }])
+  morning = shop_night(2, "a c d", breaking("b3") + breaking("b1", at: 40))
   back = morning.events.first_where(it => it.kind is :service_up) else panic("it stayed down")
   expect back.causes.map(id => morning.events[id].text)
     == ["shop has a new copy in e, in place of the one in a."]
@@ -139,13 +133,13 @@ test "nothing is rebuilt without a surviving copy, or without free space" {
 }
 
 test "a rebuild that loses its source in its last minute makes no copy" {
-  morning = shop_night(2, "c d", [Failure { part: "b3" }, Failure { part: "b2", minute: 30 }])
+  morning = shop_night(2, "c d", breaking("b3") + breaking("b2", at: 30))
   expect morning.downtime() == 480
   expect morning.story().has("30 shop lost the source of its rebuild in a. [5]")
 }
 
 test "a rebuild that loses its target starts again elsewhere" {
-  morning = shop_night(2, "c d", [Failure { part: "b3" }, Failure { part: "b1", minute: 20 }])
+  morning = shop_night(2, "c d", breaking("b3") + breaking("b1", at: 20))
   expect morning.downtime() == 50
   expect morning.outages()[0].losses.map(it => it.rack) == ["d", "a"]
 }
@@ -178,12 +172,10 @@ test "a copy that has been cut off twice brings only the later time into a regro
       place("search", 7, "west-a3 north-b1 west-b2 east-b1 east-b2 west-b1 east-a3"),
       place("photos", 2, "east-a3 north-a3 east-a1 north-b1 north-b2 east-b1"),
     ],
-    [
-      Failure { part: "north-breaker-1", minute: 20 },
-      Failure { part: "east-breaker-2", minute: 30 },
-      Failure { part: "east-chiller-1", minute: 40 },
-      Failure { part: "west-breaker-3", minute: 50 },
-    ],
+    breaking("north-breaker-1", at: 20)
+      + breaking("east-breaker-2", at: 30)
+      + breaking("east-chiller-1", at: 40)
+      + breaking("west-breaker-3", at: 50),
   )
 
   // Events 22 and 45 both lose touch with west-b1.
@@ -206,10 +198,13 @@ fn Report.told(self, kind: EventKind) -> List<Text> {
 
 fn Report.spans(self) -> List<Text> { @outages().map(it => "{it.service} {it.from}-{it.until}") }
 
-const east_breaker: List<Failure> = [Failure { part: "east-breaker-1", minute: 60 }]
+const east_breaker = breaking("east-breaker-1", at: 60)
 
 test "a service rebuilds to its spare, and the others to the emptiest rack" {
-  morning = hall_1_night(with_spares(photos: "west-b1"), breaking("east-chiller-1 west-chiller-1"))
+  morning = hall_1_night(
+    first_placement(photos_spare: "west-b1"),
+    breaking("east-chiller-1 west-chiller-1"),
+  )
   expect morning.told(:rebuild_started)[..2] == [
     "0 checkout began a 30-minute rebuild from east-b1 to north-b1.",
     "0 photos began a 50-minute rebuild from north-a3 to west-b1.",
@@ -219,7 +214,7 @@ test "a service rebuilds to its spare, and the others to the emptiest rack" {
 }
 
 test "a poor spare makes a night worse, and is passed over once it has a copy" {
-  morning = hall_1_night(with_spares(checkout: "north-a3"), east_breaker)
+  morning = hall_1_night(first_placement(checkout_spare: "north-a3"), east_breaker)
   expect morning.told(:rebuild_started)[..2] == [
     "60 checkout began a 30-minute rebuild from west-a1 to north-a3.",
     "90 checkout began a 30-minute rebuild from north-a3 to north-b1.",
@@ -229,16 +224,17 @@ test "a poor spare makes a night worse, and is passed over once it has a copy" {
     it => it.kind is :tripped and it.subject == "north-breaker-2" and it.minute == 145
   )
   expect morning.spans() == ["checkout 60-90", "checkout 145-175", "photos 145-195"]
-  expect morning.downtime() == 110 and hall_1_night(with_spares(), east_breaker).downtime() == 30
+  expect morning.downtime() == 110
+    and hall_1_night(first_placement(), east_breaker).downtime() == 30
 }
 
 test "a spare whose switch or room has stopped changes nothing" {
-  unplugged = hall_1_night(with_spares(checkout: "north-b2"), east_breaker)
-  expect unplugged == hall_1_night(with_spares(), east_breaker) and unplugged.downtime() == 30
+  unplugged = hall_1_night(first_placement(checkout_spare: "north-b2"), east_breaker)
+  expect unplugged == hall_1_night(first_placement(), east_breaker) and unplugged.downtime() == 30
 
   chillers = breaking("east-chiller-1 west-chiller-1")
-  shut = hall_1_night(with_spares(photos: "east-a2"), chillers)
-  expect shut == hall_1_night(with_spares(), chillers) and shut.downtime() == 196
+  shut = hall_1_night(first_placement(photos_spare: "east-a2"), chillers)
+  expect shut == hall_1_night(first_placement(), chillers) and shut.downtime() == 196
 }
 
 test "a spare that runs on another island changes nothing" {
@@ -260,8 +256,8 @@ test "a spare is used only if it has room for the copy" {
 test "a spare that's too small is accepted, and passed over with no event" {
   // north-a2 has 4 slots free, and a copy of photos fills 5.
   chillers = breaking("east-chiller-1 west-chiller-1")
-  cramped = hall_1_night(with_spares(photos: "north-a2"), chillers)
-  expect cramped == hall_1_night(with_spares(), chillers) and cramped.downtime() == 196
+  cramped = hall_1_night(first_placement(photos_spare: "north-a2"), chillers)
+  expect cramped == hall_1_night(first_placement(), chillers) and cramped.downtime() == 196
 }
 
 test "a spare's last slots go to the service that the hall lists first, whoever named it" {
@@ -274,8 +270,8 @@ test "a spare's last slots go to the service that the hall lists first, whoever 
 }
 
 test "a half-built copy in a spare is lost like any other" {
-  failures = east_breaker + [Failure { part: "north-breaker-3", minute: 70 }]
-  morning = hall_1_night(with_spares(checkout: "east-b3"), failures)
+  failures = east_breaker + breaking("north-breaker-3", at: 70)
+  morning = hall_1_night(first_placement(checkout_spare: "east-b3"), failures)
   expect morning.told(:rebuild_started)[..2] == [
     "60 checkout began a 30-minute rebuild from west-a1 to east-b3.",
     "70 checkout began a 30-minute rebuild from west-a1 to north-b1.",
@@ -290,18 +286,21 @@ test "a half-built copy in a spare is lost like any other" {
 }
 
 test "a spare isn't reserved, so another service may rebuild there, or name it too" {
-  plain = hall_1_night(with_spares(), east_breaker)
+  plain = hall_1_night(first_placement(), east_breaker)
   expect plain.told(:rebuild_started)[0].ends_with("to north-b1.") and plain.downtime() == 30
-  expect hall_1_night(with_spares(search: "north-b1"), east_breaker) == plain
-  expect hall_1_night(with_spares(checkout: "north-b1", search: "north-b1"), east_breaker) == plain
+  expect hall_1_night(first_placement(search_spare: "north-b1"), east_breaker) == plain
+  expect hall_1_night(
+    first_placement(checkout_spare: "north-b1", search_spare: "north-b1"),
+    east_breaker,
+  ) == plain
 }
 
 test "a chain leaves out a failure that only kept another service from rebuilding" {
-  morning = hall_1_night(with_spares(), breaking("east-breaker-1 west-breaker-1"))
+  morning = hall_1_night(first_placement(), breaking("east-breaker-1 west-breaker-1"))
   expect morning.spans() == ["checkout 0-480", "photos 100-480"]
   chain = morning.explanations[1].chain.map(id => morning.events[id])
   expect chain.filter(it => it.kind is :broken).map(it => it.subject) == ["west-breaker-1"]
-  expect hall_1_night(with_spares(), breaking("west-breaker-1")).downtime() == 0
+  expect hall_1_night(first_placement(), breaking("west-breaker-1")).downtime() == 0
 }
 
 // The proof that a calm night is uneventful takes this as given.

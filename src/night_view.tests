@@ -1,5 +1,5 @@
 // The proofs stop at the Report, so this checks that a player is sent all of it, as it is.
-import ./fixtures { breaking, place, spread_out }
+import ./fixtures { breaking, hall_1816_placement, spread_out }
 import ./game { PlayedNight, Player }
 
 fn expect_event(sent: json.Node, report: Report, id: EventId) {
@@ -52,11 +52,7 @@ test "a night that an earlier release saved still blames the switch that it blam
   ann = Player { id: "ann", name: "Ann" }
   var game = Game { builder: :taken(ann), gremlin: :taken(ann), hall_number: 1816 }
   for night in 1..=3 {
-    game.place("ann", night, [
-      place("checkout", 3, "east-b3 north-b2 north-b1 east-b2"),
-      place("search", 2, "west-a2 east-a2"),
-      place("photos", 3, "north-a1 east-a2 north-b3"),
-    ])
+    game.place("ann", night, hall_1816_placement())
     game.sabotage("ann", night, breaking(if night == 3 { "east-feed" } else { "" }))
   }
 

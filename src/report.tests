@@ -1,24 +1,17 @@
 import ./architect
-import ./fixtures { breaking, place, small_hall }
-import ./game { budgets }
-import ./hall { Hall, HallNumber, PartId }
-import ./night
-import ./placement { Needs }
-import ./sabotage { Failure }
-import ./timeline { Minute }
-
-// Explains the night's first outage.
-fn first_outage(hall: Hall, needs: Needs, racks: Str, failures: [Failure]) -> Explanation {
-  deployments = placement.deploy(hall, [place("shop", needs, racks)])
-  night.play(hall, deployments, sabotage.buy(hall, failures, 99)).explanations[0]
+import ./fixtures {
+  breaking, first_placement, hall_1816_placement, night_in, place, shop_night, small_hall,
 }
+import ./hall { Hall, PartId }
+import ./placement { Needs }
 
 fn Explanation.blame(self) -> List<Text> {
   @dependencies.map(it => "{it.name}: {it.racks.sorted().join(" ")}")
 }
 
+// What the night's first outage is blamed on.
 fn blame(hall: Hall, needs: Needs, racks: Str, parts: Str) -> List<Text> {
-  first_outage(hall, needs, racks, breaking(parts)).blame()
+  night_in(hall, [place("shop", needs, racks)], breaking(parts)).explanations[0].blame()
 }
 
 test "the shared dependency is the nearest one that the lost copies have in common" {
@@ -41,41 +34,29 @@ test "a failure is behind the copies that its shifted load took down" {
 
 test "a chain leaves out failures that had nothing to do with the outage" {
   // Event 0 breaks c2, which the copies never miss. Event 1 breaks b1, and 2 and 3 lose them.
-  expect first_outage(small_hall(), 2, "a b", breaking("c2 b1")).chain == [1, 2, 3]
+  expect shop_night(2, "a b", breaking("c2 b1")).explanations[0].chain == [1, 2, 3]
 }
 
 test "a half-built copy counts as lost, even if its source goes at the same time" {
   // Both times, the rebuild is from a to b, which share a breaker and a switch.
-  unpowered = [Failure { part: "b3" }, Failure { part: "b1", minute: 10 }]
-  expect first_outage(small_hall(), 2, "a d", unpowered).blame() == ["b1: a b", "b3: d"]
+  unpowered = breaking("b3") + breaking("b1", at: 10)
+  expect shop_night(2, "a d", unpowered).explanations[0].blame() == ["b1: a b", "b3: d"]
 
-  cut_off = [Failure { part: "b2" }, Failure { part: "hub", minute: 10 }]
-  expect first_outage(small_hall(), 4, "a c d e", cut_off).blame() == ["s2: a b", "b2: c"]
+  cut_off = breaking("b2") + breaking("hub", at: 10)
+  expect shop_night(4, "a c d e", cut_off).explanations[0].blame() == ["s2: a b", "b2: c"]
 }
 
 test "a rebuild that loses only its source blames nothing for its target" {
-  failures = [Failure { part: "b3" }, Failure { part: "b2", minute: 10 }]
-  expect first_outage(small_hall(), 2, "c d", failures).blame() == ["b2: c", "b3: d"]
+  failures = breaking("b3") + breaking("b2", at: 10)
+  expect shop_night(2, "c d", failures).explanations[0].blame() == ["b2: c", "b3: d"]
 }
 
 test "a later loss stays in the chain, even if the copy is replaced in that minute" {
   // The copy in c is cut off by event 2. Event 6 breaks b2, 7 loses the copy and 8 replaces it.
-  failures = [Failure { part: "hub" }, Failure { part: "b2", minute: 30 }]
-  explanation = first_outage(small_hall(), 3, "a c d", failures)
+  failures = breaking("hub") + breaking("b2", at: 30)
+  explanation = shop_night(3, "a c d", failures).explanations[0]
   expect explanation.outage.until == 480 and explanation.blame() == ["s2: c d"]
   expect explanation.chain == [0, 1, 2, 3, 6, 7]
-}
-
-// A game's third night. Each service has how many copies it needs, and their racks.
-fn third_night(
-  services: [(Needs, Str)],
-  failures: [(Str, Minute)],
-  hall_number: HallNumber = 1,
-) -> Report {
-  hall = architect.invent(hall_number)
-  placements = List.filled_by(3, i => place(hall.services[i].name, services[i].0, services[i].1))
-  bought = failures.map(((part, minute)) => Failure { part, minute })
-  night.play(hall, placement.deploy(hall, placements), sabotage.buy(hall, bought, budgets[2]))
 }
 
 fn Report.outage(self, service: Str, from: Int, until: Int) -> Explanation {
@@ -85,13 +66,14 @@ fn Report.outage(self, service: Str, from: Int, until: Int) -> Explanation {
 }
 
 test "a chain tells how a lost copy got to its rack, whichever service's outage it explains" {
-  morning = third_night(
+  morning = night_in(
+    architect.invent(1),
     [
-      (2, "west-b1 north-a3 north-a1 north-b3"),
-      (3, "west-b1 west-a2 west-a3 east-b1"),
-      (2, "north-b1 east-a3 east-b3 west-a1"),
+      place("checkout", 2, "west-b1 north-a3 north-a1 north-b3"),
+      place("search", 3, "west-b1 west-a2 west-a3 east-b1"),
+      place("photos", 2, "north-b1 east-a3 east-b3 west-a1"),
     ],
-    [("east-breaker-1", 0), ("north-breaker-1", 120)],
+    breaking("east-breaker-1") + breaking("north-breaker-1", at: 120),
   )
 
   checkout = morning.outage("checkout", 120, 150)
@@ -105,9 +87,14 @@ test "a chain tells how a lost copy got to its rack, whichever service's outage 
 }
 
 test "a chain that loses a half-built copy has the start of its rebuild" {
-  morning = third_night(
-    [(3, "west-b3 north-a2 north-a1 west-b2"), (2, "east-b2 east-b3"), (2, "west-a2 west-b2")],
-    [("north-breaker-3", 0), ("north-breaker-2", 40)],
+  morning = night_in(
+    architect.invent(1),
+    [
+      place("checkout", 3, "west-b3 north-a2 north-a1 west-b2"),
+      place("search", 2, "east-b2 east-b3"),
+      place("photos", 2, "west-a2 west-b2"),
+    ],
+    breaking("north-breaker-3") + breaking("north-breaker-2", at: 40),
   )
 
   search = morning.outage("search", 0, 80)
@@ -116,13 +103,14 @@ test "a chain that loses a half-built copy has the start of its rebuild" {
 }
 
 test "a rebuilt copy that survives brings nothing into a chain" {
-  morning = third_night(
+  morning = night_in(
+    architect.invent(1),
     [
-      (3, "east-b2 east-a1 west-a3"),
-      (2, "north-b1 west-b2"),
-      (3, "west-b2 north-a2 east-b3 east-a3"),
+      place("checkout", 3, "east-b2 east-a1 west-a3"),
+      place("search", 2, "north-b1 west-b2"),
+      place("photos", 3, "west-b2 north-a2 east-b3 east-a3"),
     ],
-    [("west-breaker-1", 0), ("east-breaker-3", 60)],
+    breaking("west-breaker-1") + breaking("east-breaker-3", at: 60),
   )
 
   expect morning.outage("checkout", 0, 30).chain == [0, 2, 3]
@@ -130,13 +118,14 @@ test "a rebuilt copy that survives brings nothing into a chain" {
 }
 
 test "a copy that's cut off and then lost is blamed on what cut it off" {
-  morning = third_night(
+  morning = night_in(
+    architect.invent(1),
     [
-      (3, "east-b1 west-a3 west-a1 north-a1"),
-      (2, "west-a2 north-b1 west-b2"),
-      (2, "north-b2 north-a2"),
+      place("checkout", 3, "east-b1 west-a3 west-a1 north-a1"),
+      place("search", 2, "west-a2 north-b1 west-b2"),
+      place("photos", 2, "north-b2 north-a2"),
     ],
-    [("east-breaker-1", 0), ("north-breaker-3", 10)],
+    breaking("east-breaker-1") + breaking("north-breaker-3", at: 10),
   )
 
   photos = morning.outage("photos", 0, 50)
@@ -145,22 +134,32 @@ test "a copy that's cut off and then lost is blamed on what cut it off" {
 }
 
 test "a dependency lists a rack once" {
-  morning = third_night(
+  morning = night_in(
+    architect.invent(1),
     [
-      (3, "north-a2 east-a2 north-b3 east-a3"),
-      (2, "west-b3 west-b2 east-b1 north-b1"),
-      (3, "west-a3 west-a2 north-a3"),
+      place("checkout", 3, "north-a2 east-a2 north-b3 east-a3"),
+      place("search", 2, "west-b3 west-b2 east-b1 north-b1"),
+      place("photos", 3, "west-a3 west-a2 north-a3"),
     ],
-    [("west-breaker-1", 0), ("north-chiller-1", 20), ("west-chiller-1", 40)],
+    breaking("west-breaker-1")
+      + breaking("north-chiller-1", at: 20)
+      + breaking("west-chiller-1", at: 40),
   )
 
   expect morning.outage("photos", 0, 80).blame() == ["west-breaker-1: west-a2 west-a3"]
 }
 
 test "a rack's later losses don't count in choosing the widest dependency" {
-  morning = third_night(
-    [(2, "west-a2 east-b1"), (2, "east-a3 east-a2 east-a1"), (2, "west-a3 north-a1 north-b3")],
-    [("north-breaker-2", 0), ("east-chiller-1", 10), ("west-chiller-1", 20)],
+  morning = night_in(
+    architect.invent(1),
+    [
+      place("checkout", 2, "west-a2 east-b1"),
+      place("search", 2, "east-a3 east-a2 east-a1"),
+      place("photos", 2, "west-a3 north-a1 north-b3"),
+    ],
+    breaking("north-breaker-2")
+      + breaking("east-chiller-1", at: 10)
+      + breaking("west-chiller-1", at: 20),
   )
 
   expect morning.outage("search", 0, 480).blame()
@@ -173,13 +172,14 @@ fn Report.expect_event(self, id: EventId, text: Str, causes: [EventId]) {
 }
 
 test "a service that goes back to a copy that was cut off says so, and why" {
-  morning = third_night(
+  morning = night_in(
+    architect.invent(1),
     [
-      (3, "west-b3 east-b1 east-a2"),
-      (2, "west-b1 north-b2 east-a1"),
-      (2, "east-b2 east-b3 north-b3 north-a3 west-a3"),
+      place("checkout", 3, "west-b3 east-b1 east-a2"),
+      place("search", 2, "west-b1 north-b2 east-a1"),
+      place("photos", 2, "east-b2 east-b3 north-b3 north-a3 west-a3"),
     ],
-    [("north-breaker-2", 0), ("west-breaker-1", 10)],
+    breaking("north-breaker-2") + breaking("west-breaker-1", at: 10),
   )
 
   morning.expect_event(23, "photos lost its copy in east-b3.", [19])
@@ -193,13 +193,14 @@ test "a service that goes back to a copy that was cut off says so, and why" {
 }
 
 test "a regrouping is a cause of losing a half-built copy that it leaves behind" {
-  morning = third_night(
+  morning = night_in(
+    architect.invent(1),
     [
-      (1, "west-b1 north-a1 north-a3"),
-      (1, "east-a2 west-a3"),
-      (2, "east-a3 east-a1 west-a2 west-b2"),
+      place("checkout", 1, "west-b1 north-a1 north-a3"),
+      place("search", 1, "east-a2 west-a3"),
+      place("photos", 2, "east-a3 east-a1 west-a2 west-b2"),
     ],
-    [("west-feed", 0)],
+    breaking("west-feed"),
   )
 
   morning.expect_event(22, "photos regrouped on west-a2.", [13, 20, 21])
@@ -212,13 +213,14 @@ test "a regrouping is a cause of losing a half-built copy that it leaves behind"
 }
 
 test "a switch that has just split the old group is a cause of the regrouping" {
-  morning = third_night(
+  morning = night_in(
+    architect.invent(1),
     [
-      (2, "north-a2 west-b3 north-a1"),
-      (2, "north-b2 west-a1 east-b3 north-a1 west-a2 north-b1"),
-      (2, "north-a3 east-a2 west-b2 north-a2"),
+      place("checkout", 2, "north-a2 west-b3 north-a1"),
+      place("search", 2, "north-b2 west-a1 east-b3 north-a1 west-a2 north-b1"),
+      place("photos", 2, "north-a3 east-a2 west-b2 north-a2"),
     ],
-    [("north-breaker-2", 0), ("west-breaker-2", 0)],
+    breaking("north-breaker-2 west-breaker-2"),
   )
 
   expect morning.events[19].subject == "east-switch-2" and morning.events[19].minute == 7
@@ -234,13 +236,14 @@ test "a switch that has just split the old group is a cause of the regrouping" {
 }
 
 test "two services regroup in one minute, and one of them is already down" {
-  morning = third_night(
+  morning = night_in(
+    architect.invent(1),
     [
-      (2, "east-a2 west-a3"),
-      (2, "west-a1 east-a3 east-a2 west-b2"),
-      (2, "north-a3 west-a2 north-a2 north-b1"),
+      place("checkout", 2, "east-a2 west-a3"),
+      place("search", 2, "west-a1 east-a3 east-a2 west-b2"),
+      place("photos", 2, "north-a3 west-a2 north-a2 north-b1"),
     ],
-    [("west-feed", 0)],
+    breaking("west-feed"),
   )
 
   morning.expect_event(24, "search regrouped on west-a1.", [11, 23])
@@ -251,16 +254,18 @@ test "two services regroup in one minute, and one of them is already down" {
 }
 
 test "losing a copy that was already cut off isn't a cause of a regrouping" {
-  morning = third_night(
+  morning = night_in(
+    architect.invent(1),
     [
-      (3, "west-b3 east-b3 north-b3 east-a3 north-b1"),
-      (
+      place("checkout", 3, "west-b3 east-b3 north-b3 east-a3 north-b1"),
+      place(
+        "search",
         8,
         "north-b1 north-b2 west-b1 north-a3 east-a1 east-b2 north-b3 east-a3 east-a2 east-b1 west-a1",
       ),
-      (2, "west-a1 west-a2 north-a3 east-b2"),
+      place("photos", 2, "west-a1 west-a2 north-a3 east-b2"),
     ],
-    [("west-breaker-1", 0), ("east-breaker-1", 20)],
+    breaking("west-breaker-1") + breaking("east-breaker-1", at: 20),
   )
 
   for i, rack in ["north-b2", "east-a1", "north-b3", "east-a2", "east-b1"] {
@@ -273,14 +278,7 @@ test "losing a copy that was already cut off isn't a cause of a regrouping" {
 }
 
 test "a night on which nothing regroups has no more events for it" {
-  morning = third_night(
-    [
-      (2, "east-a1 east-b1 west-a1"),
-      (2, "north-a2 east-b2 west-b2"),
-      (2, "north-a3 east-a3 west-a3"),
-    ],
-    [("east-breaker-1", 60)],
-  )
+  morning = night_in(architect.invent(1), first_placement(), breaking("east-breaker-1", at: 60))
 
   expect morning.events.map(it => "{it.minute} {it.text} {it.causes}") == [
     "60 The gremlin broke east-breaker-1. []",
@@ -298,22 +296,8 @@ test "a night on which nothing regroups has no more events for it" {
   ]
 }
 
-// Search's copies are on west-switch-1 and east-switch-1. north-switch-2 and east-switch-2 each
-// link those, and the way round through west-switch-2 needs north-switch-2 as well.
-fn night_in_hall_1816(failures: [(Str, Minute)]) -> Report {
-  third_night(
-    [
-      (3, "east-b3 north-b2 north-b1 east-b2"),
-      (2, "west-a2 east-a2"),
-      (3, "north-a1 east-a2 north-b3"),
-    ],
-    failures,
-    hall_number: 1816,
-  )
-}
-
 test "a stopped switch that only leads to another isn't an outage's dependency" {
-  morning = night_in_hall_1816([("east-feed", 0)])
+  morning = night_in(architect.invent(1816), hall_1816_placement(), breaking("east-feed"))
   expect morning.events[7..=9].map(it => it.subject)
     == ["north-switch-2", "east-switch-2", "west-switch-2"]
   morning.expect_event(16, "search lost touch with its copy in west-a2.", [7, 8])
@@ -323,7 +307,11 @@ test "a stopped switch that only leads to another isn't an outage's dependency" 
 }
 
 test "the switches that do part a copy from its group are causes, or else just its own" {
-  morning = night_in_hall_1816([("north-breaker-1", 0), ("east-breaker-2", 0)])
+  morning = night_in(
+    architect.invent(1816),
+    hall_1816_placement(),
+    breaking("north-breaker-1 east-breaker-2"),
+  )
   morning.expect_event(11, "search lost touch with its copy in west-a2.", [4, 5])
   morning.expect_event(6, "checkout lost touch with its copy in east-b3.", [5])
   expect morning.explanations.map(it => "{it.blame().join(", ")} {it.chain}") == [
@@ -334,10 +322,14 @@ test "the switches that do part a copy from its group are causes, or else just i
 }
 
 test "a chain doesn't begin with a failure whose switch cut nothing off" {
-  morning = third_night(
-    [(3, "west-a1 east-a3 east-b1"), (2, "west-b1 east-b2"), (2, "west-a3 east-a1 north-b1")],
-    [("north-breaker-2", 40), ("east-breaker-2", 61)],
-    hall_number: 7126,
+  morning = night_in(
+    architect.invent(7126),
+    [
+      place("checkout", 3, "west-a1 east-a3 east-b1"),
+      place("search", 2, "west-b1 east-b2"),
+      place("photos", 2, "west-a3 east-a1 north-b1"),
+    ],
+    breaking("north-breaker-2", at: 40) + breaking("east-breaker-2", at: 61),
   )
 
   morning.expect_event(18, "checkout lost touch with its copy in west-a1.", [5, 17])
@@ -347,10 +339,14 @@ test "a chain doesn't begin with a failure whose switch cut nothing off" {
 }
 
 test "a half-built copy is cut off by the same switches as a whole one" {
-  morning = third_night(
-    [(2, "north-a2 north-b2"), (2, "west-b1 north-b1 east-b1"), (2, "west-a1 north-a3 north-a1")],
-    [("east-breaker-1", 10), ("west-breaker-2", 60)],
-    hall_number: 5166,
+  morning = night_in(
+    architect.invent(5166),
+    [
+      place("checkout", 2, "north-a2 north-b2"),
+      place("search", 2, "west-b1 north-b1 east-b1"),
+      place("photos", 2, "west-a1 north-a3 north-a1"),
+    ],
+    breaking("east-breaker-1", at: 10) + breaking("west-breaker-2", at: 60),
   )
 
   morning.expect_event(22, "search lost its half-built copy in west-b2.", [2, 16, 19])
@@ -362,14 +358,14 @@ test "a half-built copy is cut off by the same switches as a whole one" {
 }
 
 test "a copy that a regrouping leaves behind is cut off by what parts it from the new group" {
-  morning = third_night(
+  morning = night_in(
+    architect.invent(3515),
     [
-      (2, "west-b3 east-b1"),
-      (2, "west-a1 east-a2 north-b3 west-a2"),
-      (2, "north-a2 east-a3 north-a3"),
+      place("checkout", 2, "west-b3 east-b1"),
+      place("search", 2, "west-a1 east-a2 north-b3 west-a2"),
+      place("photos", 2, "north-a2 east-a3 north-a3"),
     ],
-    [("west-feed", 0)],
-    hall_number: 3515,
+    breaking("west-feed"),
   )
 
   morning.expect_event(26, "photos regrouped on north-a2.", [14, 25])

@@ -10,8 +10,7 @@ test "the gremlin may spend up to the budget, and no more" {
 }
 
 test "a strike keeps its part and its minute" {
-  expect buy(small_hall(), [Failure { part: "b2", minute: 90 }], 2)
-    == [Strike { part: PartId(2), minute: 90 }]
+  expect buy(small_hall(), breaking("b2", at: 90), 2) == [Strike { part: PartId(2), minute: 90 }]
 }
 
 test "only power and cooling parts break, and each only once" {
