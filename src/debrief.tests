@@ -1,25 +1,19 @@
 import random { Rng }
 import ./architect
 import ./debrief_model
-import ./fixtures { breaking, first_placement, place, sturdy_placement }
-import ./game { Game, NightNumber, Player, budgets }
+import ./fixtures { breaking, first_placement, place, practice_game, sturdy_placement }
+import ./game { NightNumber, budgets }
 import ./made_up { any_placements, name_any_spares }
 
-// A practice game in which these moves have just been accepted, after calm nights up to `number`.
-fn practice(
+// That night of a practice game, with these moves. The nights before it are calm.
+fn practice_night(
   hall: Hall,
   number: NightNumber,
   placements: [Placement],
   failures: [Failure],
 ) -> PlayedNight {
-  ann = Player { id: "ann", name: "Ann" }
-  var game = Game { builder: :taken(ann), gremlin: :taken(ann), hall_number: hall.number }
-  for turn in 1..=number {
-    game.place("ann", turn, placements)
-    game.sabotage("ann", turn, if turn == number { failures } else { [] })
-  }
-
-  game.played_night(number)
+  calm_nights = List.filled(number - 1, List<Failure>())
+  practice_game(hall.number, placements, calm_nights + [copy failures]).played_night(number)
 }
 
 // Debriefs a night, and checks that the game accepts the worst attack and the advice, and that they
@@ -27,11 +21,11 @@ fn practice(
 fn act_on_debrief(hall: Hall, number: NightNumber, played: PlayedNight) -> Debrief {
   found = of(hall, budgets[number - 1], played)
   Outcome { failures, report } = found.worst
-  expect practice(hall, number, played.placements, failures).report == report
+  expect practice_night(hall, number, played.placements, failures).report == report
   expect report.downtime() >= played.report.downtime()
   if found.advice is some(advice) {
     placements = debrief_model.moved(played.placements, advice.move)
-    again = of(hall, budgets[number - 1], practice(hall, number, placements, played.failures))
+    again = of(hall, budgets[number - 1], practice_night(hall, number, placements, played.failures))
     expect again.worst.report.downtime() == advice.worst_downtime
       and advice.worst_downtime < report.downtime()
   }
@@ -42,7 +36,7 @@ fn act_on_debrief(hall: Hall, number: NightNumber, played: PlayedNight) -> Debri
 // Plays a night in hall 1, and debriefs it.
 fn debrief_of(number: NightNumber, placements: [Placement], failures: [Failure]) -> Debrief {
   hall = architect.invent(1)
-  act_on_debrief(hall, number, practice(hall, number, placements, failures))
+  act_on_debrief(hall, number, practice_night(hall, number, placements, failures))
 }
 
 fn Debrief.weighed(self) -> List<Text> {
@@ -216,7 +210,7 @@ fn any_night(number: NightNumber, has_spares: Bool, edit rng: Rng) -> (Hall, Pla
   }
 
   if has_spares { name_any_spares(edit placements, hall, edit rng) }
-  (hall, practice(hall, number, placements, failures))
+  (hall, practice_night(hall, number, placements, failures))
 }
 
 test "a debrief agrees with a plain one that plays every attack after every move" {
@@ -250,9 +244,9 @@ test "the gremlin's own move isn't the worst if it only ties with an attack" {
 test "a report that an earlier release saved is the worst's only if its move did strictly more" {
   hall = architect.invent(1)
   timed = breaking("east-breaker-2") + breaking("east-chiller-2", at: 40)
-  worst = of(hall, 3, practice(hall, 2, first_placement(), [])).worst
+  worst = of(hall, 3, practice_night(hall, 2, first_placement(), [])).worst
   for failures in [breaking("east-breaker-1"), worst.failures, timed] {
-    var saved = practice(hall, 2, first_placement(), failures)
+    var saved = practice_night(hall, 2, first_placement(), failures)
     saved.report.events[0].text = "This is how it was told then."
     expect of(hall, 3, saved).worst
       == if failures == timed { Outcome { failures, report: saved.report } } else { worst }

@@ -1,6 +1,6 @@
 // The halls and moves that tests share, and the way that they play a night.
-import ./game { budgets }
-import ./hall { Hall, Link, Part, PartId, Rack, Room, RoomId, Service }
+import ./game { Game, Player, budgets }
+import ./hall { Hall, HallNumber, Link, Part, PartId, Rack, Room, RoomId, Service }
 import ./night
 import ./placement { Needs, Placement }
 import ./report { Report }
@@ -117,4 +117,21 @@ pub fn night_in(
 // A night in the small hall.
 pub fn shop_night(needs: Needs, racks: Str, failures: [Failure]) -> Report {
   night_in(small_hall(), [place("shop", needs, racks)], failures)
+}
+
+// A game in which Ann has both seats, and has played a night for each list of failures. She has
+// the same placement on each.
+pub fn practice_game(
+  hall_number: HallNumber,
+  placements: [Placement],
+  nights: [List<Failure>],
+) -> Game {
+  ann = Player { id: "ann", name: "Ann" }
+  var game = Game { builder: :taken(ann), gremlin: :taken(ann), hall_number }
+  for i, failures in nights {
+    game.place("ann", i + 1, placements)
+    game.sabotage("ann", i + 1, failures)
+  }
+
+  game
 }

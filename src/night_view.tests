@@ -1,6 +1,6 @@
 // The proofs stop at the Report, so this checks that a player is sent all of it, as it is.
-import ./fixtures { breaking, hall_1816_placement, spread_out }
-import ./game { PlayedNight, Player }
+import ./fixtures { breaking, hall_1816_placement, practice_game, spread_out }
+import ./game { PlayedNight }
 
 fn expect_event(sent: json.Node, report: Report, id: EventId) {
   event = report.events[id]
@@ -23,14 +23,8 @@ fn expect_outage(sent: json.Node, report: Report, explanation: Explanation) {
 }
 
 test "each night shows its own budget, moves and report" {
-  ann = Player { id: "ann", name: "Ann" }
-  var game = Game { builder: :taken(ann), gremlin: :taken(ann), hall_number: 1 }
-  moves = ["east-chiller-1", "west-breaker-1", "north-feed"].map(parts => breaking(parts))
-  for night in 1..=3 {
-    game.place("ann", night, spread_out())
-    game.sabotage("ann", night, moves[night - 1].map(it => Failure { ..it, minute: 7 }))
-  }
-
+  moves = ["east-chiller-1", "west-breaker-1", "north-feed"].map(parts => breaking(parts, at: 7))
+  game = practice_game(1, spread_out(), moves)
   expect game.nights[2].report.explanations.size > 1
   for night in 1..=3 {
     sent = json.parse(json.encode(of(game, night) else panic("it was played")))
@@ -49,13 +43,7 @@ test "each night shows its own budget, moves and report" {
 }
 
 test "a night that an earlier release saved still blames the switch that it blamed then" {
-  ann = Player { id: "ann", name: "Ann" }
-  var game = Game { builder: :taken(ann), gremlin: :taken(ann), hall_number: 1816 }
-  for night in 1..=3 {
-    game.place("ann", night, hall_1816_placement())
-    game.sabotage("ann", night, breaking(if night == 3 { "east-feed" } else { "" }))
-  }
-
+  var game = practice_game(1816, hall_1816_placement(), [[], [], breaking("east-feed")])
   edit saved = game.nights[2].report
   saved.events[16].causes = [8, 9, 7]
   saved.explanations[1].dependencies[0].name = "west-switch-2"
