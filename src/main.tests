@@ -10,6 +10,7 @@ import server/two_worlds
 import ./fixtures { breaking, first_placement, spread_out, sturdy_placement }
 import ./game { Side }
 import ./placement { Placement }
+import ./sabotage { Failure }
 
 with scenarios
 
@@ -176,14 +177,12 @@ test "a game that one player leaves stays for the other, and takes its invitatio
   })
 }
 
-fn place(builder: TestClient, game: Str, night: Int) -> Reply {
-  body = json.object().put("services", spread_out()).finish()
-  builder.post("{game}/nights/{night}/placement", body)
+fn send_placement(builder: TestClient, game: Str, night: Int, services: [Placement]) -> Reply {
+  builder.post("{game}/nights/{night}/placement", json.object().put("services", services).finish())
 }
 
-fn break_parts(gremlin: TestClient, game: Str, night: Int, parts: Str) -> Reply {
-  body = json.object().put("failures", breaking(parts)).finish()
-  gremlin.post("{game}/nights/{night}/failures", body)
+fn send_failures(gremlin: TestClient, game: Str, night: Int, failures: [Failure]) -> Reply {
+  gremlin.post("{game}/nights/{night}/failures", json.object().put("failures", failures).finish())
 }
 
 test "two players play a whole game" {
@@ -192,15 +191,15 @@ test "two players play a whole game" {
     game = start_duel(ann, bo)
     expect bo.get("{game}/nights/1").status() == 404
     for night in 1..=2 {
-      expect place(ann, game, night).status() == 201
+      expect send_placement(ann, game, night, spread_out()).status() == 201
       plan = bo.get("{game}/nights/{night}")
       expect plan.text_at("services.0.racks.0") == "north-a1" and plan.json_at("report") == "null"
       expect bo.get(game).text_at("turn") == "gremlin"
-      expect break_parts(bo, game, night, "").int_at("report.downtime") == 0
+      expect send_failures(bo, game, night, []).int_at("report.downtime") == 0
     }
 
-    expect place(ann, game, 3).status() == 201
-    morning = break_parts(bo, game, 3, "north-feed")
+    expect send_placement(ann, game, 3, spread_out()).status() == 201
+    morning = send_failures(bo, game, 3, breaking("north-feed"))
 
     // Search is back after one 30-minute rebuild. Photos runs out of space one copy short.
     expect morning.int_at("report.downtime") == 30 + 480
@@ -211,8 +210,8 @@ test "two players play a whole game" {
     ended = ann.get(game)
     expect ended.text_at("winner") == "builder" and ended.json_at("turn") == "null"
     expect ended.int_at("downtime") == morning.int_at("report.downtime")
-    expect place(ann, game, 3).text_at("error") == "game_over"
-    expect place(ann, game, 4).status() == 404
+    expect send_placement(ann, game, 3, spread_out()).text_at("error") == "game_over"
+    expect send_placement(ann, game, 4, spread_out()).status() == 404
   })
 }
 
@@ -220,13 +219,14 @@ test "a move that's refused says why, and changes nothing" {
   with_server(() => {
     (ann, bo, cy) = (sign_up("ann"), sign_up("bo"), sign_up("cy"))
     game = start_duel(ann, bo)
-    expect place(cy, game, 1).status() == 404
-    expect place(bo, game, 1).text_at("error") == "wrong_side"
-    expect break_parts(bo, game, 1, "").text_at("message") == "It's the builder's turn, on night 1."
+    expect send_placement(cy, game, 1, spread_out()).status() == 404
+    expect send_placement(bo, game, 1, spread_out()).text_at("error") == "wrong_side"
+    expect send_failures(bo, game, 1, []).text_at("message")
+      == "It's the builder's turn, on night 1."
     expect ann.post("{game}/nights/1/placement", `{"services":[]}`).status() == 422
-    expect place(ann, game, 1).status() == 201
+    expect send_placement(ann, game, 1, spread_out()).status() == 201
 
-    dear = break_parts(bo, game, 1, "north-feed")
+    dear = send_failures(bo, game, 1, breaking("north-feed"))
     expect dear.status() == 422
     expect dear.body == `{"error":"over_budget","message":"That costs 4, and you have 2."}`
     late = `{"failures":[{"part":"north-chiller-1","minute":480}]}`
@@ -239,11 +239,11 @@ test "when a move is sent twice at once, it's played once" {
   with_server(() => {
     (ann, bo) = (sign_up("ann"), sign_up("bo"))
     game = start_duel(ann, bo)
-    expect place(ann, game, 1).status() == 201
+    expect send_placement(ann, game, 1, spread_out()).status() == 201
     replies = simulate(only: [], () => tasks.map_index(3, i => match i {
-      0 => break_parts(bo, game, 1, "north-breaker-1")
-      1 => place(ann, game, 2)
-      else => break_parts(bo, game, 1, "east-breaker-1")
+      0 => send_failures(bo, game, 1, breaking("north-breaker-1"))
+      1 => send_placement(ann, game, 2, spread_out())
+      else => send_failures(bo, game, 1, breaking("east-breaker-1"))
     }))
 
     expect [replies[0].status(), replies[2].status()].sorted() == [201, 409]
@@ -253,7 +253,7 @@ test "when a move is sent twice at once, it's played once" {
   })
 }
 
-// The first night in README.md.
+// The first night in README.md, just as it's typed there.
 const first_placement_json = """
   \{"services":[
     \{"service":"checkout", "needs":2, "racks":["east-a1","east-b1","west-a1"]},
@@ -298,7 +298,8 @@ test "a night's players get its debrief once it has been played, and nobody else
       expect ann.get("{game}/nights/{night}/debrief").status() == 404
     }
 
-    expect place(ann, game, 2).status() == 201 and bob.delete(game).status() == 204
+    expect send_placement(ann, game, 2, spread_out()).status() == 201
+      and bob.delete(game).status() == 204
     expect ann.get(path).body == first.body
     kill()
     start([])
@@ -309,20 +310,22 @@ test "a night's players get its debrief once it has been played, and nobody else
 }
 
 // Plays the first night in a practice game, and returns the night's path.
-fn practice(player: TestClient, placement: Str, failures: Str) -> Text {
-  night = "{start_practice(player)}/nights/1"
-  expect player.post("{night}/placement", placement).status() == 201
-  expect player.post("{night}/failures", failures).status() == 201
-  night
+fn practice_night(player: TestClient, services: [Placement], failures: [Failure]) -> Text {
+  game = start_practice(player)
+  expect send_placement(player, game, 1, services).status() == 201
+  expect send_failures(player, game, 1, failures).status() == 201
+  "{game}/nights/1"
 }
 
 test "the first night's debrief" {
   with_server(() => {
     ann = sign_up("ann")
     worst = `[{"part":"east-chiller-1","minute":0},{"part":"west-chiller-1","minute":0}]`
-    played = ann.get(practice(ann, first_placement_json, `{"failures":` + worst + "}"))
+    played =
+      ann.get(practice_night(ann, first_placement(), breaking("east-chiller-1 west-chiller-1")))
     expect played.int_at("report.downtime") == 196
-    expect ann.get("{practice(ann, first_placement_json, first_failures_json)}/debrief").body
+    night = practice_night(ann, first_placement(), breaking("east-breaker-1", at: 60))
+    expect ann.get("{night}/debrief").body
       == [
         `{"night":1,"downtime":30,`,
         `"failures":[{"part":"east-breaker-1","minute":60,"downtime_without":0}],`,
@@ -345,8 +348,7 @@ test "the first night's debrief" {
 test "a debrief's advice is null if no move helps" {
   with_server(() => {
     ann = sign_up("ann")
-    night =
-      practice(ann, json.object().put("services", sturdy_placement()).finish(), `{"failures":[]}`)
+    night = practice_night(ann, sturdy_placement(), [])
     expect ann.get("{night}/debrief").body
       == `{"night":1,"downtime":0,"failures":[],"worst":{"failures":[],`
         + `"report":{"downtime":0,"outages":[],"timeline":[]}},"weak_points":[],"advice":null}`
@@ -358,25 +360,21 @@ test "both players get the same debrief while the game goes on around it" {
   with_server(() => {
     (ann, bob) = (sign_up("ann"), sign_up("bob"))
     game = start_duel(ann, bob)
-    expect ann.post("{game}/nights/1/placement", first_placement_json).status() == 201
-    expect bob.post("{game}/nights/1/failures", first_failures_json).status() == 201
-    expect place(ann, game, 2).status() == 201
+    expect send_placement(ann, game, 1, first_placement()).status() == 201
+    expect send_failures(bob, game, 1, breaking("east-breaker-1", at: 60)).status() == 201
+    expect send_placement(ann, game, 2, spread_out()).status() == 201
 
     path = "{game}/nights/1/debrief"
     before = ann.get(path)
     replies = simulate(only: [], () => tasks.map_index(3, i => match i {
       0 => ann.get(path)
-      1 => break_parts(bob, game, 2, "north-breaker-1")
+      1 => send_failures(bob, game, 2, breaking("north-breaker-1"))
       else => bob.get(path)
     }))
 
     expect replies.map(it => it.status()) == [200, 201, 200]
     expect replies[0].body == before.body and replies[2].body == before.body
   })
-}
-
-fn place_on(night: Str, builder: TestClient, services: [Placement]) -> Reply {
-  builder.post("{night}/placement", json.object().put("services", services).finish())
 }
 
 test "the gremlin wins by playing, and a night can still be debriefed afterward" {
@@ -390,7 +388,7 @@ test "the gremlin wins by playing, and a night can still be debriefed afterward"
       (`[{"part":"east-breaker-1"},{"part":"west-breaker-1"}]`, 1596),
     ] {
       night = "{game}/nights/{i + 1}"
-      expect place_on(night, ann, first_placement()).status() == 201
+      expect send_placement(ann, game, i + 1, first_placement()).status() == 201
       expect ann.get(game).json_at("winner") == "null"
       expect bob.post("{night}/failures", `{"failures":` + failures + "}").status() == 201
       expect ann.get(game).int_at("downtime") == downtime
@@ -420,12 +418,13 @@ test "the builder may place before the gremlin has joined" {
     (ann, bob) = (sign_up("ann"), sign_up("bob"))
     made = ann.post("/games", `{"side":"builder","hall":1}`)
     game = "/games/{made.text_at("id")}"
-    expect place_on("{game}/nights/1", ann, first_placement()).status() == 201
+    expect send_placement(ann, game, 1, first_placement()).status() == 201
     expect ann.get(game).text_at("turn") == "gremlin"
 
     expect accept(bob, made).status() == 200
     expect bob.get("{game}/nights/1").json_at("services") == json.encode(first_placement())
-    expect bob.post("{game}/nights/1/failures", first_failures_json).int_at("report.downtime") == 30
+    expect send_failures(bob, game, 1, breaking("east-breaker-1", at: 60)).int_at("report.downtime")
+      == 30
   })
 }
 
@@ -433,11 +432,11 @@ test "a night shows its services in the builder's order, which makes no differen
   with_server(() => {
     ann = sign_up("ann")
     backward = first_placement().reversed()
-    night =
-      ann.get(practice(ann, json.object().put("services", backward).finish(), first_failures_json))
+    failures = breaking("east-breaker-1", at: 60)
+    night = ann.get(practice_night(ann, backward, failures))
     expect night.json_at("services") == json.encode(backward)
     expect night.json_at("report")
-      == ann.get(practice(ann, first_placement_json, first_failures_json)).json_at("report")
+      == ann.get(practice_night(ann, first_placement(), failures)).json_at("report")
   })
 }
 
@@ -445,16 +444,15 @@ test "breaking a part that has already stopped costs its price, and does nothing
   with_server(() => {
     ann = sign_up("ann")
     game = start_practice(ann)
-    move =
-      `{"failures":[{"part":"east-breaker-1","minute":60},{"part":"east-chiller-1","minute":70}]}`
-    expect place_on("{game}/nights/1", ann, first_placement()).status() == 201
-    dear = ann.post("{game}/nights/1/failures", move)
+    failures = breaking("east-breaker-1", at: 60) + breaking("east-chiller-1", at: 70)
+    expect send_placement(ann, game, 1, first_placement()).status() == 201
+    dear = send_failures(ann, game, 1, failures)
     expect dear.status() == 422
     expect dear.body == `{"error":"over_budget","message":"That costs 3, and you have 2."}`
-    expect break_parts(ann, game, 1, "").status() == 201
+    expect send_failures(ann, game, 1, []).status() == 201
 
-    expect place_on("{game}/nights/2", ann, first_placement()).status() == 201
-    morning = ann.post("{game}/nights/2/failures", move)
+    expect send_placement(ann, game, 2, first_placement()).status() == 201
+    morning = send_failures(ann, game, 2, failures)
     expect morning.status() == 201 and morning.int_at("report.downtime") == 30
     expect morning.text_at("report.timeline.7.text")
       == "The gremlin broke east-chiller-1, which had already stopped."
@@ -479,7 +477,7 @@ test "a spare is checked, shown to both players and kept" {
       ("north-b", "unknown_name"),
       ("west-a3", "listed_twice"),
     ] {
-      refused = place_on(night, ann, first_placement(photos_spare: spare))
+      refused = send_placement(ann, game, 1, first_placement(photos_spare: spare))
       expect refused.status() == 422 and refused.text_at("error") == code
       expect ann.get(game).text_at("turn") == "builder"
     }
@@ -499,7 +497,7 @@ test "a spare is checked, shown to both players and kept" {
     kill()
     start([])
     expect bob.get(night).body == placed.body
-    morning = break_parts(bob, game, 1, "east-chiller-1 west-chiller-1")
+    morning = send_failures(bob, game, 1, breaking("east-chiller-1 west-chiller-1"))
     expect morning.json_at("services") == placed.json_at("services")
     expect morning.int_at("report.downtime") == 0 and ann.get(night).body == morning.body
   })
@@ -509,14 +507,13 @@ test "a spare is only for the night on which it was named" {
   with_server(() => {
     (ann, bob) = (sign_up("ann"), sign_up("bob"))
     game = start_duel(ann, bob)
-    chillers = "east-chiller-1 west-chiller-1"
-    expect place_on("{game}/nights/1", ann, first_placement(photos_spare: "west-b1")).status()
-      == 201
-    first = break_parts(bob, game, 1, chillers)
+    chillers = breaking("east-chiller-1 west-chiller-1")
+    expect send_placement(ann, game, 1, first_placement(photos_spare: "west-b1")).status() == 201
+    first = send_failures(bob, game, 1, chillers)
     expect first.contains("rebuild from north-a3 to west-b1")
 
-    expect place_on("{game}/nights/2", ann, first_placement()).status() == 201
-    second = break_parts(bob, game, 2, chillers)
+    expect send_placement(ann, game, 2, first_placement()).status() == 201
+    second = send_failures(bob, game, 2, chillers)
     expect second.contains("rebuild from north-a3 to north-a1") and not second.contains("spare")
     expect second.int_at("report.downtime") == 196
     expect bob.get("{game}/nights/1").body == first.body
@@ -528,12 +525,12 @@ test "whatever fails, an acknowledged night is kept, and a retry doesn't play an
   with_server(() => {
     (ann, bo) = (sign_up("ann"), sign_up("bo"))
     game = start_duel(ann, bo)
-    expect place(ann, game, 1).status() == 201
+    expect send_placement(ann, game, 1, spread_out()).status() == 201
     careful_bo = bo.with_header("idempotency-key", "night-1")
-    reply = simulate(() => break_parts(careful_bo, game, 1, "north-breaker-1"))
+    reply = simulate(() => send_failures(careful_bo, game, 1, breaking("north-breaker-1")))
     if reply.end is :status(201) { expect ann.get("{game}/nights/1").body == reply.body }
 
-    retry = break_parts(careful_bo, game, 1, "north-breaker-1")
+    retry = send_failures(careful_bo, game, 1, breaking("north-breaker-1"))
     expect retry.status() == 201 and ann.get("{game}/nights/1").body == retry.body
     expect ann.get(game).int_at("nights_played") == 1
   })
@@ -543,11 +540,11 @@ test "a report isn't kept for a retry once its game is gone" {
   with_server(() => {
     ann = sign_up("ann")
     game = start_practice(ann)
-    expect place(ann, game, 1).status() == 201
+    expect send_placement(ann, game, 1, spread_out()).status() == 201
     careful_ann = ann.with_header("idempotency-key", "night-1")
-    expect break_parts(careful_ann, game, 1, "north-breaker-1").status() == 201
+    expect send_failures(careful_ann, game, 1, breaking("north-breaker-1")).status() == 201
     expect ann.delete(game).status() == 204
-    expect break_parts(careful_ann, game, 1, "north-breaker-1").status() == 404
+    expect send_failures(careful_ann, game, 1, breaking("north-breaker-1")).status() == 404
   })
 }
 
@@ -560,8 +557,10 @@ test "a write's idempotency key takes little room, however large its reply" {
     expect accept(bo.with_header("idempotency-key", "accept"), made).status() == 200
     for i, parts in ["", "east-breaker-1", "north-feed"] {
       key = "night-{i + 1}"
-      expect place(ann.with_header("idempotency-key", key), game, i + 1).status() == 201
-      expect break_parts(bo.with_header("idempotency-key", key), game, i + 1, parts).status() == 201
+      (careful_ann, careful_bo) =
+        (ann.with_header("idempotency-key", key), bo.with_header("idempotency-key", key))
+      expect send_placement(careful_ann, game, i + 1, spread_out()).status() == 201
+      expect send_failures(careful_bo, game, i + 1, breaking(parts)).status() == 201
     }
 
     expect bo.get("{game}/nights/3").body.size > 4_000
@@ -619,7 +618,9 @@ test "from the moment that an account is deleted, it has left every game" {
     game = ann.post("/games", `{"side":"builder","hall":1}`)
     path = "/games/{game.text_at("id")}"
     if stage != "invited" { expect accept(bo, game).status() == 200 }
-    if stage == "to be broken" { expect place(ann, path, 1).status() == 201 }
+    if stage == "to be broken" {
+      expect send_placement(ann, path, 1, spread_out()).status() == 201
+    }
 
     expect is_stored(`"ann"`)
     simulate(only: [], () => {
@@ -628,7 +629,7 @@ test "from the moment that an account is deleted, it has left every game" {
     })
 
     if stage != "invited" {
-      expect break_parts(bo, path, 1, "").text_at("error") == "game_over"
+      expect send_failures(bo, path, 1, []).text_at("error") == "game_over"
     }
   })
 }
@@ -664,12 +665,12 @@ test "nobody else can tell that a move was made, or what came of it" {
 
     // The outsiders try every word and number that Ann is sent, so her debrief has to be short.
     if side is :gremlin {
-      expect ann.post("{game}/nights/1/placement", first_placement_json).status() == 201
+      expect send_placement(ann, game, 1, first_placement()).status() == 201
     }
 
     _ = worlds.secretly(owner: ann, outsiders: [cy, anonymous()], () => match side {
-      :builder => place(ann, game, 1)
-      :gremlin => break_parts(bo, game, 1, "north-breaker-1")
+      :builder => send_placement(ann, game, 1, spread_out())
+      :gremlin => send_failures(bo, game, 1, breaking("north-breaker-1"))
     })
 
     worlds.also_get(["{game}/nights/1", "{game}/nights/1/debrief"])
@@ -681,9 +682,9 @@ test "nobody else can tell that a move was made, or what came of it" {
 fn set_up_customer(name: Str) -> Customer {
   (builder, gremlin, spare) = (sign_up(name), sign_up("{name}2"), log_in(name))
   game = start_duel(builder, gremlin)
-  expect place(builder, game, 1).status() == 201
+  expect send_placement(builder, game, 1, spread_out()).status() == 201
   part = if name == access_test.names[0] { "north-breaker-1" } else { "west-breaker-2" }
-  expect break_parts(gremlin, game, 1, part).status() == 201
+  expect send_failures(gremlin, game, 1, breaking(part)).status() == 201
   Customer {
     people: [builder, gremlin],
     leavers: [(spare, spare.new_request("POST", "/logout", ""))],
