@@ -37,13 +37,18 @@ pub data Fleet {
 }
 
 // It's just as the builder placed it.
-pub spec fn Fleet.is_untouched(self) -> Bool {
+pub spec fn Fleet.is_as_placed(self) -> Bool {
   @replicas == @plan.racks.map(rack => Replica { rack })
     and self == Fleet { plan: @plan, replicas: @replicas }
 }
 
+// It's just as the builder placed it, with at least the copies that it needs.
+pub spec fn Fleet.is_up_as_placed(self) -> Bool {
+  @is_as_placed() and @plan.racks.size >= @plan.needs
+}
+
 pub fn Fleet.new(plan: Deployment) -> Fleet {
-  claim result.plan == plan and result.is_untouched()
+  claim result.plan == plan and result.is_as_placed()
   claim every rack: RackId { result.copies_in(rack) == plan.racks.count(it => it == rack) }
 
   Fleet { plan, replicas: plan.racks.map(rack => Replica { rack }) }

@@ -71,7 +71,7 @@ pub fn Fleet.find_group(
   claim @replicas.size == (old @replicas).size
     and every i, replica in @replicas { replica.rack == (old @replicas)[i].rack }
   claim self == Fleet { ..old self, replicas: @replicas }
-  claim if (old self).is_untouched() and network.is_whole(reach) {
+  claim if (old self).is_as_placed() and network.is_whole(reach) {
     self == old self and Timeline.record never called
   }
 

@@ -74,9 +74,10 @@ pub spec fn island_of(reach: Reach, rack: RackId) -> Island? {
   if Int(rack) < reach.items.size { reach.items[Int(rack)] } else { none }
 }
 
-// Every rack runs, and can reach every other.
-pub spec fn is_whole(reach: Reach) -> Bool {
-  every island in reach.items { island is not none and island == reach.items[0] }
+// Every rack runs, and can reach every other. This is only for claims, but a test of every hall has
+// to run it.
+pub fn is_whole(reach: Reach) -> Bool {
+  reach.items.all(island => island is not none and island == reach.items[0])
 }
 
 pub fn survey(hall: Hall, plant: Plant) -> Reach {

@@ -35,9 +35,7 @@ pub fn play(hall: Hall, deployments: [Deployment], strikes: [Strike]) -> Report 
   // If the gremlin breaks nothing, nothing happens. The second claim shows that this isn't just
   // because `record` would panic at an event that has no cause.
   claim if strikes.is_empty() { result.events.is_empty() and result.explanations.is_empty() }
-  claim if strikes.is_empty() and is_well_built(hall) and placement.is_stable(hall, deployments) {
-    Timeline.record never called
-  }
+  claim if is_calm_night(hall, deployments, strikes) { Timeline.record never called }
 
   // A service is charged once for each minute in which too few of its copies had power, cooling and
   // a connection to each other, and for no other.
@@ -83,9 +81,7 @@ fn run(hall: Hall, deployments: [Deployment], strikes: [Strike]) -> Night {
       and follow_the_plan(hall, deployments, then.fleets)
   }
 
-  spec is_quiet =
-    strikes.is_empty() and is_well_built(hall) and placement.is_stable(hall, deployments)
-  claim if is_quiet { Timeline.record never called }
+  claim if is_calm_night(hall, deployments, strikes) { Timeline.record never called }
 
   var night = Night(hall, deployments)
   for minute in 0..night_minutes {
@@ -98,10 +94,8 @@ fn run(hall: Hall, deployments: [Deployment], strikes: [Strike]) -> Night {
       and night.fleets == fleets_before(deployments, night.past, minute)
     invariant were_chosen(hall, night.timeline.breakages(), strikes)
     invariant are_told(hall, night.timeline.breakages(), strikes, minute)
-    invariant if is_quiet {
-      night.plant == Plant(hall)
-        and (every it in night.fleets { it.is_untouched() })
-        and Timeline.record never called
+    invariant if is_calm_night(hall, deployments, strikes) {
+      night.is_calm_so_far(hall) and Timeline.record never called
     }
 
     invariant every then in night.past {
@@ -118,7 +112,7 @@ fn run(hall: Hall, deployments: [Deployment], strikes: [Strike]) -> Night {
 fn Night.new(hall: Hall, deployments: [Deployment]) -> Night {
   proved require placement.fits(hall, deployments)
   claim follow_the_plan(hall, deployments, result.fleets)
-  claim result.plant == Plant(hall) and every it in result.fleets { it.is_untouched() }
+  claim result.plant == Plant(hall) and every it in result.fleets { it.is_as_placed() }
   claim result.fleets == deployments.map(plan => Fleet(plan))
   claim result.past.is_empty() and result.is_fairly_charged()
 
@@ -143,12 +137,7 @@ fn Night.play_minute(edit self, hall: Hall, strikes: [Strike], minute: Minute) {
     and @fleets.map(it => it.plan) == (old @fleets).map(it => it.plan)
   claim @is_fairly_charged() and @is_up_to_date(hall)
 
-  spec is_quiet = strikes.is_empty()
-    and old @plant == Plant(hall)
-    and is_well_built(hall)
-    and placement.is_stable(hall, (old @fleets).map(it => it.plan))
-    and every it in old @fleets { it.is_untouched() }
-  claim if is_quiet {
+  claim if strikes.is_empty() and (old self).is_calm_so_far(hall) {
     @plant == old @plant and @fleets == old @fleets and Timeline.record never called
   }
 
@@ -180,11 +169,7 @@ fn Night.adjust(edit self, hall: Hall) {
   claim @timeline.breakages() == (old @timeline).breakages()
   claim @has_ended_minute(old self, hall)
 
-  spec is_quiet = old @plant == Plant(hall)
-    and is_well_built(hall)
-    and placement.is_stable(hall, (old @fleets).map(it => it.plan))
-    and every it in old @fleets { it.is_untouched() }
-  claim if is_quiet {
+  claim if (old self).is_calm_so_far(hall) {
     @plant == old @plant and @fleets == old @fleets and Timeline.record never called
   }
 
@@ -206,7 +191,7 @@ fn Night.carry_on(edit self, hall: Hall) {
   proved require @past.size == @timeline.now and @is_fairly_charged()
   claim @timeline.breakages() == (old @timeline).breakages()
   claim @has_ended_minute(old self, hall)
-  claim if (old @plant).is_untouched() and every it in old @fleets { is_calm(it) } {
+  claim if (old @plant).is_pristine() and every it in old @fleets { it.is_up_as_placed() } {
     @plant == old @plant and @fleets == old @fleets and Timeline.record never called
   }
 
@@ -219,7 +204,7 @@ fn Night.carry_on(edit self, hall: Hall) {
 }
 
 fn draws_of(fleets: [Fleet]) -> List<Draw> {
-  claim if every it in fleets { is_calm(it) } {
+  claim if every it in fleets { it.is_up_as_placed() } {
     result == fleets.map(it => it.plan).flat_map(it => it.calm_load())
   }
 

@@ -152,12 +152,19 @@ spec fn is_one_night(
 
 // Whether its parts are in order, each room has a chiller, and all the racks are connected.
 pub fn is_well_built(hall: Hall) -> Bool {
-  reach = network.survey(hall, Plant(hall))
   hall.lists_supplies_first()
     and hall.rooms.all(room => not room.chillers.is_empty())
-    and reach.items.all(island => island is not none and island == reach.items[0])
+    and network.is_whole(network.survey(hall, Plant(hall)))
 }
 
-spec fn is_calm(fleet: Fleet) -> Bool {
-  fleet.is_untouched() and fleet.plan.racks.size >= fleet.plan.needs
+// The gremlin breaks nothing, and nothing in the hall or the placement would fail by itself.
+spec fn is_calm_night(hall: Hall, deployments: [Deployment], strikes: [Strike]) -> Bool {
+  strikes.is_empty() and is_well_built(hall) and placement.is_stable(hall, deployments)
+}
+
+// Everything is as it was when the night began, and it's a calm one if the gremlin breaks nothing.
+spec fn Night.is_calm_so_far(self, hall: Hall) -> Bool {
+  @plant == Plant(hall)
+    and (every fleet in @fleets { fleet.is_as_placed() })
+    and is_calm_night(hall, @fleets.map(it => it.plan), [])
 }

@@ -41,7 +41,7 @@ fn Condition.bear_again(edit self) {
 pub data Plant { parts: SideTable<PartId, Condition>, rooms: SideTable<RoomId, Condition> }
 
 pub fn Plant.new(hall: Hall) -> Plant {
-  claim result.is_untouched()
+  claim result.is_pristine()
   claim result.parts.items.size == hall.parts.size and result.rooms.items.size == hall.rooms.size
 
   Plant {
@@ -59,7 +59,7 @@ pub spec fn is_cooled(plant: Plant, room: RoomId) -> Bool {
 }
 
 // Nothing has stopped, and nothing is strained.
-pub spec fn Plant.is_untouched(self) -> Bool {
+pub spec fn Plant.is_pristine(self) -> Bool {
   every condition in @parts.items + @rooms.items { condition == Condition {} }
 }
 
@@ -112,7 +112,7 @@ pub spec fn Plant.has_same_stoppages(self, other: Plant) -> Bool {
 // Runs the breakers and the rooms for one minute under this load.
 pub fn Plant.bear(edit self, hall: Hall, draws: [Draw]) {
   claim @has_same_stoppages(old self)
-  claim if (old self).is_untouched() and load.is_bearable(hall, draws) { self == old self }
+  claim if (old self).is_pristine() and load.is_bearable(hall, draws) { self == old self }
 
   for id: PartId, part in hall.parts {
     if part.kind is :breaker {
@@ -129,7 +129,7 @@ pub fn Plant.bear(edit self, hall: Hall, draws: [Draw]) {
 // Runs them for another minute under the same load. Nothing may have stopped since.
 pub fn Plant.bear_again(edit self) {
   claim @has_same_stoppages(old self)
-  claim if (old self).is_untouched() { self == old self }
+  claim if (old self).is_pristine() { self == old self }
 
   for edit part in @parts.items { part.bear_again() }
   for edit room in @rooms.items { room.bear_again() }
@@ -172,7 +172,7 @@ pub spec fn rooms_follow_the_rules(hall: Hall, before: Plant, after: Plant) -> B
 // Stops everything that has been strained too far, or depends on something that has stopped.
 pub fn Plant.spread(edit self, hall: Hall, edit timeline: Timeline) {
   claim timeline.breakages() == (old timeline).breakages()
-  claim if (old self).is_untouched() and hall.rooms.all(room => not room.chillers.is_empty()) {
+  claim if (old self).is_pristine() and hall.rooms.all(room => not room.chillers.is_empty()) {
     self == old self and Timeline.record never called
   }
 

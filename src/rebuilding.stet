@@ -122,7 +122,7 @@ pub fn start_all(edit fleets: List<Fleet>, hall: Hall, reach: Reach, edit timeli
   proved require fit_their_racks(hall, fleets)
   claim fit_their_racks(hall, fleets)
   claim timeline.breakages() == (old timeline).breakages()
-  claim if every it in old fleets { it.is_untouched() } {
+  claim if every it in old fleets { it.is_as_placed() } {
     fleets == old fleets and Timeline.record never called
   }
 

@@ -63,11 +63,7 @@ pub spec fn lists_racks_once(dependencies: [Dependency], losses: [Loss]) -> Bool
 
 pub fn write(timeline: Timeline, outages: [Outage]) -> Report {
   claim result.events == timeline.events and result.explanations.map(it => it.outage) == outages
-  claim result.explanations.size == outages.size
-  claim every i, it in result.explanations {
-    it.outage == outages[i] and leads_back(result.events, it)
-  }
-
+  claim every it in result.explanations { leads_back(result.events, it) }
   claim every it in result.explanations { has_nothing_else(result.events, it) }
   claim every it in result.explanations { lists_racks_once(it.dependencies, it.outage.losses) }
 

@@ -63,8 +63,9 @@ fn serve_all(
 
   claim every fleet in fleets { is_grouped(fleet.replicas, reach) }
 
-  spec is_quiet = network.is_whole(reach) and every it in old fleets { is_calm(it) }
-  claim if is_quiet { fleets == old fleets and Timeline.record never called }
+  claim if network.is_whole(reach) and every it in old fleets { it.is_up_as_placed() } {
+    fleets == old fleets and Timeline.record never called
+  }
 
   for edit fleet in fleets { serve(edit fleet, hall, plant, reach, edit timeline) }
 }
@@ -72,7 +73,7 @@ fn serve_all(
 fn serve(edit fleet: Fleet, hall: Hall, plant: Plant, reach: Reach, edit timeline: Timeline) {
   proved require fleet.has_sound_log()
   claim timeline.breakages() == (old timeline).breakages()
-  claim if is_calm(old fleet) and network.is_whole(reach) {
+  claim if (old fleet).is_up_as_placed() and network.is_whole(reach) {
     fleet == old fleet and Timeline.record never called
   }
 
@@ -112,7 +113,7 @@ fn charge_all(edit fleets: List<Fleet>, hall: Hall, reach: ProofOnly<Reach>, now
     fleet.replicas == (old fleets)[i].replicas and is_charged((old fleets)[i], fleet, reach, now)
   }
 
-  claim if every it in old fleets { is_calm(it) } { fleets == old fleets }
+  claim if every it in old fleets { it.is_up_as_placed() } { fleets == old fleets }
 
   for edit fleet in fleets {
     proof up_when_enough(fleet.replicas, reach, fleet.plan.needs)

@@ -19,15 +19,13 @@ pub fn Fleet.shift_load(edit self, hall: Hall, edit timeline: Timeline) {
 }
 
 pub fn Fleet.draws(self) -> List<Draw> {
-  claim if @is_untouched() and @plan.racks.size >= @plan.needs { result == @plan.calm_load() }
+  claim if @is_up_as_placed() { result == @plan.calm_load() }
 
   @replicas.filter(it => it.status is not :lost(_)).map(replica => @draw_of(replica))
 }
 
 fn Fleet.draw_of(self, replica: Replica) -> Draw {
-  claim if @is_untouched()
-      and @plan.racks.size >= @plan.needs
-      and replica == Replica { rack: replica.rack } {
+  claim if @is_up_as_placed() and replica == Replica { rack: replica.rack } {
     result == Draw { rack: replica.rack, watts: @plan.calm_watts() }
   }
 
