@@ -1,14 +1,14 @@
-// Finds the best copy to move.
+// Finds the best copy to relocate.
 part of debrief
 
 // One of the service's copies goes to another rack.
-pub data Move { service: Text, from: Text, to: Text }
+pub data Relocation { service: Text, from: Text, to: Text }
 
 // `worst_downtime` is the most that any attack, or the gremlin's own move, would do after it.
-pub data Advice { move: Move, worst_downtime: Int }
+pub data Advice { relocation: Relocation, worst_downtime: Int }
 
 // The copy keeps its place in its service's list.
-fn Move.applied_to(self, placements: [Placement]) -> List<Placement> {
+fn Relocation.applied_to(self, placements: [Placement]) -> List<Placement> {
   claim result.map(it => (it.service, it.spare)) == placements.map(it => (it.service, it.spare))
 
   placements.map(it => Placement {
@@ -17,29 +17,29 @@ fn Move.applied_to(self, placements: [Placement]) -> List<Placement> {
   })
 }
 
-// Returns none if the game would refuse the placement that this move leaves.
-fn Move.deploy(self, hall: Hall, placements: [Placement]) -> List<Deployment>? {
-  claim if result is some(moved) {
-    placement.fits(hall, moved) and placement.is_stable(hall, moved)
+// Returns none if the game would refuse the placement that this leaves.
+fn Relocation.deploy(self, hall: Hall, placements: [Placement]) -> List<Deployment>? {
+  claim if result is some(relocated) {
+    placement.fits(hall, relocated) and placement.is_stable(hall, relocated)
   }
 
   placement.deploy(hall, @applied_to(placements)) catch _ { return none }
 }
 
 // Each copy to each other rack, legal or not, in the order in which ties are settled.
-fn all_moves(hall: Hall, placements: [Placement]) -> List<Move> {
+fn all_relocations(hall: Hall, placements: [Placement]) -> List<Relocation> {
   racks = hall.racks.map(rack => rack.name)
   hall.services.flat_map(service => {
     racks
       .filter(rack => placements.any(it => it.service == service.name and it.racks.has(rack)))
       .flat_map(from => racks
         .filter(to => to != from)
-        .map(to => Move { service: service.name, from, to }))
+        .map(to => Relocation { service: service.name, from, to }))
   })
 }
 
-// The first legal move after which the worst of the `threats` does least, if that's under `worst`.
-// The threats' order only affects how long this takes.
+// The first legal relocation after which the worst of the `threats` does least, if that's under
+// `worst`. The threats' order only affects how long this takes.
 fn advise(
   hall: Hall,
   budget: Int,
@@ -49,30 +49,30 @@ fn advise(
 ) -> Advice? {
   claim if result is some(advice) {
     advice.worst_downtime < worst
-      and all_moves(hall, placements).has(advice.move)
-      and advice.move.deploy(hall, placements) is some(moved)
+      and all_relocations(hall, placements).has(advice.relocation)
+      and advice.relocation.deploy(hall, placements) is some(relocated)
       and every it in old threats {
-        replay(hall, budget, moved, it).downtime() <= advice.worst_downtime
+        replay(hall, budget, relocated, it).downtime() <= advice.worst_downtime
       }
   }
 
-  // After any legal move, some threat does at least as much as is promised.
-  claim every move in all_moves(hall, placements) {
-    if move.deploy(hall, placements) is some(moved) {
+  // After any legal relocation, some threat does at least as much as is promised.
+  claim every relocation in all_relocations(hall, placements) {
+    if relocation.deploy(hall, placements) is some(relocated) {
       any it in old threats {
-        replay(hall, budget, moved, it).downtime() >= (result?.worst_downtime else worst)
+        replay(hall, budget, relocated, it).downtime() >= (result?.worst_downtime else worst)
       }
     }
   }
 
   var best: Advice? = none
-  for move in all_moves(hall, placements) {
+  for relocation in all_relocations(hall, placements) {
     invariant is_permutation(threats, old threats)
 
-    deployments = move.deploy(hall, placements) else continue
+    deployments = relocation.deploy(hall, placements) else continue
     to_beat = best?.worst_downtime else worst
     if worst_under(to_beat, hall, budget, deployments, edit threats) is some(worst_downtime) {
-      best = Advice { move, worst_downtime }
+      best = Advice { relocation, worst_downtime }
     }
   }
 
@@ -80,8 +80,8 @@ fn advise(
 }
 
 // The most downtime that any of the threats does, or none as soon as one reaches `limit`. That one
-// goes to the front, since it's likely to rule out the next move too. Playing every threat after
-// every move would take up to 70,000 nights.
+// goes to the front, since it's likely to rule out the next relocation too. Playing every threat
+// after every relocation would take up to 70,000 nights.
 fn worst_under(
   limit: Int,
   hall: Hall,

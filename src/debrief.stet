@@ -38,29 +38,36 @@ pub fn of(hall: Hall, budget: Int, played: PlayedNight) -> Debrief {
 
   claim played.report.downtime() <= result.worst.report.downtime()
 
-  // The worst is what was played, or else the game would accept it and give it that report.
+  // The worst is what was played, or else it has the report that playing it gives. `replay` checks
+  // on every call that the game would accept it.
   claim result.worst == Outcome { failures: played.failures, report: played.report }
     or result.worst.report == replay(hall, budget, placed, result.worst.failures)
 
-  // The game would accept the advice, and then nothing does more than it promised, which is less.
+  // The advised relocation leaves a legal placement, on which no attack does more than is promised,
+  // and nor does the gremlin's own move. The promise is less than the worst. It's only tested that
+  // this placement is the builder's with just that one copy elsewhere.
   claim if result.advice is some(advice) {
     advice.worst_downtime < result.worst.report.downtime()
-      and advice.move.deploy(hall, played.placements) is some(moved)
-      and replay(hall, budget, moved, played.failures).downtime() <= advice.worst_downtime
+      and advice.relocation.deploy(hall, played.placements) is some(relocated)
+      and replay(hall, budget, relocated, played.failures).downtime() <= advice.worst_downtime
       and every it in attack.all(hall, budget) {
-        replay(hall, budget, moved, it.failures(hall)).downtime() <= advice.worst_downtime
+        replay(hall, budget, relocated, it.failures(hall)).downtime() <= advice.worst_downtime
       }
   }
 
-  // No legal move gets under what's promised, or under the worst if there's no advice. The advised
-  // move is one of them, so its promise is exact.
+  // Of the relocations that are tried, no legal one gets under what's promised, or under the worst
+  // if there's no advice. The advised one is among them, so its promise is exact. That every legal
+  // relocation is tried is only tested.
   spec least = result.advice?.worst_downtime else result.worst.report.downtime()
-  claim if result.advice is some(advice) { all_moves(hall, played.placements).has(advice.move) }
-  claim every move in all_moves(hall, played.placements) {
-    if move.deploy(hall, played.placements) is some(moved) {
-      replay(hall, budget, moved, played.failures).downtime() >= least
+  claim if result.advice is some(advice) {
+    all_relocations(hall, played.placements).has(advice.relocation)
+  }
+
+  claim every relocation in all_relocations(hall, played.placements) {
+    if relocation.deploy(hall, played.placements) is some(relocated) {
+      replay(hall, budget, relocated, played.failures).downtime() >= least
         or any it in attack.all(hall, budget) {
-          replay(hall, budget, moved, it.failures(hall)).downtime() >= least
+          replay(hall, budget, relocated, it.failures(hall)).downtime() >= least
         }
     }
   }

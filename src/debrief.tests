@@ -24,7 +24,7 @@ fn act_on_debrief(hall: Hall, number: NightNumber, played: PlayedNight) -> Debri
   expect practice_night(hall, number, played.placements, failures).report == report
   expect report.downtime() >= played.report.downtime()
   if found.advice is some(advice) {
-    placements = debrief_model.moved(played.placements, advice.move)
+    placements = debrief_model.relocated(played.placements, advice.relocation)
     again = of(hall, budgets[number - 1], practice_night(hall, number, placements, played.failures))
     expect again.worst.report.downtime() == advice.worst_downtime
       and advice.worst_downtime < report.downtime()
@@ -58,7 +58,7 @@ fn Debrief.weak_point_counts(self) -> List<Int> {
 }
 
 fn Debrief.advises(self, service: Str, from: Str, to: Str, worst_downtime: Int) -> Bool {
-  @advice == Advice { move: Move { service, from, to }, worst_downtime }
+  @advice == Advice { relocation: Relocation { service, from, to }, worst_downtime }
 }
 
 test "if no attack does any harm, the worst is to break nothing" {
@@ -213,7 +213,7 @@ fn any_night(number: NightNumber, has_spares: Bool, edit rng: Rng) -> (Hall, Pla
   (hall, practice_night(hall, number, placements, failures))
 }
 
-test "a debrief agrees with a plain one that plays every attack after every move" {
+test "a debrief agrees with a plain one that plays every attack after every relocation" {
   set_time_limit(120s)
   has_spares = each(false, true)
   (number, seed) = each((1, 0), (1, 1), (1, 2), (1, 3), (1, 4), (1, 5), (2, 6), (2, 7), (3, 8))

@@ -1,6 +1,6 @@
 // A slow, plain debrief, written from the rules in README.md. It skips nothing, and shares only the
 // playing of a night with the real one.
-import ./debrief { Advice, Debrief, Move, Outcome, WeakPoint, WeighedFailure }
+import ./debrief { Advice, Debrief, Relocation, Outcome, WeakPoint, WeighedFailure }
 import ./game { PlayedNight }
 import ./hall { Hall }
 import ./night
@@ -65,14 +65,16 @@ fn weak_points(hall: Hall, sets: [List<Int>], outcomes: [Outcome]) -> List<WeakP
   found
 }
 
-pub fn moved(take placements: List<Placement>, move: Move) -> List<Placement> {
-  edit changed = placements.first_where(it => it.service == move.service) else panic("it's placed")
-  changed.racks[changed.racks.find(move.from) else panic("a copy is there")] = move.to
+pub fn relocated(take placements: List<Placement>, relocation: Relocation) -> List<Placement> {
+  edit changed =
+    placements.first_where(it => it.service == relocation.service) else panic("it's placed")
+  changed.racks[changed.racks.find(relocation.from) else panic("a copy is there")] = relocation.to
   placements
 }
 
-// Every legal move, in the hall's order, with the most that any of the `threats` does after it.
-fn weigh_moves(
+// Every legal relocation, in the hall's order, with the most that any of the `threats` does after
+// it.
+fn weigh_relocations(
   hall: Hall,
   budget: Int,
   placements: List<Placement>,
@@ -86,11 +88,11 @@ fn weigh_moves(
       }
 
       for to in hall.racks {
-        move = Move { service: service.name, from: from.name, to: to.name }
-        after = moved(placements, move)
+        relocation = Relocation { service: service.name, from: from.name, to: to.name }
+        after = relocated(placements, relocation)
         harms = threats.filter_map(it => play(hall, budget, after, it.failures)?.downtime())
         if to != from and harms.max() is some(worst_downtime) {
-          weighed.push(Advice { move, worst_downtime })
+          weighed.push(Advice { relocation, worst_downtime })
         }
       }
     }
@@ -113,7 +115,7 @@ pub fn of(hall: Hall, budget: Int, played: PlayedNight) -> Debrief {
     if it.report.downtime() > worst.report.downtime() { worst = it }
   }
 
-  ranked = weigh_moves(hall, budget, placements, threats).sorted_by(it => it.worst_downtime)
+  ranked = weigh_relocations(hall, budget, placements, threats).sorted_by(it => it.worst_downtime)
   Debrief {
     downtime: report.downtime(),
     failures: List.filled_by(failures.size, i => WeighedFailure {

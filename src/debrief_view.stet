@@ -28,9 +28,9 @@ pub fn of(night: NightNumber, found: Debrief) -> DebriefView {
     worst: WorstView { failures: worst.failures, report: night_view.of_report(worst.report) },
     weak_points,
     advice: advice.map(it => AdviceView {
-      service: it.move.service,
-      from: it.move.from,
-      to: it.move.to,
+      service: it.relocation.service,
+      from: it.relocation.from,
+      to: it.relocation.to,
       worst_downtime: it.worst_downtime,
     }),
   }

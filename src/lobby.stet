@@ -10,7 +10,7 @@ import ./hall { HallNumber, hall_count }
 import ./hall_view { HallView }
 import ./game { Game, Player, Seat }
 import ./state { database }
-import ./views { GameView }
+import ./game_view { GameView }
 
 pub fn add_routes(edit router: http.Router<Text>) {
   router.write("POST /games", create)
@@ -35,7 +35,7 @@ fn create(caller: SignedIn<Text>, request: Request, new: NewGame) -> Response {
     }
 
     tx.mark_response_secret()
-    Created(views.of_game(state.add_game(edit tx, game), game)).respond()
+    Created(game_view.of(state.add_game(edit tx, game), game)).respond()
   })
 }
 
@@ -48,13 +48,13 @@ GameList is Json { writes_null = true }
 fn list(caller: SignedIn<Text>, request: Request, wanted: Wanted) -> GameList {
   database.read(request, state => {
     page =
-      state.games_of(caller.id, wanted.from, wanted.limit, (id, game) => views.of_game(id, game))
+      state.games_of(caller.id, wanted.from, wanted.limit, (id, game) => game_view.of(id, game))
     GameList { games: page.items, next: page.next }
   })
 }
 
 fn show(caller: SignedIn<Text>, request: Request, id: Str) -> GameView {
-  database.read(request, state => views.of_game(id, state.game_for(caller.id, id)))
+  database.read(request, state => game_view.of(id, state.game_for(caller.id, id)))
 }
 
 fn show_hall(caller: SignedIn<Text>, request: Request, id: Str) -> HallView {
@@ -74,7 +74,7 @@ data Acceptance is Json { invitation: Text }
 fn accept(caller: SignedIn<Text>, request: Request, acceptance: Acceptance) -> Response {
   database.write(request, caller, (state, tx) => {
     id = state.accept_invitation(player_for(tx), acceptance.invitation)
-    http.json_of(200, views.of_game(id, state.game_for(tx.user_id, id)))
+    http.json_of(200, game_view.of(id, state.game_for(tx.user_id, id)))
   })
 }
 

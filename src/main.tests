@@ -345,7 +345,7 @@ test "the first night's debrief" {
   })
 }
 
-test "a debrief's advice is null if no move helps" {
+test "a debrief's advice is null if no relocation helps" {
   with_server(() => {
     ann = sign_up("ann")
     night = practice_night(ann, sturdy_placement(), [])
@@ -680,14 +680,14 @@ test "nobody else can tell that a move was made, or what came of it" {
 // A customer is the two players of a game. A night has no names in it, so each customer breaks a
 // different part, by which the access test can tell whose night it has been shown.
 fn set_up_customer(name: Str) -> Customer {
-  (builder, gremlin, spare) = (sign_up(name), sign_up("{name}2"), log_in(name))
+  (builder, gremlin, second_session) = (sign_up(name), sign_up("{name}2"), log_in(name))
   game = start_duel(builder, gremlin)
   expect send_placement(builder, game, 1, spread_out()).status() == 201
   part = if name == access_test.names[0] { "north-breaker-1" } else { "west-breaker-2" }
   expect send_failures(gremlin, game, 1, breaking(part)).status() == 201
   Customer {
     people: [builder, gremlin],
-    leavers: [(spare, spare.new_request("POST", "/logout", ""))],
+    leavers: [(second_session, second_session.new_request("POST", "/logout", ""))],
   }
 }
 

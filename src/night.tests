@@ -17,7 +17,7 @@ test "nothing happens if the gremlin breaks nothing" {
   expect shop_night(2, "a c d", []) == Report { events: [], explanations: [] }
 }
 
-test "a service outlives the loss of a spare copy" {
+test "a service outlives the loss of a copy that it doesn't need" {
   expect shop_night(2, "a c d", breaking("b3")).downtime() == 0
 }
 

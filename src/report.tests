@@ -277,7 +277,7 @@ test "losing a copy that was already cut off isn't a cause of a regrouping" {
   morning.expect_event(37, "search lost touch with its copy in west-b1.", [2, 12, 36])
 }
 
-test "a night on which nothing regroups has no more events for it" {
+test "README.md's first night has just these events, with these causes" {
   morning = night_in(architect.invent(1), first_placement(), breaking("east-breaker-1", at: 60))
 
   expect morning.events.map(it => "{it.minute} {it.text} {it.causes}") == [

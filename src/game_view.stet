@@ -1,4 +1,4 @@
-// What players are sent. These have their own types, so that a stored field isn't sent by accident.
+// A game as its players see it: who is playing, whose turn it is and how it stands.
 import json { Json }
 import ./game { Game, Seat, Side, budgets, downtime_allowance }
 import ./placement { slot_allowance }
@@ -20,7 +20,7 @@ pub data GameView {
 
 pub GameView is Json { writes_null = true }
 
-pub fn of_game(id: Str, game: Game) -> GameView {
+pub fn of(id: Str, game: Game) -> GameView {
   GameView {
     id,
     hall: game.hall_number,
