@@ -41,18 +41,13 @@ None.
 - A copy whose switch is dead doesn't count, even if the service needs only one.
 - Only copies draw power and make heat. Chillers, switches and half-built copies don't.
 - Breaking a part that has already stopped costs its price, and does nothing.
-- An outage's shared dependency is the stopped part or room behind the most of its lost copies, and
-  in a tie the one that stopped last. Any copies left over are listed under further dependencies.
 - A half-built copy is lost or cut off just when a whole one in its rack would be. A rebuild that
   loses only its source is reported as just that, and its target isn't one of the lost copies.
 - A copy that's lost in an outage's first minute, and replaced in that same minute, isn't one of the
   outage's lost copies, since the service never did without it.
 - When a service comes back up, the causes given are the rebuilds of the copies that now serve it.
-- A debrief takes 10 seconds at most on an idle server. Meanwhile other requests, including moves in
-  that game, are still answered within a second.
-- The builder may place before the gremlin has joined. A move has no deadline.
+- A move has no deadline.
 - A gremlin's move that's repeated under its `Idempotency-Key` gets the same report, or 404 once they
   have left the game. A repeat of `POST /games` gets 409, since its reply may have an invitation.
-- An invitation works once, and not for its maker. A game is deleted when its last player leaves.
-- A member may have 200 games, finished or not. Deleting an account leaves them all at once, as
-  `DELETE /games/:id` would.
+- A game is deleted when its last player leaves. Deleting an account leaves all of its games at once,
+  as `DELETE /games/:id` would.
