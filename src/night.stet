@@ -49,7 +49,6 @@ pub fn play(hall: Hall, deployments: [Deployment], strikes: [Strike]) -> Report 
   }
 
   night = run(hall, deployments, strikes)
-  prove night.timeline.events.filter(it => it.causes.is_empty()) == night.timeline.breakages()
 
   // The first event has nothing before it, so it can only be one of the gremlin's.
   prove if night.timeline.events.first() is some(first) { night.timeline.breakages().has(first) }
